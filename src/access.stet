@@ -1,0 +1,74 @@
+// Who is calling, and which rows they may reach. A statement takes each table from one of these
+// functions, so a handler can't forget to keep a sewer to their own rows.
+
+import error
+import json { Json }
+import keys
+import sql { Everyone, Row, Writable }
+import server/auth
+import server/http { SignedIn }
+import server/tables
+import server/verbs { NoDatabase }
+
+// ## Callers
+
+// The library knows a role by its position here.
+pub type Role = sewer | checker | storekeeper | coordinator
+pub Role is Json
+pub Role is Row
+
+// The first migration adds this account, which is a coordinator.
+const admin_id: Str = "1"
+
+data TokenOwner is Row { id: Int, role: Role }
+
+// The admin's token is a setting. Every other is stored, as its hash.
+pub fn sign_in(request: http.SignInRequest, admin_token: keys.Key) -> auth.SignIn<Text> {
+  proof = auth.verify_key("ADMIN_TOKEN", request.bearer(), admin_token) catch e {
+    return auth.key_unavailable(e)
+  }
+
+  if proof is not none {
+    return auth.by_proof_lookup(proof, _ => :found(copy admin_id, Int(Role.coordinator)))
+  }
+
+  auth.by_hash(request.bearer(), hash => {
+    owner = Accounts.whole().find_by_token<TokenOwner>("token_hash", hash) else return :unknown
+    :found("{owner.id}", Int(owner.role))
+  })
+}
+
+// Anyone with an account.
+pub check User { pub readonly id: Int, role: Role }
+
+// Fails with 403 unless the caller has one of these roles.
+fn user_among(allowed: [Role], caller: SignedIn<Text>) -> User {
+  role = allowed.first_where(each => Int(each) == caller.role) else fail error.forbidden()
+  User { id: caller.id.to_int() else panic("sign_in gives a number as the id"), role }
+}
+
+fn refused_roles(allowed: [Role]) -> List<Str> {
+  Role.all.filter(role => not allowed.has(role)).map(role => role.name)
+}
+
+pub check Coordinator { pub readonly user: User }
+
+pub Coordinator is verbs.Caller<Text> {
+  checks = refused_roles([:coordinator])
+  fn admit(take by: SignedIn<Text>, _given: (), edit _tx: NoDatabase) -> Coordinator {
+    Coordinator { user: user_among([:coordinator], by) }
+  }
+}
+
+// ## Tables
+
+pub type Accounts {}
+
+Accounts is tables.Shared {
+  name = "account"
+  fixed = ["role"]
+}
+
+pub fn accounts(user: User) -> Writable<Accounts, Everyone> {
+  if user.role is :sewer { Accounts.rows().where("id = {user.id}") } else { Accounts.rows() }
+}

@@ -1,0 +1,14 @@
+// What several routes read or reply with.
+import json { Json }
+import sql { Row }
+import server/owned
+
+pub type Name = Text
+  where 1 <= it.char_count() <= 100 and not it.is_blank(), "must have 1 to 100 characters"
+
+// Reads a list's `after` and `limit` from the query string.
+pub type Paging = owned.Wanted<500>
+
+pub data Added { id: Int }
+pub Added is Json
+pub Added is Row

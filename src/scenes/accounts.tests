@@ -1,0 +1,28 @@
+import keys { KeyChecks }
+import server/scenarios { anonymous }
+import ./helpers { add_staff, admin, with_server }
+
+with scenarios
+with Keys, KeyChecks = helpers.test_keys()
+
+test "only a coordinator manages accounts" {
+  with_server(() => {
+    keeper = add_staff("storekeeper")
+    expect anonymous().get("/accounts").status() == 401
+    expect keeper.client.post("/accounts/{keeper.id}/token", "").status() == 403
+    expect keeper.client.post("/accounts", `{"name":"me","role":"coordinator"}`).status() == 403
+    expect admin().post("/accounts", `{"name":"Ana","role":"sewer"}`).status() == 400
+    expect admin().get("/accounts").text_at("items.1.role") == "storekeeper"
+  })
+}
+
+test "a token ends when it's replaced or revoked" {
+  with_server(() => {
+    (first, second) = (add_staff("coordinator"), add_staff("coordinator"))
+    expect first.client.get("/accounts").status() == 200
+    expect admin().post("/accounts/{first.id}/token", "").status() == 201
+    expect admin().delete("/accounts/{second.id}/token").status() == 204
+    expect first.client.get("/accounts").status() == 401
+    expect second.client.get("/accounts").status() == 401
+  })
+}
