@@ -51,12 +51,28 @@ fn refused_roles(allowed: [Role]) -> List<Str> {
   Role.all.filter(role => not allowed.has(role)).map(role => role.name)
 }
 
+pub User is verbs.Caller<Text> {
+  checks = []
+  fn admit(take by: SignedIn<Text>, _given: (), edit _tx: NoDatabase) -> User {
+    user_among(Role.all, by)
+  }
+}
+
 pub check Coordinator { pub readonly user: User }
 
 pub Coordinator is verbs.Caller<Text> {
   checks = refused_roles([:coordinator])
   fn admit(take by: SignedIn<Text>, _given: (), edit _tx: NoDatabase) -> Coordinator {
     Coordinator { user: user_among([:coordinator], by) }
+  }
+}
+
+pub check Storekeeper { pub readonly user: User }
+
+pub Storekeeper is verbs.Caller<Text> {
+  checks = refused_roles([:storekeeper, :coordinator])
+  fn admit(take by: SignedIn<Text>, _given: (), edit _tx: NoDatabase) -> Storekeeper {
+    Storekeeper { user: user_among([:storekeeper, :coordinator], by) }
   }
 }
 
@@ -72,3 +88,17 @@ Accounts is tables.Shared {
 pub fn accounts(user: User) -> Writable<Accounts, Everyone> {
   if user.role is :sewer { Accounts.rows().where("id = {user.id}") } else { Accounts.rows() }
 }
+
+pub type Materials {}
+
+Materials is tables.Shared {
+  name = "material"
+  fixed = ["unit"]
+}
+
+pub fn materials(_: User) -> Writable<Materials, Everyone> { Materials.rows() }
+
+pub type Deliveries {}
+Deliveries is tables.Shared { name = "delivery" }
+
+pub fn deliveries(_: Storekeeper) -> Writable<Deliveries, Everyone> { Deliveries.rows() }

@@ -6,6 +6,9 @@ import server/owned
 pub type Name = Text
   where 1 <= it.char_count() <= 100 and not it.is_blank(), "must have 1 to 100 characters"
 
+// In a material's own unit, such as centimeters or single sequins.
+pub const max_quantity = 1_000_000_000
+
 // Reads a list's `after` and `limit` from the query string.
 pub type Paging = owned.Wanted<500>
 

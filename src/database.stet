@@ -21,5 +21,22 @@ pub Migrations is db.Schema {
         insert into account (name, role) values ('admin', 'coordinator')
         """,
     ),
+    db.step(
+      "create_material",
+      """
+        create table material (
+          id bigserial primary key,
+          name text not null unique,
+          unit text not null,
+          in_store bigint not null default 0 check (in_store >= 0));
+        create table delivery (
+          id bigserial primary key,
+          material_id bigint not null references material,
+          quantity bigint not null,
+          recorded_by bigint not null references account,
+          recorded_at timestamptz not null default now());
+        create index on delivery (material_id)
+        """,
+    ),
   ]
 }

@@ -11,9 +11,11 @@ import server/http
 import ./access
 import ./accounts
 import ./database
+import ./materials
 
 fn add_routes(edit router: http.Router<Text>) {
   accounts.add_routes(edit router)
+  materials.add_routes(edit router)
   router.health("/healthz", () => true)
 }
 

@@ -34,3 +34,19 @@ pub fn add_staff(role: Str) -> Person {
   body = json.object().put("name", role).put("role", role).finish()
   signed_in(role, admin().post("/accounts", body))
 }
+
+pub fn deliver(material: Int, quantity: Int) -> Reply {
+  admin().post("/materials/{material}/deliveries", json.object().put("quantity", quantity).finish())
+}
+
+pub fn add_material(name: Str, in_store: Int) -> Int {
+  body = json.object().put("name", name).put("unit", "each").finish()
+  id = admin().post("/materials", body).int_at("id")
+  expect deliver(id, in_store).status() == 201
+  id
+}
+
+// A scene's materials are numbered from 1.
+pub fn in_store(material: Int) -> Int {
+  admin().get("/materials").int_at("items.{material - 1}.in_store")
+}

@@ -1,0 +1,63 @@
+// The materials, and how much of each is in the workshop's store.
+import error
+import json { Json }
+import sql { Row }
+import server/db { Page, Tx }
+import server/http { Created }
+import server/verbs { Verbs }
+import ./access { Storekeeper, User }
+import ./api { Added, Name, Paging, max_quantity }
+
+pub fn add_routes(edit router: http.Router<Text>) {
+  router.read("GET /materials", list_materials)
+  router.change("POST /materials", add_material)
+  router.change("POST /materials/:id/deliveries", deliver)
+}
+
+data Material is Json, Row { id: Int, name: Text, unit: Text, in_store: Int }
+
+fn list_materials(user: User, paging: Paging) -> Page<Material> {
+  db.page<Material>(access.materials(user), "id", paging.page())
+}
+
+data NewMaterial is Json { name: Name, unit: Name }
+
+fn add_material(by: Storekeeper, edit tx: Tx, new: NewMaterial) -> Created<Added> {
+  added = tx.execute_one<Added>("""
+    insert into {access.materials(by.user)} (name, unit) values ({new.name}, {new.unit})
+    on conflict (name) do nothing returning id
+    """)
+  Created(added else fail error.conflict("Another material has that name.", code: "name_taken"))
+}
+
+// A negative delivery corrects a mistake, or writes off stock.
+type Change = Int where -max_quantity <= it <= max_quantity
+data Delivery is Json { quantity: Change }
+data Stock is Json { in_store: Int }
+
+fn deliver(by: Storekeeper, edit tx: Tx, id: Int, delivery: Delivery) -> Created<Stock> {
+  in_store = change_stock(edit tx, by.user, id, delivery.quantity)
+  tx.execute("""
+    insert into {access.deliveries(by)} (material_id, quantity, recorded_by)
+    values ({id}, {delivery.quantity}, {by.user.id})
+    """)
+  Created(Stock { in_store })
+}
+
+// Fails with 404 if there's no such material.
+pub fn in_store(edit tx: Tx, user: User, id: Int) -> Int {
+  tx.one<Int>("select in_store from {access.materials(user)} where id = {id}")
+    else fail error.not_found("There's no material {id}.")
+}
+
+// Returns how much the store then has.
+pub fn change_stock(edit tx: Tx, user: User, id: Int, change: Int) -> Int {
+  before = in_store(edit tx, user, id)
+  after = before + change
+  if after < 0 {
+    fail error.conflict("The store has only {before} of material {id}.", code: "not_in_store")
+  }
+
+  tx.must_change("update {access.materials(user)} set in_store = {after} where id = {id}")
+  after
+}
