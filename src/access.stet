@@ -76,6 +76,16 @@ pub Storekeeper is verbs.Caller<Text> {
   }
 }
 
+// Says how much time a sewer has. A sewer reaches only her own row.
+pub check Scheduler { pub readonly user: User }
+
+pub Scheduler is verbs.Caller<Text> {
+  checks = refused_roles([:sewer, :coordinator])
+  fn admit(take by: SignedIn<Text>, _given: (), edit _tx: NoDatabase) -> Scheduler {
+    Scheduler { user: user_among([:sewer, :coordinator], by) }
+  }
+}
+
 // ## Tables
 
 pub type Accounts {}
@@ -102,3 +112,10 @@ pub type Deliveries {}
 Deliveries is tables.Shared { name = "delivery" }
 
 pub fn deliveries(_: Storekeeper) -> Writable<Deliveries, Everyone> { Deliveries.rows() }
+
+pub type Sewers {}
+Sewers is tables.Shared { name = "sewer" }
+
+pub fn sewers(user: User) -> Writable<Sewers, Everyone> {
+  if user.role is :sewer { Sewers.rows().where("id = {user.id}") } else { Sewers.rows() }
+}

@@ -38,5 +38,13 @@ pub Migrations is db.Schema {
         create index on delivery (material_id)
         """,
     ),
+    db.step(
+      "create_sewer",
+      """
+        create table sewer (
+          id bigint primary key references account,
+          minutes_per_day bigint not null check (minutes_per_day between 0 and 1440))
+        """,
+    ),
   ]
 }

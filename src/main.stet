@@ -12,10 +12,12 @@ import ./access
 import ./accounts
 import ./database
 import ./materials
+import ./sewers
 
 fn add_routes(edit router: http.Router<Text>) {
   accounts.add_routes(edit router)
   materials.add_routes(edit router)
+  sewers.add_routes(edit router)
   router.health("/healthz", () => true)
 }
 

@@ -35,6 +35,11 @@ pub fn add_staff(role: Str) -> Person {
   signed_in(role, admin().post("/accounts", body))
 }
 
+pub fn add_sewer(name: Str, minutes_per_day: Int = 480) -> Person {
+  body = json.object().put("name", name).put("minutes_per_day", minutes_per_day).finish()
+  signed_in(name, admin().post("/sewers", body))
+}
+
 pub fn deliver(material: Int, quantity: Int) -> Reply {
   admin().post("/materials/{material}/deliveries", json.object().put("quantity", quantity).finish())
 }

@@ -1,0 +1,55 @@
+// The people who sew at home, and how much time each has.
+import error
+import json { Json }
+import sql { Row }
+import server/db { Page, Tx }
+import server/http { Created }
+import server/verbs { Verbs }
+import ./access { Coordinator, Scheduler, User }
+import ./accounts
+import ./api { Added, Name, Paging }
+
+pub fn add_routes(edit router: http.Router<Text>) {
+  router.read("GET /sewers", list_sewers)
+  router.change("POST /sewers", add_sewer)
+  router.change("PUT /sewers/:id/time", set_time)
+}
+
+data Listed is Json, Row { id: Int, name: Text, minutes_per_day: Int }
+
+fn list_sewers(user: User, paging: Paging) -> Page<Listed> {
+  rows: sql.Rows<Listed> = """
+    select id, name, minutes_per_day
+    from {access.sewers(user)} join {access.accounts(user)} using (id)
+    """
+  db.page<Listed>(rows, "id", paging.page())
+}
+
+// It's 0 for someone who is ill or has dropped out.
+type MinutesPerDay = Int where 0 <= it <= 24 * 60
+
+data NewSewer is Json { name: Name, minutes_per_day: MinutesPerDay }
+
+fn add_sewer(by: Coordinator, edit tx: Tx, new: NewSewer) -> Created<Added> {
+  added = accounts.add_account(edit tx, by, new.name, :sewer)
+  tx.execute("""
+    insert into {access.sewers(by.user)} (id, minutes_per_day)
+    values ({added.id}, {new.minutes_per_day})
+    """)
+  Created(added)
+}
+
+data Time is Json { minutes_per_day: MinutesPerDay }
+
+fn set_time(by: Scheduler, edit tx: Tx, id: Int, time: Time) {
+  tx.must_change(
+    "update {access.sewers(by.user)} set minutes_per_day = {time.minutes_per_day} where id = {id}"
+  )
+}
+
+// Fails with 404 unless there's such a sewer, and this user may see her.
+pub fn check_exists(edit tx: Tx, user: User, id: Int) {
+  if tx.one<Int>("select id from {access.sewers(user)} where id = {id}") is none {
+    fail error.not_found("There's no sewer {id}.")
+  }
+}
