@@ -119,3 +119,24 @@ Sewers is tables.Shared { name = "sewer" }
 pub fn sewers(user: User) -> Writable<Sewers, Everyone> {
   if user.role is :sewer { Sewers.rows().where("id = {user.id}") } else { Sewers.rows() }
 }
+
+pub type Holdings {}
+
+Holdings is tables.Shared {
+  name = "holding"
+  fixed = ["sewer_id", "material_id"]
+}
+
+pub fn holdings(user: User) -> Writable<Holdings, Everyone> { own_if_sewer(user, Holdings.rows()) }
+
+pub type Entries {}
+Entries is tables.Shared { name = "entry" }
+
+pub fn entries(user: User) -> Writable<Entries, Everyone> { own_if_sewer(user, Entries.rows()) }
+
+fn own_if_sewer<T: sql.Named>(
+  user: User,
+  take rows: Writable<T, Everyone>,
+) -> Writable<T, Everyone> {
+  if user.role is :sewer { rows.where("sewer_id = {user.id}") } else { rows }
+}

@@ -15,3 +15,8 @@ pub type Paging = owned.Wanted<500>
 pub data Added { id: Int }
 pub Added is Json
 pub Added is Row
+
+pub data Items<T> { items: List<T> }
+pub Items<T: Json> is Json
+
+pub fn are_distinct(ids: [Int]) -> Bool { Set.of(ids).size == ids.size }

@@ -1,5 +1,6 @@
 // The tables, and the rules that the database keeps whichever route or program writes to them.
 import server/db
+import server/db_rules
 import server/idempotency_sql
 
 pub type Migrations {}
@@ -44,6 +45,59 @@ pub Migrations is db.Schema {
         create table sewer (
           id bigint primary key references account,
           minutes_per_day bigint not null check (minutes_per_day between 0 and 1440))
+        """,
+    ),
+    db.step(
+      "create_holding",
+      """
+        create table holding (
+          sewer_id bigint not null references sewer,
+          material_id bigint not null references material,
+          issued bigint not null,
+          used bigint not null,
+          returned bigint not null,
+          waste bigint not null,
+          held bigint not null,
+          missing bigint not null,
+          allowance bigint not null,
+          primary key (sewer_id, material_id),
+          constraint not_negative check (least(used, returned, waste, held, missing) >= 0),
+          constraint adds_up check (issued = used + returned + waste + held + missing),
+          constraint waste_first check (waste = least(allowance, waste + missing)));
+        create index on holding (material_id);
+        create table entry (
+          id bigserial primary key,
+          sewer_id bigint not null,
+          material_id bigint not null,
+          kind text not null check (kind in ('issued', 'returned', 'used', 'counted')),
+          quantity bigint not null check (quantity >= 0),
+          allowed bigint not null check (allowed >= 0),
+          recorded_by bigint not null references account,
+          recorded_at timestamptz not null default now(),
+          foreign key (sewer_id, material_id) references holding);
+        create index on entry (sewer_id, material_id)
+        """,
+    ),
+    db_rules.always(
+      "holding_matches_entries",
+      "holding",
+      """
+        (issued, used, returned, allowance) = (
+          select
+            coalesce(sum(quantity) filter (where kind = 'issued'), 0),
+            coalesce(sum(quantity) filter (where kind = 'used'), 0),
+            coalesce(sum(quantity) filter (where kind = 'returned'), 0),
+            coalesce(sum(allowed), 0)
+          from entry where sewer_id = holding.sewer_id and material_id = holding.material_id)
+        """,
+    ),
+    db_rules.always(
+      "store_adds_up",
+      "material",
+      """
+        in_store
+          = (select coalesce(sum(quantity), 0) from delivery where material_id = material.id)
+          - (select coalesce(sum(issued - returned), 0) from holding where material_id = material.id)
         """,
     ),
   ]

@@ -11,6 +11,7 @@ import server/http
 import ./access
 import ./accounts
 import ./database
+import ./holdings
 import ./materials
 import ./sewers
 
@@ -18,6 +19,7 @@ fn add_routes(edit router: http.Router<Text>) {
   accounts.add_routes(edit router)
   materials.add_routes(edit router)
   sewers.add_routes(edit router)
+  holdings.add_routes(edit router)
   router.health("/healthz", () => true)
 }
 

@@ -2,6 +2,7 @@
 // and clock. The clock starts on Monday 2027-03-01, at 06:00 in Rio.
 import json
 import keys { FakeKeys }
+import sql
 import server/db { Schema }
 import server/scenarios { Reply, TestClient, as_user }
 import server/test_db
@@ -54,4 +55,31 @@ pub fn add_material(name: Str, in_store: Int) -> Int {
 // A scene's materials are numbered from 1.
 pub fn in_store(material: Int) -> Int {
   admin().get("/materials").int_at("items.{material - 1}.in_store")
+}
+
+pub fn slip(lines: [(Int, Int)]) -> Text {
+  items = lines.map(((material, quantity)) => {
+    json.object().put("material_id", material).put("quantity", quantity).finish()
+  })
+
+  "\{\"materials\":[{items.join(",")}]}"
+}
+
+pub fn issue(sewer: Person, lines: [(Int, Int)]) -> Reply {
+  admin().post("/sewers/{sewer.id}/issues", slip(lines))
+}
+
+// Reads one column, such as "held", for each material that the sewer has had.
+pub fn balances(sewer: Person, column: Str) -> List<Int> {
+  reply = sewer.client.get("/sewers/{sewer.id}/materials")
+  List.filled_by(reply.int_at("items.size"), at => reply.int_at("items.{at}.{column}"))
+}
+
+// Sends a statement as another program might. Returns false if the database rejects it.
+pub fn database_takes(statement: sql.Statement) -> Bool {
+  with db.Pool = db.new_pool(), db.Db = test_db.of_scene() {
+    db.transaction(tx => tx.execute(statement)) catch _ { return false }
+  }
+
+  true
 }

@@ -1,0 +1,134 @@
+// Materials that go out to sewers and come back. Every change to a holding goes through `record`.
+import error
+import format { Flat }
+import json { Json }
+import sql { Row }
+import server/db { Page, Tx }
+import server/http { Created }
+import server/verbs { Verbs }
+import ./access { Storekeeper, User }
+import ./api { Items, Paging, max_quantity }
+import ./ledger { Amount, Event, Holding, MoreThanIssued }
+import ./materials
+import ./sewers
+
+pub fn add_routes(edit router: http.Router<Text>) {
+  router.change("POST /sewers/:id/issues", issue)
+  router.change("POST /sewers/:id/returns", take_back)
+  router.change("POST /sewers/:id/counts", count)
+  router.query("GET /sewers/:id/materials", list_holdings)
+  router.query("GET /sewers/:id/entries", list_entries)
+}
+
+type Quantity = Int where 0 <= it <= max_quantity
+data Line is Json { material_id: Int, quantity: Quantity }
+
+type Lines = List<Line>
+  where not it.is_empty() and api.are_distinct(it.map(l => l.material_id)),
+    "must list one or more materials, each once"
+
+data Slip is Json { materials: Lines }
+data Balance is Json { material_id: Int, holding: Flat<Holding> }
+
+fn issue(by: Storekeeper, edit tx: Tx, id: Int, slip: Slip) -> Created<Items<Balance>> {
+  record_slip(edit tx, by, id, slip, quantity => :issue(quantity))
+}
+
+fn take_back(by: Storekeeper, edit tx: Tx, id: Int, slip: Slip) -> Created<Items<Balance>> {
+  record_slip(edit tx, by, id, slip, quantity => :give_back(quantity))
+}
+
+fn count(by: Storekeeper, edit tx: Tx, id: Int, slip: Slip) -> Created<Items<Balance>> {
+  record_slip(edit tx, by, id, slip, quantity => :count(quantity))
+}
+
+fn record_slip(
+  edit tx: Tx,
+  by: Storekeeper,
+  sewer_id: Int,
+  slip: Slip,
+  event_of: fn(Amount) -> Event,
+) -> Created<Items<Balance>> {
+  sewers.check_exists(edit tx, by.user, sewer_id)
+  var items = List<Balance>()
+  for line in slip.materials {
+    holding = record(edit tx, by.user, sewer_id, line.material_id, event_of(line.quantity))
+    items.push(Balance { material_id: line.material_id, holding: Flat(holding) })
+  }
+
+  Created(Items { items })
+}
+
+type Kind = issued | returned | used | counted
+Kind is Json
+Kind is Row
+
+data Stored is Row { sewer_id: Int, material_id: Int, holding: Holding }
+
+// Applies an event to the sewer's holding and to the store, and writes it in the journal.
+pub fn record(edit tx: Tx, user: User, sewer_id: Int, material_id: Int, event: Event) -> Holding {
+  (kind, quantity, allowed, to_store) = match event {
+    :issue(n) => (Kind.issued, n, 0, -n)
+    :give_back(n) => (Kind.returned, n, 0, n)
+    :sew(used, allowed) => (Kind.used, used, allowed, 0)
+    :count(n) => (Kind.counted, n, 0, 0)
+  }
+
+  _ = materials.change_stock(edit tx, user, material_id, to_store)
+  before = tx.one<Holding>("""
+    select * from {access.holdings(user)} where sewer_id = {sewer_id} and material_id = {material_id}
+    """)
+    else Holding()
+
+  after = before.after(event) catch MoreThanIssued(e) {
+    fail error.conflict(
+      "Sewer {sewer_id} can have at most {e.most} of material {material_id}.",
+      code: "more_than_issued",
+    )
+  }
+
+  save(edit tx, user, sewer_id, material_id, after)
+  tx.execute("""
+    insert into {access.entries(user)} (sewer_id, material_id, kind, quantity, allowed, recorded_by)
+    values ({sewer_id}, {material_id}, {kind}, {quantity}, {allowed}, {user.id})
+    """)
+  after
+}
+
+fn save(edit tx: Tx, user: User, sewer_id: Int, material_id: Int, holding: Holding) {
+  tx.execute("""
+    insert into {access.holdings(user)}
+      (sewer_id, material_id, issued, used, returned, waste, held, missing, allowance)
+    values ({sewer_id}, {material_id}, {holding.issued}, {holding.used}, {holding.returned},
+      {holding.waste}, {holding.held}, {holding.missing}, {holding.allowance})
+    on conflict (sewer_id, material_id) do update set
+      issued = excluded.issued, used = excluded.used, returned = excluded.returned,
+      waste = excluded.waste, held = excluded.held, missing = excluded.missing,
+      allowance = excluded.allowance
+    """)
+}
+
+fn list_holdings(user: User, edit tx: Tx, id: Int) -> Items<Balance> {
+  sewers.check_exists(edit tx, user, id)
+  rows = tx.all<Stored>(
+    "select * from {access.holdings(user)} where sewer_id = {id} order by material_id"
+  )
+  Items {
+    items: rows.map(row => Balance { material_id: row.material_id, holding: Flat(row.holding) }),
+  }
+}
+
+data Entry is Json, Row {
+  id: Int,
+  material_id: Int,
+  kind: Kind,
+  quantity: Int,
+  allowed: Int,
+  recorded_by: Int,
+  recorded_at: Moment,
+}
+
+fn list_entries(user: User, edit tx: Tx, id: Int, paging: Paging) -> Page<Entry> {
+  sewers.check_exists(edit tx, user, id)
+  tx.page<Entry>(access.entries(user).where("sewer_id = {id}"), "id", paging.page())
+}
