@@ -134,6 +134,24 @@ Entries is tables.Shared { name = "entry" }
 
 pub fn entries(user: User) -> Writable<Entries, Everyone> { own_if_sewer(user, Entries.rows()) }
 
+pub type Designs {}
+
+Designs is tables.Shared {
+  name = "design"
+  fixed = ["pay", "minutes", "repair_minutes"]
+}
+
+pub fn designs(_: User) -> Writable<Designs, Everyone> { Designs.rows() }
+
+pub type Needs {}
+
+Needs is tables.Shared {
+  name = "need"
+  fixed = ["design_id", "material_id", "quantity", "waste"]
+}
+
+pub fn needs(_: User) -> Writable<Needs, Everyone> { Needs.rows() }
+
 fn own_if_sewer<T: sql.Named>(
   user: User,
   take rows: Writable<T, Everyone>,

@@ -9,6 +9,8 @@ pub type Name = Text
 // In a material's own unit, such as centimeters or single sequins.
 pub const max_quantity = 1_000_000_000
 
+pub type Reais = Decimal(2)
+
 // Reads a list's `after` and `limit` from the query string.
 pub type Paging = owned.Wanted<500>
 

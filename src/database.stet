@@ -100,5 +100,22 @@ pub Migrations is db.Schema {
           - (select coalesce(sum(issued - returned), 0) from holding where material_id = material.id)
         """,
     ),
+    db.step(
+      "create_design",
+      """
+        create table design (
+          id bigserial primary key,
+          name text not null unique,
+          pay numeric(9, 2) not null check (pay >= 0),
+          minutes bigint not null check (minutes > 0),
+          repair_minutes bigint not null check (repair_minutes > 0));
+        create table need (
+          design_id bigint not null references design,
+          material_id bigint not null references material,
+          quantity bigint not null check (quantity > 0),
+          waste bigint not null check (waste >= 0),
+          primary key (design_id, material_id))
+        """,
+    ),
   ]
 }

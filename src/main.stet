@@ -11,6 +11,7 @@ import server/http
 import ./access
 import ./accounts
 import ./database
+import ./designs
 import ./holdings
 import ./materials
 import ./sewers
@@ -20,6 +21,7 @@ fn add_routes(edit router: http.Router<Text>) {
   materials.add_routes(edit router)
   sewers.add_routes(edit router)
   holdings.add_routes(edit router)
+  designs.add_routes(edit router)
   router.health("/healthz", () => true)
 }
 

@@ -75,6 +75,22 @@ pub fn balances(sewer: Person, column: Str) -> List<Int> {
   List.filled_by(reply.int_at("items.size"), at => reply.int_at("items.{at}.{column}"))
 }
 
+// Each need is a material, how much of it is in a piece, and its normal waste. A piece pays R$12.50
+// and takes an hour, and a repair takes 20 minutes.
+pub fn post_design(name: Str, needs: [(Int, Int, Int)]) -> Reply {
+  lines = needs.map(((material, quantity, waste)) => {
+    json.object()
+      .put("material_id", material)
+      .put("quantity", quantity)
+      .put("waste", waste)
+      .finish()
+  })
+
+  terms = `"pay":12.50,"minutes":60,"repair_minutes":20`
+  admin()
+    .post("/designs", "\{\"name\":{json.quote(name)},{terms},\"materials\":[{lines.join(",")}]}")
+}
+
 // Sends a statement as another program might. Returns false if the database rejects it.
 pub fn database_takes(statement: sql.Statement) -> Bool {
   with db.Pool = db.new_pool(), db.Db = test_db.of_scene() {

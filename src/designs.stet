@@ -1,0 +1,72 @@
+// The kinds of piece that are made: what each takes, and what it pays. A design never changes, so
+// work that's out is always measured and paid as it was agreed.
+import error
+import format
+import json { Json }
+import sql { Row }
+import server/db { Page, Tx }
+import server/http { Created }
+import server/verbs { Verbs }
+import ./access { Coordinator, User }
+import ./api { Added, Name, Paging, Reais, max_quantity }
+import ./materials
+
+pub fn add_routes(edit router: http.Router<Text>) {
+  router.read("GET /designs", list_designs)
+  router.query("GET /designs/:id", show_design)
+  router.change("POST /designs", add_design)
+}
+
+type Minutes = Int where 1 <= it <= 1_000_000
+type Pay = Reais where 0 <= it <= 1_000_000
+type InPiece = Int where 1 <= it <= max_quantity
+type Waste = Int where 0 <= it <= max_quantity
+
+// `quantity` ends up in each piece, and it's normal to lose `waste` more in making it.
+data Line is Json, Row { material_id: Int, quantity: InPiece, waste: Waste }
+
+type Lines = List<Line>
+  where not it.is_empty() and api.are_distinct(it.map(l => l.material_id)),
+    "must list one or more materials, each once"
+
+data NewDesign is Json {
+  name: Name,
+  pay: Pay,
+  minutes: Minutes,
+  repair_minutes: Minutes,
+  materials: Lines,
+}
+
+fn add_design(by: Coordinator, edit tx: Tx, new: NewDesign) -> Created<Added> {
+  added = tx.execute_one<Added>("""
+    insert into {access.designs(by.user)} (name, pay, minutes, repair_minutes)
+    values ({new.name}, {new.pay}, {new.minutes}, {new.repair_minutes})
+    on conflict (name) do nothing returning id
+    """)
+    else fail error.conflict("Another design has that name.", code: "name_taken")
+
+  for line in new.materials {
+    _ = materials.in_store(edit tx, by.user, line.material_id)  // It's 404 if there's none.
+    tx.execute("""
+      insert into {access.needs(by.user)} (design_id, material_id, quantity, waste)
+      values ({added.id}, {line.material_id}, {line.quantity}, {line.waste})
+      """)
+  }
+
+  Created(added)
+}
+
+data Listed is Json, Row { id: Int, name: Text, pay: Reais, minutes: Int, repair_minutes: Int }
+
+fn list_designs(user: User, paging: Paging) -> Page<Listed> {
+  db.page<Listed>(access.designs(user), "id", paging.page())
+}
+
+data Detail is Json { design: format.Flat<Listed>, materials: List<Line> }
+
+fn show_design(user: User, edit tx: Tx, id: Int) -> Detail {
+  design = error.found(tx.find<Listed>(access.designs(user), id))
+  lines =
+    tx.all<Line>("select * from {access.needs(user)} where design_id = {id} order by material_id")
+  Detail { design: format.Flat(design), materials: lines }
+}
