@@ -76,6 +76,16 @@ pub Storekeeper is verbs.Caller<Text> {
   }
 }
 
+// Takes finished pieces in at the workshop's door.
+pub check Receiver { pub readonly user: User }
+
+pub Receiver is verbs.Caller<Text> {
+  checks = refused_roles([:checker, :storekeeper, :coordinator])
+  fn admit(take by: SignedIn<Text>, _given: (), edit _tx: NoDatabase) -> Receiver {
+    Receiver { user: user_among([:checker, :storekeeper, :coordinator], by) }
+  }
+}
+
 // Says how much time a sewer has. A sewer reaches only her own row.
 pub check Scheduler { pub readonly user: User }
 
@@ -151,6 +161,15 @@ Needs is tables.Shared {
 }
 
 pub fn needs(_: User) -> Writable<Needs, Everyone> { Needs.rows() }
+
+pub type Pieces {}
+
+Pieces is tables.Shared {
+  name = "piece"
+  fixed = ["design_id"]
+}
+
+pub fn pieces(user: User) -> Writable<Pieces, Everyone> { own_if_sewer(user, Pieces.rows()) }
 
 fn own_if_sewer<T: sql.Named>(
   user: User,

@@ -117,5 +117,17 @@ pub Migrations is db.Schema {
           primary key (design_id, material_id))
         """,
     ),
+    db.step(
+      "create_piece",
+      """
+        create table piece (
+          id bigserial primary key,
+          design_id bigint not null references design,
+          sewer_id bigint not null references sewer,
+          state text not null default 'to_sew' check (state in (
+            'to_sew', 'handed_in', 'in_repair', 'accepted', 'paid', 'scrapped', 'cancelled')));
+        create index on piece (sewer_id, state, design_id)
+        """,
+    ),
   ]
 }

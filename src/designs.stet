@@ -70,3 +70,9 @@ fn show_design(user: User, edit tx: Tx, id: Int) -> Detail {
     tx.all<Line>("select * from {access.needs(user)} where design_id = {id} order by material_id")
   Detail { design: format.Flat(design), materials: lines }
 }
+
+pub fn check_exists(edit tx: Tx, user: User, id: Int) {
+  if tx.one<Int>("select id from {access.designs(user)} where id = {id}") is none {
+    fail error.not_found("There's no design {id}.")
+  }
+}

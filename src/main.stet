@@ -14,6 +14,7 @@ import ./database
 import ./designs
 import ./holdings
 import ./materials
+import ./pieces
 import ./sewers
 
 fn add_routes(edit router: http.Router<Text>) {
@@ -22,6 +23,7 @@ fn add_routes(edit router: http.Router<Text>) {
   sewers.add_routes(edit router)
   holdings.add_routes(edit router)
   designs.add_routes(edit router)
+  pieces.add_routes(edit router)
   router.health("/healthz", () => true)
 }
 

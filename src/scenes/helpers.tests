@@ -91,6 +91,30 @@ pub fn post_design(name: Str, needs: [(Int, Int, Int)]) -> Reply {
     .post("/designs", "\{\"name\":{json.quote(name)},{terms},\"materials\":[{lines.join(",")}]}")
 }
 
+pub fn add_design(name: Str, needs: [(Int, Int, Int)]) -> Int {
+  post_design(name, needs).int_at("id")
+}
+
+pub fn ints_at(reply: Reply, path: Str) -> List<Int> { json.decode<List<Int>>(reply.json_at(path)) }
+
+// Returns the pieces' numbers.
+pub fn assign(sewer: Person, design: Int, pieces: Int) -> List<Int> {
+  body = json.object().put("design_id", design).put("pieces", pieces).finish()
+  ints_at(admin().post("/sewers/{sewer.id}/assignments", body), "piece_ids")
+}
+
+pub fn batch(pieces: [Int]) -> Text { json.object().put("piece_ids", copy pieces).finish() }
+
+pub fn hand_in(sewer: Person, pieces: [Int]) -> Reply {
+  admin().post("/sewers/{sewer.id}/hand-ins", batch(pieces))
+}
+
+// The states of the pieces that the sewer sees, in order of their numbers.
+pub fn states(sewer: Person) -> Text {
+  reply = sewer.client.get("/pieces")
+  List.filled_by(reply.int_at("items.size"), at => reply.text_at("items.{at}.state")).join(" ")
+}
+
 // Sends a statement as another program might. Returns false if the database rejects it.
 pub fn database_takes(statement: sql.Statement) -> Bool {
   with db.Pool = db.new_pool(), db.Db = test_db.of_scene() {

@@ -1,0 +1,125 @@
+// Numbered pieces, from when they're given to a sewer until she hands them in.
+import error
+import json { Json }
+import sql { Row }
+import server/db { Page, Tx }
+import server/http { Created }
+import server/verbs { Verbs }
+import ./access { Coordinator, Receiver, User }
+import ./api { Paging }
+import ./designs
+import ./holdings
+import ./ledger
+import ./progress { State, Step }
+import ./sewers
+
+pub fn add_routes(edit router: http.Router<Text>) {
+  router.read("GET /pieces", list_pieces)
+  router.change("POST /sewers/:id/assignments", assign)
+  router.change("POST /sewers/:id/cancellations", cancel)
+  router.change("POST /sewers/:id/hand-ins", hand_in)
+}
+
+pub data Piece { id: Int, design_id: Int, sewer_id: Int, state: State }
+pub Piece is Json
+pub Piece is Row
+
+data Filter is http.Query { sewer_id: Int? = none, design_id: Int? = none, state: State? = none }
+
+fn list_pieces(user: User, filter: Filter, paging: Paging) -> Page<Piece> {
+  var rows = access.pieces(user)
+  if filter.sewer_id is some(id) { rows = rows.where("sewer_id = {id}") }
+  if filter.design_id is some(id) { rows = rows.where("design_id = {id}") }
+  if filter.state is some(state) { rows = rows.where("state = {state}") }
+  db.page<Piece>(rows, "id", paging.page())
+}
+
+const max_batch = 1000
+
+type BatchSize = Int where 1 <= it <= max_batch
+
+pub type PieceIds = List<Int>
+  where 1 <= it.size <= max_batch and api.are_distinct(it), "must list 1 to 1000 pieces, each once"
+
+data Assignment is Json { design_id: Int, pieces: BatchSize }
+data Batch is Json { piece_ids: PieceIds }
+data Assigned is Json { piece_ids: List<Int> }
+
+fn assign(by: Coordinator, edit tx: Tx, id: Int, new: Assignment) -> Created<Assigned> {
+  sewers.check_exists(edit tx, by.user, id)
+  designs.check_exists(edit tx, by.user, new.design_id)
+  orders = List.filled(new.pieces, NewPiece { design_id: new.design_id, sewer_id: id })
+  Created(Assigned { piece_ids: add(edit tx, by.user, orders) })
+}
+
+pub data NewPiece { design_id: Int, sewer_id: Int }
+
+// Returns the pieces' numbers.
+pub fn add(edit tx: Tx, user: User, new: [NewPiece]) -> List<Int> {
+  ids = tx.execute_all<Int>("""
+    insert into {access.pieces(user)} (design_id, sewer_id)
+    select * from unnest(
+      {new.map(piece => piece.design_id)}::bigint[], {new.map(piece => piece.sewer_id)}::bigint[])
+    returning id
+    """)
+  ids.sorted()
+}
+
+fn cancel(by: Coordinator, edit tx: Tx, id: Int, batch: Batch) {
+  advance(edit tx, by.user, find_hers(edit tx, by.user, id, batch.piece_ids), :cancel)
+}
+
+// This names the sewer, so that she can't be credited with a piece that was moved to someone else,
+// nor they with hers.
+fn hand_in(by: Receiver, edit tx: Tx, id: Int, batch: Batch) {
+  pieces = find_hers(edit tx, by.user, id, batch.piece_ids)
+  advance(edit tx, by.user, pieces, :hand_in)
+
+  sewn = pieces.filter(piece => progress.uses_materials(piece.state, :hand_in))
+  usage = tx.all<Usage>("""
+    select material_id, sum(quantity)::bigint as used, sum(waste)::bigint as allowed
+    from {access.pieces(by.user)} join {access.needs(by.user)} using (design_id)
+    where piece.id = any({sewn.map(piece => piece.id)})
+    group by material_id order by material_id
+    """)
+  for line in usage {
+    _ = holdings.record(edit tx, by.user, id, line.material_id, :sew(line.used, line.allowed))
+  }
+}
+
+data Usage is Row { material_id: Int, used: ledger.Amount, allowed: ledger.Amount }
+
+// Fails with 404 unless there's a piece for each id.
+pub fn find_all(edit tx: Tx, user: User, ids: [Int]) -> List<Piece> {
+  pieces = tx.all<Piece>("select * from {access.pieces(user)} where id = any({ids}) order by id")
+  found = Set.of(pieces.map(piece => piece.id))
+  if ids.first_where(id => not found.has(id)) is some(id) {
+    fail error.not_found("There's no piece {id}.")
+  }
+
+  pieces
+}
+
+fn find_hers(edit tx: Tx, user: User, sewer_id: Int, ids: [Int]) -> List<Piece> {
+  sewers.check_exists(edit tx, user, sewer_id)
+  pieces = find_all(edit tx, user, ids)
+  if pieces.first_where(piece => piece.sewer_id != sewer_id) is some(other) {
+    fail error.conflict("Piece {other.id} is with sewer {other.sewer_id}.", code: "other_sewer")
+  }
+
+  pieces
+}
+
+// Has all of these pieces take a step, or fails with 409. Nothing else changes a piece's state.
+pub fn advance(edit tx: Tx, user: User, pieces: [Piece], step: Step) {
+  var by_next = Map<State, List<Int>>()
+  for piece in pieces {
+    state = progress.next(piece.state, step)
+      else fail error.conflict("Piece {piece.id} is {piece.state}.", code: "wrong_state")
+    by_next.get_or_insert(state, []).push(piece.id)
+  }
+
+  for state, ids in by_next {
+    tx.must_change("update {access.pieces(user)} set state = {state} where id = any({ids})")
+  }
+}
