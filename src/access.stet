@@ -76,6 +76,15 @@ pub Storekeeper is verbs.Caller<Text> {
   }
 }
 
+pub check Checker { pub readonly user: User }
+
+pub Checker is verbs.Caller<Text> {
+  checks = refused_roles([:checker, :coordinator])
+  fn admit(take by: SignedIn<Text>, _given: (), edit _tx: NoDatabase) -> Checker {
+    Checker { user: user_among([:checker, :coordinator], by) }
+  }
+}
+
 // Takes finished pieces in at the workshop's door.
 pub check Receiver { pub readonly user: User }
 
@@ -170,6 +179,14 @@ Pieces is tables.Shared {
 }
 
 pub fn pieces(user: User) -> Writable<Pieces, Everyone> { own_if_sewer(user, Pieces.rows()) }
+
+pub type Checks {}
+Checks is tables.Shared { name = "piece_check" }
+
+pub fn checks(user: User) -> Writable<Checks, Everyone> {
+  if user.role is not :sewer { return Checks.rows() }
+  Checks.rows().where("piece_id in (select piece.id from {pieces(user)})")
+}
 
 fn own_if_sewer<T: sql.Named>(
   user: User,

@@ -129,5 +129,19 @@ pub Migrations is db.Schema {
         create index on piece (sewer_id, state, design_id)
         """,
     ),
+    db.step(
+      "create_piece_check",
+      """
+        create table piece_check (
+          id bigserial primary key,
+          piece_id bigint not null references piece,
+          verdict text not null check (verdict in ('accept', 'repair', 'scrap')),
+          note text not null,
+          recorded_by bigint not null references account,
+          recorded_at timestamptz not null default now());
+        create index on piece_check (piece_id);
+        create unique index one_final_verdict on piece_check (piece_id) where verdict <> 'repair'
+        """,
+    ),
   ]
 }

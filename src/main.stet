@@ -10,6 +10,7 @@ import server/db { Db, Tx }
 import server/http
 import ./access
 import ./accounts
+import ./checks
 import ./database
 import ./designs
 import ./holdings
@@ -24,6 +25,7 @@ fn add_routes(edit router: http.Router<Text>) {
   holdings.add_routes(edit router)
   designs.add_routes(edit router)
   pieces.add_routes(edit router)
+  checks.add_routes(edit router)
   router.health("/healthz", () => true)
 }
 

@@ -109,6 +109,11 @@ pub fn hand_in(sewer: Person, pieces: [Int]) -> Reply {
   admin().post("/sewers/{sewer.id}/hand-ins", batch(pieces))
 }
 
+pub fn judge(pieces: [Int], verdict: Str) -> Reply {
+  admin()
+    .post("/checks", json.object().put("piece_ids", copy pieces).put("verdict", verdict).finish())
+}
+
 // The states of the pieces that the sewer sees, in order of their numbers.
 pub fn states(sewer: Person) -> Text {
   reply = sewer.client.get("/pieces")
