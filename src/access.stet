@@ -95,13 +95,13 @@ pub Receiver is verbs.Caller<Text> {
   }
 }
 
-// Says how much time a sewer has. A sewer reaches only her own row.
-pub check Scheduler { pub readonly user: User }
+// Deals with a sewer's time and pay. A sewer reaches only her own rows.
+pub check SewerOrCoordinator { pub readonly user: User }
 
-pub Scheduler is verbs.Caller<Text> {
+pub SewerOrCoordinator is verbs.Caller<Text> {
   checks = refused_roles([:sewer, :coordinator])
-  fn admit(take by: SignedIn<Text>, _given: (), edit _tx: NoDatabase) -> Scheduler {
-    Scheduler { user: user_among([:sewer, :coordinator], by) }
+  fn admit(take by: SignedIn<Text>, _given: (), edit _tx: NoDatabase) -> SewerOrCoordinator {
+    SewerOrCoordinator { user: user_among([:sewer, :coordinator], by) }
   }
 }
 
@@ -187,6 +187,16 @@ pub fn checks(user: User) -> Writable<Checks, Everyone> {
   if user.role is not :sewer { return Checks.rows() }
   Checks.rows().where("piece_id in (select piece.id from {pieces(user)})")
 }
+
+pub type Payments {}
+Payments is tables.Shared { name = "payment" }
+
+pub fn payments(user: User) -> Writable<Payments, Everyone> { own_if_sewer(user, Payments.rows()) }
+
+pub type PaidPieces {}
+PaidPieces is tables.Shared { name = "paid_piece" }
+
+pub fn paid_pieces(_: Coordinator) -> Writable<PaidPieces, Everyone> { PaidPieces.rows() }
 
 fn own_if_sewer<T: sql.Named>(
   user: User,

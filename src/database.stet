@@ -143,5 +143,44 @@ pub Migrations is db.Schema {
         create unique index one_final_verdict on piece_check (piece_id) where verdict <> 'repair'
         """,
     ),
+    db.step(
+      "create_payment",
+      """
+        create table payment (
+          id bigserial primary key,
+          sewer_id bigint not null references sewer,
+          amount numeric(18, 2) not null,
+          pieces bigint not null check (pieces > 0),
+          recorded_by bigint not null references account,
+          recorded_at timestamptz not null default now());
+        create index on payment (sewer_id, id);
+        create table paid_piece (
+          piece_id bigint primary key references piece,
+          payment_id bigint not null references payment);
+        create index on paid_piece (payment_id)
+        """,
+    ),
+    db_rules.on_update(
+      "paid_only_once_accepted",
+      "piece",
+      "old.state <> 'paid' and (new.state = 'paid') = (old.state = 'accepted')",
+    ),
+    db_rules.always(
+      "paid_piece_has_payment",
+      "piece",
+      "(state = 'paid') = exists (select 1 from paid_piece where piece_id = piece.id)",
+    ),
+    db_rules.always(
+      "payment_matches_pieces",
+      "payment",
+      """
+        (amount, pieces) = (
+          select sum(design.pay), count(*)
+          from paid_piece
+            join piece on piece.id = paid_piece.piece_id
+            join design on design.id = piece.design_id
+          where paid_piece.payment_id = payment.id and piece.sewer_id = payment.sewer_id)
+        """,
+    ),
   ]
 }

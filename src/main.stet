@@ -15,6 +15,7 @@ import ./database
 import ./designs
 import ./holdings
 import ./materials
+import ./payments
 import ./pieces
 import ./sewers
 
@@ -26,6 +27,7 @@ fn add_routes(edit router: http.Router<Text>) {
   designs.add_routes(edit router)
   pieces.add_routes(edit router)
   checks.add_routes(edit router)
+  payments.add_routes(edit router)
   router.health("/healthz", () => true)
 }
 

@@ -5,7 +5,7 @@ import sql { Row }
 import server/db { Page, Tx }
 import server/http { Created }
 import server/verbs { Verbs }
-import ./access { Coordinator, Scheduler, User }
+import ./access { Coordinator, SewerOrCoordinator, User }
 import ./accounts
 import ./api { Added, Name, Paging }
 
@@ -41,7 +41,7 @@ fn add_sewer(by: Coordinator, edit tx: Tx, new: NewSewer) -> Created<Added> {
 
 data Time is Json { minutes_per_day: MinutesPerDay }
 
-fn set_time(by: Scheduler, edit tx: Tx, id: Int, time: Time) {
+fn set_time(by: SewerOrCoordinator, edit tx: Tx, id: Int, time: Time) {
   tx.must_change(
     "update {access.sewers(by.user)} set minutes_per_day = {time.minutes_per_day} where id = {id}"
   )

@@ -1,0 +1,93 @@
+import keys { KeyChecks }
+import tasks
+import server/scenarios { Reply }
+import server/test_db
+import ./helpers {
+  Person, add_design, add_material, add_sewer, add_staff, admin, assign, database_takes, hand_in,
+  issue, judge, states, with_server,
+}
+
+with scenarios
+with Keys, KeyChecks = helpers.test_keys()
+
+// Ana has handed in pieces 1 to 4, and the first two are accepted.
+fn ana_with_hats() -> Person {
+  (ana, satin) = (add_sewer("Ana"), add_material("satin", 1000))
+  hats = assign(ana, add_design("hat", [(satin, 100, 10)]), 4)
+  _ = issue(ana, [(satin, 440)])
+  _ = hand_in(ana, hats)
+  _ = judge([1, 2], "accept")
+  ana
+}
+
+fn pay(sewer: Person) -> Reply { admin().post("/sewers/{sewer.id}/payments", "") }
+
+fn earnings(sewer: Person) -> Text { sewer.client.get("/sewers/{sewer.id}/earnings").body }
+
+test "each accepted piece is paid for once, even after two repairs" {
+  with_server(() => {
+    ana = ana_with_hats()
+    _ = judge([3], "repair")
+    _ = judge([4], "scrap")
+    expect earnings(ana) == `{"owed":25.00,"pieces_owed":2,"paid":0.00,"pieces_paid":0}`
+    expect pay(ana).json_at("amount") == "25.00"
+
+    _ = hand_in(ana, [3])
+    _ = judge([3], "repair")
+    _ = hand_in(ana, [3])
+    expect pay(ana).status() == 409
+    _ = judge([3], "accept")
+    expect pay(ana).json_at("amount") == "12.50"
+    expect pay(ana).status() == 409 and hand_in(ana, [3]).status() == 409
+
+    expect states(ana) == "paid paid paid scrapped to_sew"
+    expect earnings(ana) == `{"owed":0.00,"pieces_owed":0,"paid":37.50,"pieces_paid":3}`
+    expect ana.client.get("/sewers/{ana.id}/payments").int_at("items.size") == 2
+  })
+}
+
+test "only the sewer and the coordinator see her pay, and she can't pay herself" {
+  with_server(() => {
+    ana = ana_with_hats()
+    expect ana.client.post("/sewers/{ana.id}/payments", "").status() == 403
+    expect add_staff("checker").client.get("/sewers/{ana.id}/earnings").status() == 403
+    expect add_sewer("Bia").client.get("/sewers/{ana.id}/payments").status() == 404
+  })
+}
+
+test "three payments at once pay once" {
+  with_server(() => {
+    ana = ana_with_hats()
+    expect tasks.map_index(3, _ => pay(ana).status()).sorted() == [201, 409, 409]
+    expect test_db.rows("select amount from payment") == [[some("25.00")]]
+  })
+}
+
+test "a payment is made once, whatever fails while it's made" {
+  set_time_limit(5m)
+  with_server(() => {
+    ana = ana_with_hats()
+    _ = simulate(() => pay(ana))
+    _ = pay(ana)
+    expect test_db.rows("select amount from payment") == [[some("25.00")]]
+    expect states(ana) == "paid paid handed_in handed_in"
+  })
+}
+
+test "the database refuses a second payment, a wrong one and an unearned one" {
+  with_server(() => {
+    _ = pay(ana_with_hats())
+    expect not database_takes("insert into paid_piece values (1, 1)")
+    expect not database_takes("delete from paid_piece where piece_id = 1")
+    expect not database_takes("update payment set amount = 26")
+    expect not database_takes("""
+      with unpaid as (delete from paid_piece), undone as (delete from payment)
+      update piece set state = 'accepted' where state = 'paid'
+      """)
+    expect not database_takes("""
+      with listed as (insert into paid_piece values (3, 1)),
+        raised as (update payment set amount = 37.50, pieces = 3)
+      update piece set state = 'paid' where id = 3
+      """)
+  })
+}
