@@ -1,0 +1,123 @@
+// A sewer's unfinished work, set against her materials and her time.
+import ./ledger { Amount }
+
+// An amount of each material, by the material's id.
+pub data Stock { amounts: Map<Int, Amount> = Map() }
+
+pub fn Stock.of(self, material: Int) -> Amount { @amounts.get(material) else 0 }
+
+pub fn Stock.add(edit self, material: Int, change: Int) {
+  @amounts[material] = @of(material) + change
+}
+
+pub type Positive = Int where it > 0
+
+// `takes` is what one piece needs of each material, with its normal waste.
+pub data Design { id: Int, minutes: Positive, takes: Map<Int, Positive> }
+
+pub fn Design.takes_of(self, material: Int) -> Amount { @takes.get(material) else 0 }
+
+// Pieces of one design that are still to be sewn.
+pub data Job { design: Design, pieces: Amount }
+
+pub spec fn exact_need(jobs: [Job], material: Int) -> Int {
+  jobs.sum(job => job.pieces * (job.design.takes.get(material) else 0))
+}
+
+pub spec fn exact_minutes(jobs: [Job]) -> Int { jobs.sum(job => job.pieces * job.design.minutes) }
+
+pub fn need_of(jobs: [Job], material: Int) -> Amount {
+  claim result == exact_need(jobs, material)
+
+  jobs.sum(job => job.pieces * job.design.takes_of(material))
+}
+
+pub fn minutes_for(jobs: [Job]) -> Amount {
+  claim result == exact_minutes(jobs)
+
+  jobs.sum(job => job.pieces * job.design.minutes)
+}
+
+pub fn needs_of(jobs: [Job]) -> Stock {
+  var needs = Stock {}
+  for job in jobs {
+    for material, each_takes in job.design.takes { needs.add(material, job.pieces * each_takes) }
+  }
+
+  needs
+}
+
+// Returns the same jobs, each cut down to the whole pieces that this time and this stock allow.
+// Earlier jobs get the first call on both.
+pub fn feasible(jobs: [Job], minutes: Amount, stock: Stock) -> List<Job> {
+  claim result.size == jobs.size
+  claim every at in 0..jobs.size {
+    identical(result[at].design, jobs[at].design) and result[at].pieces <= jobs[at].pieces
+  }
+
+  claim exact_minutes(result) <= minutes
+  claim every material: Int { exact_need(result, material) <= stock.of(material) }
+
+  var chosen = List<Job>()
+  for job in jobs {
+    invariant exact_minutes(chosen) <= minutes
+    invariant every material: Int { exact_need(chosen, material) <= stock.of(material) }
+
+    chosen.push(Job { design: job.design, pieces: room_for(job, chosen, minutes, stock) })
+  }
+
+  chosen
+}
+
+// How many of the job's pieces fit beside those that are already chosen.
+fn room_for(job: Job, chosen: [Job], minutes: Amount, stock: Stock) -> Amount {
+  claim result <= job.pieces
+  claim result == 0 or exact_minutes(chosen) + result * job.design.minutes <= minutes
+  claim every material, each_takes in job.design.takes {
+    result == 0 or exact_need(chosen, material) + result * each_takes <= stock.of(material)
+  }
+
+  var pieces: Amount = min(job.pieces, max(minutes - minutes_for(chosen), 0) / job.design.minutes)
+  for material, each_takes in job.design.takes {
+    pieces = min(pieces, max(stock.of(material) - need_of(chosen, material), 0) / each_takes)
+  }
+
+  pieces
+}
+
+pub data Sewer {
+  id: Int,
+  // All the time that she has before the parade.
+  minutes_left: Amount,
+  // Repairs come first, and stay with whoever made the piece.
+  repair_minutes: Amount = 0,
+  // There's one for each design. The longest pieces come first, so that the ones left over for
+  // others are the easiest to fit in.
+  jobs: List<Job> = [],
+  held: Stock = Stock {},
+}
+
+pub fn Sewer.sewing_minutes(self) -> Amount { max(@minutes_left - @repair_minutes, 0) }
+
+// It's negative if she's overloaded.
+pub fn Sewer.free_minutes(self) -> Int { @minutes_left - @repair_minutes - minutes_for(@jobs) }
+
+// What she has the time for, whether or not she has the materials.
+pub fn Sewer.has_time_for(self) -> List<Job> { feasible(@jobs, @sewing_minutes(), needs_of(@jobs)) }
+
+// What she has the materials for, whether or not she has the time.
+pub fn Sewer.has_materials_for(self) -> List<Job> { feasible(@jobs, minutes_for(@jobs), @held) }
+
+pub fn Sewer.can_finish(self) -> List<Job> { feasible(@jobs, @sewing_minutes(), @held) }
+
+pub fn Sewer.pieces_of(self, design: Design) -> Amount {
+  @jobs.first_where(job => job.design.id == design.id)?.pieces else 0
+}
+
+// A negative change takes pieces away.
+pub fn Sewer.add_pieces(edit self, design: Design, change: Int) {
+  pieces = @pieces_of(design) + change
+  @jobs.retain(job => job.design.id != design.id)
+  if pieces != 0 { @jobs.push(Job { design, pieces }) }
+  @jobs.sort_by(job => (-job.design.minutes, job.design.id))
+}

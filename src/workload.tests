@@ -1,0 +1,29 @@
+import ./samples { sewer, stock }
+
+// Capes take longer, so they come before hats.
+fn counts(jobs: [Job]) -> List<Int> { jobs.map(job => job.pieces) }
+
+test "two designs can't both count on the same satin" {
+  ana = sewer(1, 10_000, hats: 5, capes: 2, held: stock(930, 100))
+  expect counts(ana.has_materials_for()) == [2, 3]
+}
+
+test "the scarcest material decides, with its normal waste" {
+  expect counts(sewer(1, 10_000, hats: 5, held: stock(1000, 26)).can_finish()) == [2]
+  expect counts(sewer(1, 10_000, hats: 5, held: stock(1000, 25)).can_finish()) == [1]
+  expect counts(sewer(1, 10_000, hats: 5).can_finish()) == [0]
+}
+
+test "repairs take their time first" {
+  var ana = sewer(1, 320, hats: 5, capes: 1, held: stock(1000, 100))
+  expect counts(ana.has_time_for()) == [1, 2] and ana.free_minutes() == -180
+  ana.repair_minutes = 1
+  expect counts(ana.has_time_for()) == [1, 1]
+  ana.repair_minutes = 400
+  expect counts(ana.has_time_for()) == [0, 0]
+}
+
+test "time that one design has no materials for goes to another" {
+  ana = sewer(1, 200, hats: 5, capes: 1, held: stock(220, 100))
+  expect counts(ana.has_time_for()) == [1, 0] and counts(ana.can_finish()) == [0, 2]
+}
