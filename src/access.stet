@@ -198,6 +198,11 @@ PaidPieces is tables.Shared { name = "paid_piece" }
 
 pub fn paid_pieces(_: Coordinator) -> Writable<PaidPieces, Everyone> { PaidPieces.rows() }
 
+pub type Parade {}
+Parade is tables.Shared { name = "parade" }
+
+pub fn parade(_: User) -> Writable<Parade, Everyone> { Parade.rows() }
+
 fn own_if_sewer<T: sql.Named>(
   user: User,
   take rows: Writable<T, Everyone>,

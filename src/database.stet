@@ -182,5 +182,9 @@ pub Migrations is db.Schema {
           where paid_piece.payment_id = payment.id and piece.sewer_id = payment.sewer_id)
         """,
     ),
+    db.step(
+      "create_parade",
+      "create table parade (id bigint primary key default 1 check (id = 1), date date not null)",
+    ),
   ]
 }

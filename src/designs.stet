@@ -10,6 +10,7 @@ import server/verbs { Verbs }
 import ./access { Coordinator, User }
 import ./api { Added, Name, Paging, Reais, max_quantity }
 import ./materials
+import ./workload { Design, Positive }
 
 pub fn add_routes(edit router: http.Router<Text>) {
   router.read("GET /designs", list_designs)
@@ -75,4 +76,23 @@ pub fn check_exists(edit tx: Tx, user: User, id: Int) {
   if tx.one<Int>("select id from {access.designs(user)} where id = {id}") is none {
     fail error.not_found("There's no design {id}.")
   }
+}
+
+data Takes is Row { id: Int, minutes: Positive, material_id: Int, takes: Positive }
+
+// Returns these designs by id, and leaves out any that there's no record of.
+pub fn load(edit tx: Tx, user: User, ids: [Int]) -> Map<Int, Design> {
+  rows = tx.all<Takes>("""
+    select id, minutes, material_id, quantity + waste as takes
+    from {access.designs(user)} join {access.needs(user)} on need.design_id = design.id
+    where id = any({ids}) order by id, material_id
+    """)
+  var loaded = Map<Int, Design>()
+  for row in rows {
+    edit design =
+      loaded.get_or_insert(row.id, Design { id: row.id, minutes: row.minutes, takes: Map() })
+    design.takes[row.material_id] = row.takes
+  }
+
+  loaded
 }

@@ -15,6 +15,8 @@ import ./database
 import ./designs
 import ./holdings
 import ./materials
+import ./outlook
+import ./parade
 import ./payments
 import ./pieces
 import ./sewers
@@ -28,6 +30,8 @@ fn add_routes(edit router: http.Router<Text>) {
   pieces.add_routes(edit router)
   checks.add_routes(edit router)
   payments.add_routes(edit router)
+  parade.add_routes(edit router)
+  outlook.add_routes(edit router)
   router.health("/healthz", () => true)
 }
 

@@ -114,6 +114,10 @@ pub fn judge(pieces: [Int], verdict: Str) -> Reply {
     .post("/checks", json.object().put("piece_ids", copy pieces).put("verdict", verdict).finish())
 }
 
+pub fn set_parade(date: Str) {
+  expect admin().put("/parade", json.object().put("date", date).finish()).status() == 204
+}
+
 // The states of the pieces that the sewer sees, in order of their numbers.
 pub fn states(sewer: Person) -> Text {
   reply = sewer.client.get("/pieces")

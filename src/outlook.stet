@@ -1,0 +1,98 @@
+// Loads sewers' workloads, and shows what each can finish before the parade.
+import json { Json }
+import sql { Row }
+import server/db { Tx }
+import server/http
+import server/verbs { Verbs }
+import ./access { User }
+import ./designs
+import ./ledger { Amount }
+import ./parade
+import ./sewers
+import ./workload { Sewer }
+
+pub fn add_routes(edit router: http.Router<Text>) {
+  router.query("GET /sewers/:id/outlook", show_outlook)
+}
+
+data Time is Row { id: Int, minutes_per_day: Amount, repair_minutes: Amount }
+data ToSew is Row { sewer_id: Int, design_id: Int, pieces: Amount }
+data Held is Row { sewer_id: Int, material_id: Int, held: Amount }
+
+// Returns these sewers in order of their ids, and leaves out any that there's no record of.
+pub fn load_sewers(edit tx: Tx, user: User, ids: [Int]) -> List<Sewer> {
+  days_left = parade.current(user, edit tx).days_left
+  times = tx.all<Time>("""
+    select sewer.id, minutes_per_day, (
+      select coalesce(sum(design.repair_minutes), 0)::bigint
+      from {access.pieces(user)} join {access.designs(user)} on design.id = piece.design_id
+      where piece.sewer_id = sewer.id and piece.state = 'in_repair') as repair_minutes
+    from {access.sewers(user)} where sewer.id = any({ids}) order by sewer.id
+    """)
+  var loaded = Map.of(times, time => {
+    minutes_left = time.minutes_per_day * days_left
+    (time.id, Sewer { id: time.id, minutes_left, repair_minutes: time.repair_minutes })
+  })
+
+  to_sew = tx.all<ToSew>("""
+    select sewer_id, design_id, count(*) as pieces from {access.pieces(user)}
+    where sewer_id = any({ids}) and state = 'to_sew' group by sewer_id, design_id
+    """)
+  catalog = designs.load(edit tx, user, Set.of(to_sew.map(row => row.design_id)).keys())
+  for row in to_sew {
+    loaded[row.sewer_id].add_pieces(catalog[row.design_id], row.pieces)
+  }
+
+  holdings = tx.all<Held>("""
+    select sewer_id, material_id, held from {access.holdings(user)}
+    where sewer_id = any({ids}) and held > 0
+    """)
+  for row in holdings { loaded[row.sewer_id].held.add(row.material_id, row.held) }
+
+  loaded.values()
+}
+
+pub fn load_sewer(edit tx: Tx, user: User, id: Int) -> Sewer {
+  sewers.check_exists(edit tx, user, id)
+  load_sewers(edit tx, user, [id])[0]
+}
+
+data Work is Json {
+  design_id: Int,
+  to_sew: Int,
+  has_materials_for: Int,
+  has_time_for: Int,
+  can_finish: Int,
+}
+
+data Supply is Json { material_id: Int, needed: Int, held: Int, short: Int }
+
+data Outlook is Json {
+  minutes_left: Int,
+  minutes_needed: Int,
+  is_overloaded: Bool,
+  work: List<Work>,
+  materials: List<Supply>,
+}
+
+fn show_outlook(user: User, edit tx: Tx, id: Int) -> Outlook {
+  sewer = load_sewer(edit tx, user, id)
+  (supplied, in_time, both) = (sewer.has_materials_for(), sewer.has_time_for(), sewer.can_finish())
+  needs = workload.needs_of(sewer.jobs)
+  Outlook {
+    minutes_left: sewer.minutes_left,
+    minutes_needed: sewer.minutes_left - sewer.free_minutes(),
+    is_overloaded: sewer.free_minutes() < 0,
+    work: List.filled_by(sewer.jobs.size, at => Work {
+      design_id: sewer.jobs[at].design.id,
+      to_sew: sewer.jobs[at].pieces,
+      has_materials_for: supplied[at].pieces,
+      has_time_for: in_time[at].pieces,
+      can_finish: both[at].pieces,
+    }),
+    materials: needs.amounts.keys().sorted().map(material_id => {
+      (needed, held) = (needs.of(material_id), sewer.held.of(material_id))
+      Supply { material_id, needed, held, short: max(needed - held, 0) }
+    }),
+  }
+}

@@ -1,0 +1,46 @@
+import keys { KeyChecks }
+import server/scenarios { kill, start, wait }
+import ./helpers {
+  add_design, add_material, add_sewer, admin, assign, hand_in, issue, judge, set_parade,
+  with_server,
+}
+
+with scenarios
+with Keys, KeyChecks = helpers.test_keys()
+
+fn days_left() -> Int { admin().get("/parade").int_at("days_left") }
+
+test "sewing days are counted in Rio's time, and end on the eve of the parade" {
+  with_server(() => {
+    expect admin().get("/parade").status() == 409
+    set_parade("2027-03-03")
+    expect days_left() == 2
+
+    kill()
+    wait(17h)  // It's 23:00 in Rio, and the next day in UTC.
+    start([])
+    expect days_left() == 2
+    wait(1h)
+    expect days_left() == 1
+
+    set_parade("2027-02-07")
+    expect days_left() == 0
+  })
+}
+
+test "a sewer's outlook counts her repairs, and not the pieces that she has handed in" {
+  with_server(() => {
+    set_parade("2027-03-03")
+    (ana, satin) = (add_sewer("Ana", minutes_per_day: 120), add_material("satin", 1000))
+    hats = assign(ana, add_design("hat", [(satin, 100, 10)]), 7)
+    _ = issue(ana, [(satin, 700)])
+    _ = hand_in(ana, hats[..2])
+    _ = judge(hats[..1], "repair")
+
+    expect ana.client.get("/sewers/{ana.id}/outlook").body
+      == `{"minutes_left":240,"minutes_needed":320,"is_overloaded":true,"work":[`
+        + `{"design_id":1,"to_sew":5,"has_materials_for":4,"has_time_for":3,"can_finish":3}],`
+        + `"materials":[{"material_id":1,"needed":550,"held":480,"short":70}]}`
+    expect add_sewer("Bia").client.get("/sewers/{ana.id}/outlook").status() == 404
+  })
+}
