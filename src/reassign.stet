@@ -1,0 +1,98 @@
+// Decides whether work may move from one sewer to another, and which materials go with it.
+import ./ledger { Amount }
+import ./workload { Design, Positive, Sewer, Stock, exact_minutes, exact_need }
+
+pub data Carried { from_giver: Amount, from_store: Amount }
+
+// Only `decide` makes one.
+pub type Move {
+  pub readonly giver_id: Int,
+  pub readonly receiver_id: Int,
+  pub readonly design: Design,
+  pub readonly pieces: Positive,
+  // It has each of the design's materials, by id.
+  pub readonly carried: Map<Int, Carried>,
+}
+
+pub type Refusal = same_sewer | too_few_pieces | no_time | short_of(material: Int, by: Int)
+
+// What she holds beyond the needs of the work that she has time for.
+pub fn spare_stock(sewer: Sewer) -> Stock {
+  claim every material: Int { result.of(material) <= sewer.held.of(material) }
+
+  kept = workload.needs_of(sewer.has_time_for())
+  var spare = Stock {}
+  for material, held in sewer.held.amounts {
+    spare.amounts[material] = max(held - kept.of(material), 0)
+  }
+
+  spare
+}
+
+// What the giver can spare once these pieces are off her list.
+fn freed_stock(giver: Sewer, design: Design, pieces: Positive) -> Stock {
+  claim every material: Int { result.of(material) <= giver.held.of(material) }
+
+  var relieved = copy giver
+  relieved.add_pieces(design, -pieces)
+  spare_stock(relieved)
+}
+
+// The receiver's own spare material counts first, then the giver's, and then the store's.
+pub fn decide(
+  giver: Sewer,
+  receiver: Sewer,
+  store: Stock,
+  design: Design,
+  pieces: Positive,
+) -> Move {
+  claim if succeeds {
+    result.giver_id == giver.id
+      and result.receiver_id == receiver.id
+      and giver.id != receiver.id
+      and identical(result.design, design)
+      and result.pieces == pieces
+  }
+
+  // She has the time for these pieces on top of her own work and repairs.
+  claim if succeeds {
+    receiver.repair_minutes + exact_minutes(receiver.jobs) + pieces * design.minutes
+      <= receiver.minutes_left
+  }
+
+  // She'll have enough of every material for them, without taking from her own work.
+  claim if succeeds {
+    every material, each_takes in design.takes {
+      result.carried.get(material) is some(carried)
+        and receiver.held.of(material) + carried.from_giver + carried.from_store
+          >= exact_need(receiver.jobs, material) + pieces * each_takes
+    }
+  }
+
+  // Nothing is promised that isn't there.
+  claim if succeeds {
+    every material, carried in result.carried {
+      carried.from_giver <= giver.held.of(material) and carried.from_store <= store.of(material)
+    }
+  }
+
+  if giver.id == receiver.id { fail Refusal.same_sewer }
+  if giver.pieces_of(design) < pieces { fail Refusal.too_few_pieces }
+  if receiver.free_minutes() < pieces * design.minutes { fail Refusal.no_time }
+
+  freed = freed_stock(giver, design, pieces)
+  var carried = Map<Int, Carried>()
+  for material, each_takes in design.takes {
+    needed = workload.need_of(receiver.jobs, material) + pieces * each_takes
+    lacking = max(needed - receiver.held.of(material), 0)
+    from_giver = min(lacking, freed.of(material))
+    from_store = lacking - from_giver
+    if from_store > store.of(material) {
+      fail Refusal.short_of(material, from_store - store.of(material))
+    }
+
+    carried[material] = Carried { from_giver, from_store }
+  }
+
+  Move { giver_id: giver.id, receiver_id: receiver.id, design, pieces, carried }
+}
