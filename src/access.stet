@@ -203,6 +203,14 @@ Parade is tables.Shared { name = "parade" }
 
 pub fn parade(_: User) -> Writable<Parade, Everyone> { Parade.rows() }
 
+pub type Moves {}
+Moves is tables.Shared { name = "move" }
+
+pub fn moves(user: User) -> Writable<Moves, Everyone> {
+  if user.role is not :sewer { return Moves.rows() }
+  Moves.rows().where_any(["from_sewer_id = {user.id}", "to_sewer_id = {user.id}"])
+}
+
 fn own_if_sewer<T: sql.Named>(
   user: User,
   take rows: Writable<T, Everyone>,

@@ -186,5 +186,40 @@ pub Migrations is db.Schema {
       "create_parade",
       "create table parade (id bigint primary key default 1 check (id = 1), date date not null)",
     ),
+    db.step(
+      "create_move",
+      """
+        create table move (
+          id bigserial primary key,
+          from_sewer_id bigint not null references sewer,
+          to_sewer_id bigint not null references sewer,
+          design_id bigint not null references design,
+          piece_ids bigint[] not null,
+          materials jsonb not null,
+          recorded_by bigint not null references account,
+          recorded_at timestamptz not null default now());
+        alter table entry add column move_id bigint references move
+        """,
+    ),
+    db_rules.on_update(
+      "only_unsewn_pieces_move",
+      "piece",
+      "new.sewer_id = old.sewer_id or (old.state = 'to_sew' and new.state = 'to_sew')",
+    ),
+    db_rules.on_insert(
+      "move_has_enough_materials",
+      "move",
+      """
+        not exists (
+          select 1 from need moved
+          where moved.design_id = new.design_id
+            and (select coalesce(sum(held), 0) from holding
+                where sewer_id = new.to_sewer_id and material_id = moved.material_id)
+              < (select coalesce(sum(need.quantity + need.waste), 0)
+                from piece join need on need.design_id = piece.design_id
+                where piece.sewer_id = new.to_sewer_id and piece.state = 'to_sew'
+                  and need.material_id = moved.material_id))
+        """,
+    ),
   ]
 }

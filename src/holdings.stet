@@ -66,7 +66,14 @@ Kind is Row
 data Stored is Row { sewer_id: Int, material_id: Int, holding: Holding }
 
 // Applies an event to the sewer's holding and to the store, and writes it in the journal.
-pub fn record(edit tx: Tx, user: User, sewer_id: Int, material_id: Int, event: Event) -> Holding {
+pub fn record(
+  edit tx: Tx,
+  user: User,
+  sewer_id: Int,
+  material_id: Int,
+  event: Event,
+  move_id: Int? = none,
+) -> Holding {
   (kind, quantity, allowed, to_store) = match event {
     :issue(n) => (Kind.issued, n, 0, -n)
     :give_back(n) => (Kind.returned, n, 0, n)
@@ -89,8 +96,9 @@ pub fn record(edit tx: Tx, user: User, sewer_id: Int, material_id: Int, event: E
 
   save(edit tx, user, sewer_id, material_id, after)
   tx.execute("""
-    insert into {access.entries(user)} (sewer_id, material_id, kind, quantity, allowed, recorded_by)
-    values ({sewer_id}, {material_id}, {kind}, {quantity}, {allowed}, {user.id})
+    insert into {access.entries(user)}
+      (sewer_id, material_id, kind, quantity, allowed, move_id, recorded_by)
+    values ({sewer_id}, {material_id}, {kind}, {quantity}, {allowed}, {move_id}, {user.id})
     """)
   after
 }
@@ -124,6 +132,7 @@ data Entry is Json, Row {
   kind: Kind,
   quantity: Int,
   allowed: Int,
+  move_id: Int?,
   recorded_by: Int,
   recorded_at: Moment,
 }

@@ -15,6 +15,7 @@ import ./database
 import ./designs
 import ./holdings
 import ./materials
+import ./moves
 import ./outlook
 import ./parade
 import ./payments
@@ -32,6 +33,7 @@ fn add_routes(edit router: http.Router<Text>) {
   payments.add_routes(edit router)
   parade.add_routes(edit router)
   outlook.add_routes(edit router)
+  moves.add_routes(edit router)
   router.health("/healthz", () => true)
 }
 

@@ -7,6 +7,7 @@ import server/http { Created }
 import server/verbs { Verbs }
 import ./access { Storekeeper, User }
 import ./api { Added, Name, Paging, max_quantity }
+import ./workload
 
 pub fn add_routes(edit router: http.Router<Text>) {
   router.read("GET /materials", list_materials)
@@ -60,4 +61,13 @@ pub fn change_stock(edit tx: Tx, user: User, id: Int, change: Int) -> Int {
 
   tx.must_change("update {access.materials(user)} set in_store = {after} where id = {id}")
   after
+}
+
+pub fn load_store(edit tx: Tx, user: User) -> workload.Stock {
+  var store = workload.Stock {}
+  for material in tx.all<Material>("select * from {access.materials(user)}") {
+    store.add(material.id, material.in_store)
+  }
+
+  store
 }

@@ -1,0 +1,89 @@
+import json
+import keys { KeyChecks }
+import tasks
+import server/scenarios { Reply }
+import ./helpers {
+  Person, add_design, add_material, add_sewer, admin, assign, balances, database_takes, deliver,
+  hand_in, in_store, issue, set_parade, states, with_server,
+}
+
+with scenarios
+with Keys, KeyChecks = helpers.test_keys()
+
+const satin = 1
+const plumes = 2
+
+// There's one day left. Ana has time for two of her five hats, satin for all and plumes for three.
+// The store is empty.
+fn overloaded_ana() -> Person {
+  set_parade("2027-03-02")
+  ana = add_sewer("Ana", minutes_per_day: 120)
+  expect [add_material("satin", 550), add_material("plumes", 39)] == [satin, plumes]
+  _ = assign(ana, add_design("hat", [(satin, 100, 10), (plumes, 12, 1)]), 5)
+  _ = issue(ana, [(satin, 550), (plumes, 39)])
+  ana
+}
+
+fn move_hats(from: Person, to: Person, pieces: Int) -> Reply {
+  sewers = json.object().put("from_sewer_id", from.id).put("to_sewer_id", to.id)
+  admin().post("/moves", sewers.put("design_id", 1).put("pieces", pieces).finish())
+}
+
+test "work moves only once there's enough of every material" {
+  with_server(() => {
+    (ana, bia) = (overloaded_ana(), add_sewer("Bia"))
+    _ = deliver(plumes, 25)
+    refused = move_hats(ana, bia, 3)
+    expect refused.status() == 409 and refused.contains("needs 1 more of material 2")
+    expect states(bia) == "" and balances(ana, "held") == [550, 39]
+
+    _ = deliver(plumes, 1)
+    moved = move_hats(ana, bia, 3)
+    expect moved.json_at("piece_ids") == "[3,4,5]"
+    expect moved.json_at("materials.1") == `{"material_id":2,"from_sewer":13,"from_store":26}`
+    expect balances(ana, "held") == [220, 26] and balances(ana, "returned") == [330, 13]
+    expect balances(bia, "held") == [330, 39] and in_store(satin) == 0 and in_store(plumes) == 0
+    expect bia.client.get("/sewers/{bia.id}/entries").int_at("items.0.move_id") == 1
+
+    expect bia.client.get("/moves").int_at("items.size") == 1
+    expect add_sewer("Cida").client.get("/moves").int_at("items.size") == 0
+    expect hand_in(ana, [3]).status() == 409 and hand_in(bia, [3, 4, 5]).status() == 204
+  })
+}
+
+test "a move needs unsewn pieces, and another sewer who has the time" {
+  with_server(() => {
+    (ana, bia) = (overloaded_ana(), add_sewer("Bia", minutes_per_day: 59))
+    expect move_hats(ana, bia, 1).contains("before the parade")
+    expect move_hats(ana, ana, 1).status() == 400 and move_hats(ana, bia, 0).status() == 400
+    expect move_hats(ana, Person { ..bia, id: 99 }, 1).status() == 404
+
+    cida = add_sewer("Cida")
+    _ = hand_in(ana, [5])
+    expect move_hats(ana, cida, 5).contains("that many")
+    expect move_hats(ana, cida, Int.max_value()).contains("that many")
+    _ = deliver(plumes, 13)
+    expect move_hats(ana, cida, 1).json_at("piece_ids") == "[4]"
+  })
+}
+
+test "two moves at once can't both count on the same plumes" {
+  with_server(() => {
+    (ana, others) = (overloaded_ana(), [add_sewer("Bia"), add_sewer("Cida")])
+    expect tasks.map_index(2, i => move_hats(ana, others[i], 1).status()).sorted() == [201, 409]
+    expect balances(ana, "held") == [440, 26]
+  })
+}
+
+test "the database refuses a move without materials, or of a sewn piece" {
+  with_server(() => {
+    (ana, bia) = (overloaded_ana(), add_sewer("Bia"))
+    _ = hand_in(ana, [1])
+    expect not database_takes("update piece set sewer_id = {bia.id} where id = 1")
+    expect not database_takes("""
+      with moved as (update piece set sewer_id = {bia.id} where id = 5)
+      insert into move (from_sewer_id, to_sewer_id, design_id, piece_ids, materials, recorded_by)
+      values ({ana.id}, {bia.id}, 1, array[5], '[]', 1)
+      """)
+  })
+}
