@@ -18,15 +18,7 @@ pub type Refusal = same_sewer | too_few_pieces | no_time | short_of(material: In
 
 // What she holds beyond the needs of the work that she has time for.
 pub fn spare_stock(sewer: Sewer) -> Stock {
-  claim every material: Int { result.of(material) <= sewer.held.of(material) }
-
-  kept = workload.needs_of(sewer.has_time_for())
-  var spare = Stock {}
-  for material, held in sewer.held.amounts {
-    spare.amounts[material] = max(held - kept.of(material), 0)
-  }
-
-  spare
+  sewer.held.beyond(workload.needs_of(sewer.has_time_for()))
 }
 
 // What the giver can spare once these pieces are off her list.

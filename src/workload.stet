@@ -10,6 +10,24 @@ pub fn Stock.add(edit self, material: Int, change: Int) {
   @amounts[material] = @of(material) + change
 }
 
+pub fn Stock.add_all(edit self, other: Stock) {
+  for material, amount in other.amounts { @add(material, amount) }
+}
+
+// Lists only the materials that this has more of than `other` has, with how much more.
+pub fn Stock.beyond(self, other: Stock) -> Stock {
+  claim every material: Int {
+    result.of(material) == max(@of(material) - other.of(material), 0)
+  }
+
+  var extra = Stock {}
+  for material, amount in @amounts {
+    if amount > other.of(material) { extra.amounts[material] = amount - other.of(material) }
+  }
+
+  extra
+}
+
 pub type Positive = Int where it > 0
 
 // `takes` is what one piece needs of each material, with its normal waste.

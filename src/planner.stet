@@ -1,0 +1,166 @@
+// Proposes how to get the most done before the parade. It's greedy, so a better plan may exist, but
+// each of its moves is one that `reassign.decide` has allowed.
+import ./reassign { Move }
+import ./workload { Design, Sewer, Stock }
+
+// The sewers are listed by id.
+pub data Workshop { sewers: Map<Int, Sewer>, store: Stock }
+
+// Each part counts on those above it having been carried out. The Maps are by sewer.
+pub data Plan {
+  moves: List<Move>,
+  top_ups: Map<Int, Stock>,
+  // Material that the store is short of, and that a sewer has no use for before the parade.
+  recalls: Map<Int, Stock>,
+  // What all the unsewn pieces need, beyond all that the store and the sewers have.
+  to_buy: Stock,
+  minutes_over: Map<Int, Int>,
+}
+
+pub fn plan(take workshop: Workshop) -> Plan {
+  moves = workshop.rebalance()
+  top_ups = workshop.top_up()
+
+  var recalls = Map<Int, Stock>()
+  workshop.recall(edit recalls, sewer => workload.needs_of(sewer.jobs))
+  workshop.recall(edit recalls, usable_in_time)
+
+  var minutes_over = Map<Int, Int>()
+  for id, sewer in workshop.sewers {
+    if sewer.free_minutes() < 0 { minutes_over[id] = -sewer.free_minutes() }
+  }
+
+  Plan { moves, top_ups, recalls, to_buy: workshop.to_buy(), minutes_over }
+}
+
+// ## Moves
+
+// Handing over a long piece can leave a sewer with time for someone else's short ones, so this goes
+// round until nothing moves. No move overloads its receiver, so no piece moves twice.
+pub fn Workshop.rebalance(edit self) -> List<Move> {
+  var moves = List<Move>()
+  loop {
+    before = moves.size
+    for giver in @by_free_time() {
+      if @sewers[giver].free_minutes() < 0 { @relieve(giver, edit moves) }
+    }
+
+    if moves.size == before { return moves }
+  }
+}
+
+// The most overloaded comes first.
+fn Workshop.by_free_time(self) -> List<Int> {
+  @sewers.map((id, sewer) => (sewer.free_minutes(), id)).sorted().map(((_, id)) => id)
+}
+
+// Offers each piece that she has no time for to the others, starting with whoever has most time.
+fn Workshop.relieve(edit self, giver: Int, edit moves: List<Move>) {
+  for kept in @sewers[giver].has_time_for() {
+    for receiver in @by_free_time().reversed() {
+      extra = @sewers[giver].pieces_of(kept.design) - kept.pieces
+      if extra == 0 { break }
+
+      pieces = min(extra, @most_movable(@sewers[giver], @sewers[receiver], kept.design))
+      if pieces <= 0 { continue }
+
+      move = reassign.decide(
+        @sewers[giver],
+        @sewers[receiver],
+        @store,
+        kept.design,
+        pieces,
+      ) catch _ {
+        panic("most_movable allows only what decide does")
+      }
+
+      @carry_out(move)
+      moves.push(move)
+    }
+  }
+}
+
+// It's 0 or less if the receiver can take none.
+fn Workshop.most_movable(self, giver: Sewer, receiver: Sewer, design: Design) -> Int {
+  var pieces = receiver.free_minutes() / design.minutes
+  if pieces <= 0 { return pieces }
+
+  spare = reassign.spare_stock(giver)
+  for material, each_takes in design.takes {
+    at_hand = receiver.held.of(material) + spare.of(material) + @store.of(material)
+    pieces = min(pieces, (at_hand - workload.need_of(receiver.jobs, material)) / each_takes)
+  }
+
+  pieces
+}
+
+fn Workshop.carry_out(edit self, move: Move) {
+  @sewers[move.giver_id].add_pieces(move.design, -move.pieces)
+  @sewers[move.receiver_id].add_pieces(move.design, move.pieces)
+  for material, carried in move.carried {
+    @sewers[move.giver_id].held.add(material, -carried.from_giver)
+    @store.add(material, -carried.from_store)
+    @sewers[move.receiver_id].held.add(material, carried.from_giver + carried.from_store)
+  }
+}
+
+// ## Materials
+
+// Sends only what completes whole pieces that there's time for, so that scarce material doesn't sit
+// at one home waiting for the rest.
+fn Workshop.top_up(edit self) -> Map<Int, Stock> {
+  var top_ups = Map<Int, Stock>()
+  for id in @sewers.keys() {
+    edit sewer = @sewers[id]
+    var at_hand = copy @store
+    at_hand.add_all(sewer.held)
+
+    target = workload.feasible(sewer.jobs, sewer.sewing_minutes(), at_hand)
+    for material, amount in workload.needs_of(target).beyond(sewer.held).amounts {
+      @store.add(material, -amount)
+      sewer.held.add(material, amount)
+      top_ups.get_or_insert(id, Stock {}).add(material, amount)
+    }
+  }
+
+  top_ups
+}
+
+// Where sewers lack more of what they want than the store has, calls it back from those who hold
+// more than they want.
+fn Workshop.recall(edit self, edit recalls: Map<Int, Stock>, wants: fn(Sewer) -> Stock) {
+  var lacking = Stock {}
+  for _, sewer in @sewers { lacking.add_all(wants(sewer).beyond(sewer.held)) }
+
+  var short = lacking.beyond(@store)
+  for id in @sewers.keys() {
+    edit sewer = @sewers[id]
+    for material, spare in sewer.held.beyond(wants(sewer)).amounts {
+      amount = min(spare, short.of(material))
+      if amount == 0 { continue }
+
+      short.add(material, -amount)
+      sewer.held.add(material, -amount)
+      @store.add(material, amount)
+      recalls.get_or_insert(id, Stock {}).add(material, amount)
+    }
+  }
+}
+
+// While her first job waits for a material she can get on with another, so she keeps enough for
+// either.
+fn usable_in_time(sewer: Sewer) -> Stock {
+  var usable = workload.needs_of(sewer.has_time_for())
+  usable.add_all(workload.needs_of(sewer.can_finish()).beyond(usable))
+  usable
+}
+
+fn Workshop.to_buy(self) -> Stock {
+  var needed = Stock {}, owned = copy @store
+  for _, sewer in @sewers {
+    needed.add_all(workload.needs_of(sewer.jobs))
+    owned.add_all(sewer.held)
+  }
+
+  needed.beyond(owned)
+}

@@ -1,0 +1,144 @@
+import ./samples { plumes, satin, sewer, stock }
+
+fn workshop_of(sewers: [Sewer], take store: Stock = Stock {}) -> Workshop {
+  Workshop { sewers: Map.of(sewers, each_sewer => (each_sewer.id, each_sewer)), store }
+}
+
+// Each is the giver, the receiver and the number of pieces.
+fn moves_in(plan: Plan) -> List<(Int, Int, Int)> {
+  plan.moves.map(move => (move.giver_id, move.receiver_id, move.pieces))
+}
+
+// Each is the sewer, the satin and the plumes.
+fn amounts_in(by_sewer: Map<Int, Stock>) -> List<(Int, Int, Int)> {
+  by_sewer.map((id, amounts) => (id, amounts.of(satin), amounts.of(plumes)))
+}
+
+test "extra work goes first to whoever has most time, and what's left is reported" {
+  ana = sewer(1, 120, hats: 10, held: stock(1100, 130))
+  proposed = plan(workshop_of([ana, sewer(2, 130), sewer(3, 300), sewer(4, 59)]))
+  expect moves_in(proposed) == [(1, 3, 5), (1, 2, 2)]
+  expect proposed.minutes_over == Map.of_pairs([(1, 60)])
+  expect proposed.top_ups.is_empty() and proposed.to_buy.amounts.is_empty()
+}
+
+test "only as much work moves as there are materials for" {
+  ana = sewer(1, 0, hats: 10, held: stock(1100, 30))
+  proposed = plan(workshop_of([ana, sewer(2, 6000)], stock(0, 10)))
+  expect moves_in(proposed) == [(1, 2, 3)]
+  expect proposed.to_buy.of(plumes) == 90 and proposed.to_buy.of(satin) == 0
+}
+
+test "a sewer who hands over a long piece can take a short one" {
+  // Only sewer 2 has plumes, and she has no time until her cape has gone.
+  sewers = [sewer(1, 0, hats: 2), sewer(2, 150, capes: 1, held: stock(0, 26)), sewer(3, 200)]
+  expect moves_in(plan(workshop_of(sewers, stock(9999, 0)))) == [(2, 3, 1), (1, 2, 2)]
+}
+
+test "top-ups complete whole pieces that there's time for" {
+  sewers = [sewer(1, 120, hats: 5, held: stock(200, 0)), sewer(2, 180, hats: 3)]
+  proposed = plan(workshop_of(sewers, stock(1000, 50)))
+  expect amounts_in(proposed.top_ups) == [(1, 20, 26), (2, 110, 13)]
+}
+
+test "what the store lacks is recalled from someone who can't use it" {
+  (idle, busy) = (sewer(1, 0, held: stock(500, 5)), sewer(2, 60, hats: 3, held: stock(330, 39)))
+  proposed = plan(workshop_of([idle, busy, sewer(3, 60, hats: 1)]))
+  expect amounts_in(proposed.recalls) == [(1, 110, 5), (2, 0, 8)]
+  expect proposed.to_buy.of(plumes) == 8
+}
+
+test "an empty workshop has an empty plan" { expect plan(workshop_of([])).moves.is_empty() }
+
+type Few = Int where 0 <= it <= 6
+type Some = Int where 0 <= it <= 1200
+
+// A sewer in plain numbers. A hat takes 60 minutes, 110 satin and 13 plumes, and a cape takes 200
+// minutes and 300 satin.
+data Home { minutes: Some, repairs: Few, hats: Few, capes: Few, satin: Some, plumes: Few }
+data Model { free: Int, hats: Int, capes: Int, satin: Int, plumes: Int }
+
+test "a plan can be carried out, and misses no easy move" (
+  homes: [Home; 4],
+  store_satin: Some,
+  store_plumes: Few,
+) {
+  sewers = List.filled_by(4, id => {
+    home = homes[id]
+    held = stock(home.satin, home.plumes * 10)
+    Sewer {
+      ..sewer(id, home.minutes, home.hats, home.capes, held),
+      repair_minutes: home.repairs * 20,
+    }
+  })
+
+  proposed = plan(workshop_of(sewers, stock(store_satin, store_plumes * 10)))
+
+  var store = [Int(store_satin), store_plumes * 10]
+  var models = homes.map(home => Model {
+    free: home.minutes - home.repairs * 20 - home.hats * 60 - home.capes * 200,
+    hats: home.hats,
+    capes: home.capes,
+    satin: home.satin,
+    plumes: home.plumes * 10,
+  })
+
+  for move in proposed.moves {
+    (hats, capes) = if move.design.id == 1 { (Int(move.pieces), 0) } else { (0, Int(move.pieces)) }
+    nothing = reassign.Carried { from_giver: 0, from_store: 0 }
+    (of_satin, of_plumes) = (move.carried[satin], move.carried.get(plumes) else nothing)
+    store = [store[0] - of_satin.from_store, store[1] - of_plumes.from_store]
+
+    from = models[move.giver_id]
+    expect from.free < 0
+    models[move.giver_id] = Model {
+      free: from.free + hats * 60 + capes * 200,
+      hats: from.hats - hats,
+      capes: from.capes - capes,
+      satin: from.satin - of_satin.from_giver,
+      plumes: from.plumes - of_plumes.from_giver,
+    }
+
+    edit to = models[move.receiver_id]
+    to.free -= hats * 60 + capes * 200
+    to.hats += hats
+    to.capes += capes
+    to.satin += of_satin.from_giver + of_satin.from_store
+    to.plumes += of_plumes.from_giver + of_plumes.from_store
+    expect to.free >= 0 and to.satin >= to.hats * 110 + to.capes * 300
+    expect hats == 0 or to.plumes >= to.hats * 13
+  }
+
+  for id, model in models {
+    expect min(min(model.hats, model.capes), min(model.satin, model.plumes)) >= 0
+    expect (proposed.minutes_over.get(id) else 0) == max(-model.free, 0)
+
+    // If moving one hat would put her right, nobody could have taken it.
+    if -60 <= model.free < 0 and model.hats > 0 {
+      expect not models.any(other => {
+        other.free >= 60
+          and other.satin + store[0] >= (other.hats + 1) * 110 + other.capes * 300
+          and other.plumes + store[1] >= (other.hats + 1) * 13
+      })
+    }
+  }
+
+  for (id, more_satin, more_plumes) in amounts_in(proposed.top_ups) {
+    store = [store[0] - more_satin, store[1] - more_plumes]
+    edit model = models[id]
+    model.satin += more_satin
+    model.plumes += more_plumes
+    expect more_satin == 0 or model.satin <= model.hats * 110 + model.capes * 300
+    expect more_plumes == 0 or model.plumes <= model.hats * 13
+  }
+
+  expect store[0] >= 0 and store[1] >= 0
+  for (id, less_satin, less_plumes) in amounts_in(proposed.recalls) {
+    sent = proposed.top_ups.get(id) else Stock {}
+    expect less_satin <= models[id].satin and less_plumes <= models[id].plumes
+    expect min(less_satin, sent.of(satin)) == 0 and min(less_plumes, sent.of(plumes)) == 0
+  }
+
+  lacking = homes.sum(home => home.hats * 110 + home.capes * 300 - home.satin) - store_satin
+  expect proposed.to_buy.of(satin) == max(lacking, 0)
+}
