@@ -20,6 +20,7 @@ import ./outlook
 import ./parade
 import ./payments
 import ./pieces
+import ./plans
 import ./sewers
 
 fn add_routes(edit router: http.Router<Text>) {
@@ -34,6 +35,7 @@ fn add_routes(edit router: http.Router<Text>) {
   parade.add_routes(edit router)
   outlook.add_routes(edit router)
   moves.add_routes(edit router)
+  plans.add_routes(edit router)
   router.health("/healthz", () => true)
 }
 

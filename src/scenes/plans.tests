@@ -1,0 +1,66 @@
+import keys { KeyChecks }
+import tasks
+import server/scenarios { day, kill, start, wait }
+import ./helpers {
+  Person, add_design, add_material, add_sewer, admin, assign, balances, in_store, issue, set_parade,
+  with_server,
+}
+
+with scenarios
+with Keys, KeyChecks = helpers.test_keys()
+
+const satin = 1
+
+// There are five days left. Ana needs them all for her ten hats, and has satin for three.
+fn ana_and_bia() -> (Person, Person) {
+  set_parade("2027-03-06")
+  (ana, bia) = (add_sewer("Ana", minutes_per_day: 120), add_sewer("Bia", minutes_per_day: 120))
+  _ = assign(ana, add_design("hat", [(add_material("satin", 1000), 100, 10)]), 10)
+  _ = issue(ana, [(satin, 330)])
+  (ana, bia)
+}
+
+fn let_days_pass(days: Int) {
+  kill()
+  wait(day * days)
+  start([])
+}
+
+test "as the parade nears, the plan turns from top-ups to moves" {
+  with_server(() => {
+    (ana, bia) = ana_and_bia()
+    early = admin().get("/plan")
+    expect early.json_at("moves") == "[]" and early.json_at("still_overloaded") == "[]"
+    expect early.json_at("top_ups")
+      == `[{"sewer_id":2,"materials":[{"material_id":1,"quantity":660}]}]`
+    expect early.json_at("to_buy") == `[{"material_id":1,"quantity":100}]`
+
+    let_days_pass(3)
+    late = admin().get("/plan")
+    expect late.json_at("moves")
+      == `[{"from_sewer_id":2,"to_sewer_id":3,"design_id":1,"pieces":4,`
+        + `"materials":[{"material_id":1,"from_sewer":0,"from_store":440}]}]`
+    expect late.int_at("top_ups.0.materials.0.quantity") == 110
+    expect late.json_at("still_overloaded") == `[{"sewer_id":2,"minutes_over":120}]`
+    expect in_store(satin) == 670 and ana.client.get("/plan").status() == 403
+
+    expect admin().post("/plan/moves", "").json_at("items.0.piece_ids") == "[7,8,9,10]"
+    expect issue(ana, [(satin, 110)]).status() == 201
+    expect balances(ana, "held") == [440] and balances(bia, "held") == [440]
+    done = admin().get("/plan")
+    expect done.json_at("moves") == "[]" and done.json_at("top_ups") == "[]"
+
+    let_days_pass(2)
+    over = admin().get("/plan")
+    expect over.json_at("moves") == "[]" and over.int_at("still_overloaded.size") == 2
+  })
+}
+
+test "two coordinators who rebalance at once move the work once" {
+  with_server(() => {
+    (_, bia) = ana_and_bia()
+    set_parade("2027-03-03")
+    made = tasks.map_index(2, _ => admin().post("/plan/moves", "").int_at("items.size"))
+    expect made.sorted() == [0, 1] and balances(bia, "held") == [440]
+  })
+}
