@@ -95,7 +95,9 @@ pub fn add_design(name: Str, needs: [(Int, Int, Int)]) -> Int {
   post_design(name, needs).int_at("id")
 }
 
-pub fn ints_at(reply: Reply, path: Str) -> List<Int> { json.decode<List<Int>>(reply.json_at(path)) }
+pub fn ints_at(reply: Reply, path: Str) -> List<Int> {
+  List.filled_by(reply.int_at("{path}.size"), at => reply.int_at("{path}.{at}"))
+}
 
 // Returns the pieces' numbers.
 pub fn assign(sewer: Person, design: Int, pieces: Int) -> List<Int> {

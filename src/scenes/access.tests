@@ -1,0 +1,70 @@
+import json
+import keys { KeyChecks }
+import server/access_test { Customer }
+import server/request_search
+import server/scenarios
+import ./helpers {
+  add_design, add_material, add_sewer, add_staff, admin, assign, batch, hand_in, issue, judge,
+  set_parade, slip, with_server,
+}
+
+with scenarios
+with Keys, KeyChecks = helpers.test_keys()
+
+// Takes a sewer through each kind of record.
+fn set_up_sewer(name: Str) -> Customer {
+  set_parade("2027-03-05")
+  (sewer, helper) = (add_sewer(name), add_sewer("{name}'s neighbor"))
+  (keeper, checker) = (add_staff("storekeeper").client, add_staff("checker").client)
+  material = add_material("satin {sewer.id}", 30)
+  design = add_design("hat {sewer.id}", [(material, 2, 1)])
+  (hats, path) = (assign(sewer, design, 7), "/sewers/{sewer.id}")
+
+  _ = issue(sewer, [(material, 21)])
+  _ = keeper.post("{path}/returns", slip([(material, 1)]))
+  _ = keeper.post("{path}/counts", slip([(material, 19)]))
+  _ = hand_in(sewer, hats[..4])
+  _ = judge(hats[..1], "accept")
+  _ = admin().post("{path}/payments", "")
+  _ = judge(hats[1..2], "accept")
+  repair = json.object().put("piece_ids", copy hats[2..4]).put("verdict", "repair")
+  _ = checker.post("/checks", repair.put("note", "{name}'s hem is loose").finish())
+  _ = hand_in(sewer, hats[3..4])
+  _ = admin().post("{path}/cancellations", batch(hats[4..5]))
+  sewers = json.object().put("from_sewer_id", sewer.id).put("to_sewer_id", helper.id)
+  expect admin().post("/moves", sewers.put("design_id", design).put("pieces", 1).finish()).status()
+    == 201
+
+  Customer {
+    people: [sewer.client],
+    staff: [admin(), keeper, checker],
+    staff_only: [
+      "/accounts/*", "/plan/*", "/checks", "POST /materials/*", "POST /designs", "POST /moves",
+      "POST /sewers/*", "PUT /parade",
+    ],
+    refused: [
+      (sewer.client, "POST DELETE /*"),
+      (
+        keeper,
+        "POST PUT DELETE /* except /materials/* /sewers/:id/issues /sewers/:id/returns /sewers/:id/counts /sewers/:id/hand-ins",
+      ),
+      (checker, "POST PUT DELETE /* except /checks /sewers/:id/hand-ins"),
+    ],
+  }
+}
+
+// This finds each route by itself, including any that's added later.
+test "each route keeps sewers apart, and staff to their own jobs" {
+  set_time_limit(10m)
+  access_test.run(with_server, set_up_sewer, [
+    :shared("/materials/*"),
+    :shared("/designs/*"),
+    :shared("/parade"),
+  ])
+}
+
+// A request that would break one of the database's rules gets a 500, and so fails this.
+test "no sequence of requests breaks a rule" (seed: request_search.Seed) {
+  set_time_limit(10m)
+  request_search.run(with_server, seed, set_up_sewer)
+}
