@@ -57,11 +57,12 @@ fn Workshop.by_free_time(self) -> List<Int> {
 // Offers each piece that she has no time for to the others, starting with whoever has most time.
 fn Workshop.relieve(edit self, giver: Int, edit moves: List<Move>) {
   for kept in @sewers[giver].has_time_for() {
+    var spare = reassign.spare_stock(@sewers[giver])
     for receiver in @by_free_time().reversed() {
       extra = @sewers[giver].pieces_of(kept.design) - kept.pieces
       if extra == 0 { break }
 
-      pieces = min(extra, @most_movable(@sewers[giver], @sewers[receiver], kept.design))
+      pieces = min(extra, @most_movable(kept.design, spare, @sewers[receiver]))
       if pieces <= 0 { continue }
 
       move = reassign.decide(
@@ -76,16 +77,14 @@ fn Workshop.relieve(edit self, giver: Int, edit moves: List<Move>) {
 
       @carry_out(move)
       moves.push(move)
+      spare = reassign.spare_stock(@sewers[giver])
     }
   }
 }
 
-// It's 0 or less if the receiver can take none.
-fn Workshop.most_movable(self, giver: Sewer, receiver: Sewer, design: Design) -> Int {
+// `spare` is the giver's. The result is 0 or less if the receiver can take none.
+fn Workshop.most_movable(self, design: Design, spare: Stock, receiver: Sewer) -> Int {
   var pieces = receiver.free_minutes() / design.minutes
-  if pieces <= 0 { return pieces }
-
-  spare = reassign.spare_stock(giver)
   for material, each_takes in design.takes {
     at_hand = receiver.held.of(material) + spare.of(material) + @store.of(material)
     pieces = min(pieces, (at_hand - workload.need_of(receiver.jobs, material)) / each_takes)
