@@ -126,7 +126,12 @@ pub fn Sewer.has_time_for(self) -> List<Job> { feasible(@jobs, @sewing_minutes()
 // What she has the materials for, whether or not she has the time.
 pub fn Sewer.has_materials_for(self) -> List<Job> { feasible(@jobs, minutes_for(@jobs), @held) }
 
-pub fn Sewer.can_finish(self) -> List<Job> { feasible(@jobs, @sewing_minutes(), @held) }
+pub fn Sewer.can_finish(self) -> List<Job> {
+  claim exact_minutes(result) <= max(@minutes_left - @repair_minutes, 0)
+  claim every material: Int { exact_need(result, material) <= @held.of(material) }
+
+  feasible(@jobs, @sewing_minutes(), @held)
+}
 
 pub fn Sewer.pieces_of(self, design: Design) -> Amount {
   @jobs.first_where(job => job.design.id == design.id)?.pieces else 0
