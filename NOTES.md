@@ -19,3 +19,24 @@
 5. Each piece of mine that's accepted is paid for once, even if it was first sent back for repair, and
    no other piece is paid for.
 6. No other sewer sees my materials, work or pay, and only the right staff change them.
+
+## Other rules
+
+- Normal waste adds up over all of a sewer's pieces. What she didn't waste on one can excuse a later loss.
+- If she turns up more than the books expect, that clears what's missing first, and then waste. A
+  return, count or hand-in of more than she could have, with no waste at all, is refused.
+- A count has to include the material in pieces that she has begun or finished but not handed in.
+- A piece counts as unsewn until it's handed in, however far along it is. A hand-in and a verdict of
+  `accept` or `scrap` can't be undone.
+- A piece that's out for repair takes its design's `repair_minutes`, and never moves. If its sewer
+  can't mend it, the checker can scrap it and the replacement can move.
+- A move takes the giver's highest-numbered pieces. She keeps the materials for the work that she still
+  has time for, longest pieces first.
+- A move also makes up whatever the receiver's own work lacks of the moved design's materials.
+- In the books, material that moves is returned by one sewer and issued to the other.
+- A first assignment needs neither materials nor time. The plan shows what it lacks.
+- When the store can't top everyone up, the sewer with the lower id comes first.
+- A design can't be changed. For new terms, add another.
+- A sewer who leaves keeps her records. Set her time to 0, and revoke her token.
+- One call assigns, hands in, cancels or checks at most 1,000 pieces. A quantity is at most
+  1,000,000,000, and a request's body at most 64 KiB.

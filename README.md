@@ -2,3 +2,94 @@
 
 An HTTP service that follows costume materials out to home sewers and back as finished pieces, and
 moves unfinished work before the parade. It keeps its data in Postgres.
+
+## Running it
+
+Build it with `stet build`, which writes tmp/main. It needs Postgres 14 or later, and makes its own tables.
+
+    export ADMIN_TOKEN=$(openssl rand -hex 16)   # the first coordinator's token
+    DATABASE_URL=postgres://... tmp/main         # listens on HOST:PORT, or 127.0.0.1:8080
+
+To try it on a development database, run `sh kit/bin/with-database tmp/main` instead. Then, with the
+same ADMIN_TOKEN:
+
+```sh
+api() { curl -s -X "$1" "127.0.0.1:8080$2" -H "Authorization: Bearer $ADMIN_TOKEN" ${3:+--json "$3"}; echo; }
+
+api PUT /parade '{"date": "2030-03-02"}'
+api POST /materials '{"name": "gold satin", "unit": "cm"}'
+api POST /materials/1/deliveries '{"quantity": 5000}'
+api POST /designs '{"name": "headdress", "pay": 12.50, "minutes": 90, "repair_minutes": 20,
+  "materials": [{"material_id": 1, "quantity": 100, "waste": 10}]}'
+api POST /sewers '{"name": "Ana", "minutes_per_day": 240}'    # {"id":2}
+api POST /sewers '{"name": "Bia", "minutes_per_day": 360}'    # {"id":3}
+
+api POST /sewers/2/assignments '{"design_id": 1, "pieces": 10}'
+api POST /sewers/2/issues '{"materials": [{"material_id": 1, "quantity": 800}]}'
+api POST /sewers/2/hand-ins '{"piece_ids": [1, 2]}'
+api POST /checks '{"piece_ids": [1], "verdict": "accept"}'
+api POST /sewers/2/payments                                   # 12.50
+api GET /sewers/2/materials                                   # used 200, waste 20, held 580
+
+api PUT /sewers/2/time '{"minutes_per_day": 0}'               # Ana falls ill.
+api GET /plan                                                 # 8 pieces to Bia, with 580 + 300 cm
+api POST /plan/moves
+```
+
+## Routes
+
+Every call needs `Authorization: Bearer TOKEN`, apart from `GET /healthz`. A coordinator may use every
+route, and a sewer sees only her own records. Quantities are whole numbers of a material's own unit,
+so choose a small one. Money is in reais.
+
+| Route | Who else | What it does |
+|-|-|-|
+| `GET`, `POST /accounts` | | Adds staff: `name`, and a `role` of `storekeeper`, `checker` or `coordinator` |
+| `POST`, `DELETE /accounts/:id/token` | | Replaces or revokes anyone's token. A sewer's id is her account's |
+| `PUT /parade` | | Sets the `date`. Sewing days run from today, in Rio, to the day before it |
+| `POST /materials` | storekeeper | `name`, `unit` |
+| `POST /materials/:id/deliveries` | storekeeper | Stocks the store. A negative `quantity` corrects it |
+| `POST /designs` | | A piece's pay, time and materials, as above |
+| `GET /parade`, `/materials`, `/designs`, `/designs/:id`, `/sewers` | all | |
+| `POST /sewers` | | `name`, `minutes_per_day` |
+| `PUT /sewers/:id/time` | that sewer | `minutes_per_day` |
+| `POST /sewers/:id/issues`, `/returns`, `/counts` | storekeeper | Each takes `materials`, as above. A count says what was found at her home |
+| `GET /sewers/:id/materials`, `/entries` | all | Her balance of each material, and the journal behind it |
+| `GET /sewers/:id/outlook` | all | What she can finish with her materials and time, and what she's short of |
+| `POST /sewers/:id/assignments` | | Gives her new numbered pieces: `design_id`, `pieces` |
+| `POST /sewers/:id/cancellations` | | Takes back unsewn `piece_ids` |
+| `POST /sewers/:id/hand-ins` | storekeeper, checker | Takes in sewn or repaired `piece_ids` |
+| `POST /checks` | checker | `piece_ids`, a `verdict` of `accept`, `repair` or `scrap`, and maybe a `note`. Scrapping gives her a replacement to sew |
+| `GET /pieces`, `/pieces/:id` | all | Filters by `sewer_id`, `design_id` and `state`. One piece comes with its checks |
+| `GET /sewers/:id/earnings`, `/payments` | that sewer | What she's owed, and has been paid |
+| `POST /sewers/:id/payments` | | Records paying all that she's owed |
+| `GET /plan` | storekeeper | Proposes `moves`, then `top_ups`, then `recalls` of spare material that the store lacks. Lists what's left `to_buy`, and who is `still_overloaded` |
+| `POST /plan/moves` | | Plans afresh, and makes all of the moves. Top-ups and recalls are recorded as issues and returns |
+| `POST /moves` | | Makes one: `from_sewer_id`, `to_sewer_id`, `design_id`, `pieces` |
+| `GET /moves` | all | Which pieces and materials went where |
+
+A long list comes in pages: pass its `next` as `?after=`. A refusal is `{"error": "...", "code": "..."}`
+and changes nothing, though not all have a code. Send an `Idempotency-Key` header with a write, so that
+a retry isn't recorded twice. NOTES.md has the finer rules.
+
+## What's proved, and what's tested
+
+These are proved of the calculations, for every input:
+
+- Issued equals used, returned, waste, held and missing together. Waste never exceeds the allowance,
+  nothing is missing until that's spent, and only a count can add to what's missing (src/ledger.stet).
+- Through any series of hand-ins, repairs, verdicts and payments, a piece uses its materials at most
+  once and is paid for at most once, and only if it was accepted (src/progress.stet).
+- A move is allowed only if the receiver has the time, and will hold enough of each of the design's
+  materials for the moved pieces on top of her own. It takes no more than the giver and the store have
+  (src/reassign.stet).
+- What a sewer is told she can finish never takes more material or time than she has (src/workload.stet).
+
+The database checks these at every commit: each balance adds up and matches its journal; the store holds
+what was delivered less what's out, and never less than nothing; a paid piece was accepted and is in
+exactly one payment, whose amount is right; and a move leaves its receiver with enough materials.
+
+The rest is only tested: loading and saving the figures that the proofs start from, who may see and do
+what, calls that race or are retried, that a possible move isn't refused, and the plan's choices. The
+planner is greedy, so a better plan may exist. test/season.py runs 100 sewers and 21,000 pieces through
+the built program.
