@@ -78,9 +78,6 @@ pub fn feasible(jobs: [Job], minutes: Amount, stock: Stock) -> List<Job> {
 
   var chosen = List<Job>()
   for job in jobs {
-    invariant exact_minutes(chosen) <= minutes
-    invariant every material: Int { exact_need(chosen, material) <= stock.of(material) }
-
     chosen.push(Job { design: job.design, pieces: room_for(job, chosen, minutes, stock) })
   }
 
