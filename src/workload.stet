@@ -1,6 +1,8 @@
 // A sewer's unfinished work, set against her materials and her time.
 import ./ledger { Amount }
 
+part proofs/workload
+
 // An amount of each material, by the material's id.
 pub data Stock { amounts: Map<Int, Amount> = Map() }
 
@@ -11,6 +13,10 @@ pub fn Stock.add(edit self, material: Int, change: Int) {
 }
 
 pub fn Stock.add_all(edit self, other: Stock) {
+  claim every material: Int {
+    @of(material) == (old self).of(material) + other.of(material)
+  }
+
   for material, amount in other.amounts { @add(material, amount) }
 }
 
@@ -57,12 +63,51 @@ pub fn minutes_for(jobs: [Job]) -> Amount {
 }
 
 pub fn needs_of(jobs: [Job]) -> Stock {
+  claim every material: Int { result.of(material) == exact_need(jobs, material) }
+
   var needs = Stock {}
   for job in jobs {
     for material, each_takes in job.design.takes { needs.add(material, job.pieces * each_takes) }
   }
 
   needs
+}
+
+// `part` has the same jobs, with all or some of each one's pieces.
+pub spec fn is_part_of(part: [Job], jobs: [Job]) -> Bool {
+  part.size == jobs.size and every at in 0..jobs.size {
+    identical(part[at].design, jobs[at].design) and part[at].pieces <= jobs[at].pieces
+  }
+}
+
+pub spec fn is_all_of(part: [Job], jobs: [Job]) -> Bool {
+  part.size == jobs.size and every at in 0..jobs.size { part[at].pieces == jobs[at].pieces }
+}
+
+// These jobs leave too little time for one more piece of the design.
+pub spec fn lacks_time(jobs: [Job], design: Design, minutes: Int) -> Bool {
+  exact_minutes(jobs) + design.minutes > minutes
+}
+
+// These jobs leave too little of some material for one more piece of the design.
+pub spec fn lacks_material(jobs: [Job], design: Design, stock: Stock) -> Bool {
+  any material, each_takes in design.takes {
+    exact_need(jobs, material) + each_takes > stock.of(material)
+  }
+}
+
+// `part` is what this time and this stock allow of the jobs. A job is only cut short if one more of
+// its pieces wouldn't fit, even with nothing set aside for the jobs after it. So just one list of
+// counts passes.
+pub spec fn is_all_that_fits(part: [Job], jobs: [Job], minutes: Int, stock: Stock) -> Bool {
+  is_part_of(part, jobs)
+    and exact_minutes(part) <= minutes
+    and every material: Int { exact_need(part, material) <= stock.of(material) }
+    and every at in 0..jobs.size {
+      part[at].pieces == jobs[at].pieces
+        or lacks_time(part[..at + 1], jobs[at].design, minutes)
+        or lacks_material(part[..at + 1], jobs[at].design, stock)
+    }
 }
 
 // Returns the same jobs, each cut down to the whole pieces that this time and this stock allow.
@@ -75,9 +120,12 @@ pub fn feasible(jobs: [Job], minutes: Amount, stock: Stock) -> List<Job> {
 
   claim exact_minutes(result) <= minutes
   claim every material: Int { exact_need(result, material) <= stock.of(material) }
+  claim is_all_that_fits(result, jobs, minutes, stock)
 
   var chosen = List<Job>()
-  for job in jobs {
+  for at, job in jobs {
+    invariant is_all_that_fits(chosen, jobs[..at], minutes, stock)
+
     chosen.push(Job { design: job.design, pieces: room_for(job, chosen, minutes, stock) })
   }
 
@@ -91,6 +139,12 @@ fn room_for(job: Job, chosen: [Job], minutes: Amount, stock: Stock) -> Amount {
   claim every material, each_takes in job.design.takes {
     result == 0 or exact_need(chosen, material) + result * each_takes <= stock.of(material)
   }
+
+  claim result == job.pieces
+    or exact_minutes(chosen) + (result + 1) * job.design.minutes > minutes
+    or any material, each_takes in job.design.takes {
+      exact_need(chosen, material) + (result + 1) * each_takes > stock.of(material)
+    }
 
   var pieces: Amount = min(job.pieces, max(minutes - minutes_for(chosen), 0) / job.design.minutes)
   for material, each_takes in job.design.takes {
@@ -115,19 +169,54 @@ pub data Sewer {
 pub fn Sewer.sewing_minutes(self) -> Amount { max(@minutes_left - @repair_minutes, 0) }
 
 // It's negative if she's overloaded.
-pub fn Sewer.free_minutes(self) -> Int { @minutes_left - @repair_minutes - minutes_for(@jobs) }
+pub fn Sewer.free_minutes(self) -> Int {
+  claim result == @minutes_left - @repair_minutes - exact_minutes(@jobs)
+
+  @minutes_left - @repair_minutes - minutes_for(@jobs)
+}
 
 // What she has the time for, whether or not she has the materials.
-pub fn Sewer.has_time_for(self) -> List<Job> { feasible(@jobs, @sewing_minutes(), needs_of(@jobs)) }
+pub fn Sewer.has_time_for(self) -> List<Job> {
+  spec minutes = max(@minutes_left - @repair_minutes, 0)
+  claim is_part_of(result, @jobs) and exact_minutes(result) <= minutes
+  claim every at in 0..@jobs.size {
+    result[at].pieces == @jobs[at].pieces or lacks_time(result[..at + 1], @jobs[at].design, minutes)
+  }
+
+  plenty = needs_of(@jobs)
+  chosen = feasible(@jobs, @sewing_minutes(), plenty)
+  proof enough_is_no_limit(chosen, @jobs, minutes, plenty)
+  chosen
+}
 
 // What she has the materials for, whether or not she has the time.
-pub fn Sewer.has_materials_for(self) -> List<Job> { feasible(@jobs, minutes_for(@jobs), @held) }
+pub fn Sewer.has_materials_for(self) -> List<Job> {
+  claim is_part_of(result, @jobs)
+  claim every material: Int { exact_need(result, material) <= @held.of(material) }
+  claim every at in 0..@jobs.size {
+    result[at].pieces == @jobs[at].pieces
+      or lacks_material(result[..at + 1], @jobs[at].design, @held)
+  }
+
+  chosen = feasible(@jobs, minutes_for(@jobs), @held)
+  proof enough_is_no_limit(chosen, @jobs, exact_minutes(@jobs), @held)
+  chosen
+}
 
 pub fn Sewer.can_finish(self) -> List<Job> {
   claim exact_minutes(result) <= max(@minutes_left - @repair_minutes, 0)
   claim every material: Int { exact_need(result, material) <= @held.of(material) }
+  claim is_all_that_fits(result, @jobs, max(@minutes_left - @repair_minutes, 0), @held)
 
-  feasible(@jobs, @sewing_minutes(), @held)
+  // A sewer who has all that she needs is never told that she'll fall short.
+  claim if @repair_minutes + exact_minutes(@jobs) <= @minutes_left
+      and every material: Int { exact_need(@jobs, material) <= @held.of(material) } {
+    is_all_of(result, @jobs)
+  }
+
+  chosen = feasible(@jobs, @sewing_minutes(), @held)
+  proof enough_is_no_limit(chosen, @jobs, @sewing_minutes(), @held)
+  chosen
 }
 
 pub fn Sewer.pieces_of(self, design: Design) -> Amount {

@@ -27,3 +27,9 @@ test "time that one design has no materials for goes to another" {
   ana = sewer(1, 200, hats: 5, capes: 1, held: stock(220, 100))
   expect counts(ana.has_time_for()) == [1, 0] and counts(ana.can_finish()) == [0, 2]
 }
+
+test "exactly enough is enough, and a sewer with no work can finish none" {
+  ana = sewer(1, 320, hats: 2, capes: 1, held: stock(520, 26))
+  expect counts(ana.can_finish()) == [1, 2] and ana.free_minutes() == 0
+  expect sewer(1, 320, held: stock(520, 26)).can_finish().is_empty()
+}
