@@ -1,6 +1,8 @@
 // Decides whether work may move from one sewer to another, and which materials go with it.
 import ./ledger { Amount }
-import ./workload { Design, Positive, Sewer, Stock, exact_minutes, exact_need }
+import ./workload {
+  Design, Positive, Sewer, Stock, agree_on, exact_minutes, exact_need, exact_pieces,
+}
 
 pub data Carried { from_giver: Amount, from_store: Amount }
 
@@ -18,16 +20,45 @@ pub type Refusal = same_sewer | too_few_pieces | no_time | short_of(material: In
 
 // What she holds beyond the needs of the work that she has time for.
 pub fn spare_stock(sewer: Sewer) -> Stock {
+  claim every material: Int {
+    result.of(material)
+      == max(sewer.held.of(material) - exact_need(sewer.has_time_for(), material), 0)
+  }
+
   sewer.held.beyond(workload.needs_of(sewer.has_time_for()))
 }
 
 // What the giver can spare once these pieces are off her list.
 fn freed_stock(giver: Sewer, design: Design, pieces: Positive) -> Stock {
   claim every material: Int { result.of(material) <= giver.held.of(material) }
+  claim every material: Int {
+    result.of(material) == max(
+      giver.held.of(material)
+        - exact_need(relieved(giver, design, pieces).has_time_for(), material),
+      0,
+    )
+  }
 
-  var relieved = copy giver
-  relieved.add_pieces(design, -pieces)
-  spare_stock(relieved)
+  spare_stock(relieved(giver, design, pieces))
+}
+
+// The giver, without these pieces.
+fn relieved(giver: Sewer, design: Design, pieces: Positive) -> Sewer {
+  claim identical(result, Sewer { ..giver, jobs: result.jobs })
+  claim every id: Int {
+    exact_pieces(result.jobs, id)
+      == exact_pieces(giver.jobs, id) - (if id == design.id { pieces } else { 0 })
+  }
+
+  var after = copy giver
+  after.add_pieces(design, -pieces)
+  after
+}
+
+// What the receiver lacks of a material, for these pieces on top of her own.
+spec fn shortfall(receiver: Sewer, design: Design, pieces: Int, material: Int) -> Int {
+  needed = exact_need(receiver.jobs, material) + pieces * (design.takes.get(material) else 0)
+  max(needed - receiver.held.of(material), 0)
 }
 
 // The receiver's own spare material counts first, then the giver's, and then the store's.
@@ -65,6 +96,61 @@ pub fn decide(
   claim if succeeds {
     every material, carried in result.carried {
       carried.from_giver <= giver.held.of(material) and carried.from_store <= store.of(material)
+    }
+  }
+
+  // A move is made unless one of these stands in its way, and a refusal names the first that does.
+  claim if giver.id == receiver.id {
+    fails :same_sewer
+  } else if exact_pieces(giver.jobs, design.id) < pieces {
+    fails :too_few_pieces
+  } else if receiver.repair_minutes + exact_minutes(receiver.jobs) + pieces * design.minutes
+      > receiver.minutes_left {
+    fails :no_time
+  } else if every material, _ in design.takes {
+    shortfall(receiver, design, pieces, material)
+      <= freed_stock(giver, design, pieces).of(material) + store.of(material)
+  } {
+    succeeds
+  } else {
+    fails :short_of(_, _)
+  }
+
+  claim if fails :short_of(material, missing) {
+    design.takes.has(material)
+      and missing > 0
+      and missing + freed_stock(giver, design, pieces).of(material) + store.of(material)
+        == shortfall(receiver, design, pieces, material)
+  }
+
+  // Just what she lacks is carried, and the store gives only what the giver can't spare.
+  claim if succeeds {
+    every material, carried in result.carried {
+      lacking = shortfall(receiver, design, pieces, material)
+      design.takes.has(material)
+        and carried.from_giver + carried.from_store == lacking
+        and carried.from_giver == min(lacking, freed_stock(giver, design, pieces).of(material))
+    }
+  }
+
+  // The giver keeps the materials for the work that she still has time for.
+  claim if succeeds {
+    every material, carried in result.carried {
+      carried.from_giver == 0
+        or giver.held.of(material) - carried.from_giver
+          >= exact_need(relieved(giver, design, pieces).has_time_for(), material)
+    }
+  }
+
+  // If she has time for all that's left to her, the move takes nothing that any of it needs.
+  claim if succeeds
+      and agree_on(giver.jobs, design)
+      and giver.repair_minutes + exact_minutes(giver.jobs) - pieces * design.minutes
+        <= giver.minutes_left {
+    every material, carried in result.carried {
+      carried.from_giver == 0
+        or giver.held.of(material) - carried.from_giver
+          >= exact_need(giver.jobs, material) - pieces * design.takes_of(material)
     }
   }
 

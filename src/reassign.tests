@@ -36,3 +36,14 @@ test "a move needs the pieces, another sewer and her time" {
   expect decide(ana, ana, plenty, hat(), 1) fails :same_sewer
   expect decide(ana, sewer(2, 319, capes: 1), plenty, hat(), 2) fails :no_time
 }
+
+test "a giver who is still overloaded keeps the materials for her longest pieces" {
+  ana = sewer(1, 200, hats: 3, capes: 1, held: stock(350, 39))
+  expect sources(decide(ana, sewer(2, 60), stock(60, 0), hat(), 1)) == [(50, 60), (13, 0)]
+}
+
+test "time that a move frees goes to the giver's other work, which keeps its materials" {
+  ana = sewer(1, 200, hats: 3, capes: 1, held: stock(400, 39))
+  move = decide(ana, sewer(2, 200), stock(300, 0), samples.cape(), 1)
+  expect move.carried[satin] == Carried { from_giver: 70, from_store: 230 }
+}

@@ -50,6 +50,15 @@ pub spec fn exact_need(jobs: [Job], material: Int) -> Int {
 
 pub spec fn exact_minutes(jobs: [Job]) -> Int { jobs.sum(job => job.pieces * job.design.minutes) }
 
+pub spec fn exact_pieces(jobs: [Job], design_id: Int) -> Int {
+  jobs.sum(job => if job.design.id == design_id { job.pieces } else { 0 })
+}
+
+// No job has this design's id with other terms. That's so of any that are loaded together.
+pub spec fn agree_on(jobs: [Job], design: Design) -> Bool {
+  every job in jobs { job.design.id != design.id or identical(job.design, design) }
+}
+
 pub fn need_of(jobs: [Job], material: Int) -> Amount {
   claim result == exact_need(jobs, material)
 
@@ -183,6 +192,12 @@ pub fn Sewer.has_time_for(self) -> List<Job> {
     result[at].pieces == @jobs[at].pieces or lacks_time(result[..at + 1], @jobs[at].design, minutes)
   }
 
+  claim every material: Int {
+    if exact_minutes(@jobs) <= minutes {
+      exact_need(result, material) == exact_need(@jobs, material)
+    }
+  }
+
   plenty = needs_of(@jobs)
   chosen = feasible(@jobs, @sewing_minutes(), plenty)
   proof enough_is_no_limit(chosen, @jobs, minutes, plenty)
@@ -220,11 +235,43 @@ pub fn Sewer.can_finish(self) -> List<Job> {
 }
 
 pub fn Sewer.pieces_of(self, design: Design) -> Amount {
-  @jobs.first_where(job => job.design.id == design.id)?.pieces else 0
+  claim result == exact_pieces(@jobs, design.id)
+
+  @jobs.sum(job => if job.design.id == design.id { job.pieces } else { 0 })
 }
 
 // A negative change takes pieces away.
 pub fn Sewer.add_pieces(edit self, design: Design, change: Int) {
+  claim identical(self, Sewer { ..old self, jobs: @jobs })
+  claim every id: Int {
+    exact_pieces(@jobs, id)
+      == exact_pieces(old @jobs, id) + (if id == design.id { change } else { 0 })
+  }
+
+  claim if agree_on(old @jobs, design) {
+    exact_minutes(@jobs) == exact_minutes(old @jobs) + change * design.minutes
+  }
+
+  claim every material: Int {
+    if agree_on(old @jobs, design) {
+      exact_need(@jobs, material)
+        == exact_need(old @jobs, material) + change * design.takes_of(material)
+    }
+  }
+
+  claim every at in 1..@jobs.size { @jobs[at - 1].design.minutes >= @jobs[at].design.minutes }
+
+  proof minutes_split_by_design(@jobs, design)
+  prove every material: Int {
+    if agree_on(@jobs, design) {
+      exact_need(@jobs, material)
+        == exact_need(others(@jobs, design), material)
+          + exact_pieces(@jobs, design.id) * design.takes_of(material)
+    }
+  } by {
+    need_splits_by_design(@jobs, design, material)
+  }
+
   pieces = @pieces_of(design) + change
   @jobs.retain(job => job.design.id != design.id)
   if pieces != 0 { @jobs.push(Job { design, pieces }) }

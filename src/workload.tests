@@ -33,3 +33,9 @@ test "exactly enough is enough, and a sewer with no work can finish none" {
   expect counts(ana.can_finish()) == [1, 2] and ana.free_minutes() == 0
   expect sewer(1, 320, held: stock(520, 26)).can_finish().is_empty()
 }
+
+test "of two designs that take as long, the older comes first, whichever was assigned first" {
+  var ana = sewer(1, 60)
+  for id in each([4, 5], [5, 4]) { ana.add_pieces(Design { ..samples.hat(), id }, 1) }
+  expect ana.has_time_for().map(job => (job.design.id, Int(job.pieces))) == [(4, 1), (5, 0)]
+}

@@ -47,3 +47,28 @@ pub proof fn enough_is_no_limit(part: [Job], jobs: [Job], minutes: Int, stock: S
     }
   }
 }
+
+spec fn others(jobs: [Job], design: Design) -> [Job] {
+  jobs.filter(job => job.design.id != design.id)
+}
+
+proof fn minutes_split_by_design(jobs: [Job], design: Design) {
+  claim if agree_on(jobs, design) {
+    exact_minutes(jobs)
+      == exact_minutes(others(jobs, design)) + exact_pieces(jobs, design.id) * design.minutes
+  }
+
+  if jobs.size > 0 { minutes_split_by_design(jobs[..jobs.size - 1], design) }
+}
+
+proof fn need_splits_by_design(jobs: [Job], design: Design, material: Int) {
+  claim if agree_on(jobs, design) {
+    exact_need(jobs, material)
+      == exact_need(others(jobs, design), material)
+        + exact_pieces(jobs, design.id) * design.takes_of(material)
+  }
+
+  if jobs.size > 0 {
+    need_splits_by_design(jobs[..jobs.size - 1], design, material)
+  }
+}
