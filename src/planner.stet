@@ -1,7 +1,7 @@
 // Proposes how to get the most done before the parade. It's greedy, so a better plan may exist, but
 // each of its moves is one that `reassign.decide` has allowed.
 import ./reassign { Move }
-import ./workload { Design, Sewer, Stock }
+import ./workload { Design, Job, Sewer, Stock, exact_minutes, exact_need }
 
 // The sewers are listed by id.
 pub data Workshop { sewers: Map<Int, Sewer>, store: Stock }
@@ -105,17 +105,52 @@ fn Workshop.carry_out(edit self, move: Move) {
 
 // ## Materials
 
+// What she could finish if she had all of the store as well.
+fn could_finish(sewer: Sewer, store: Stock) -> List<Job> {
+  claim workload.is_all_that_fits(
+    result,
+    sewer.jobs,
+    max(sewer.minutes_left - sewer.repair_minutes, 0),
+    store.plus(sewer.held),
+  )
+
+  workload.feasible(sewer.jobs, sewer.sewing_minutes(), store.plus(sewer.held))
+}
+
 // Sends only what completes whole pieces that there's time for, so that scarce material doesn't sit
 // at one home waiting for the rest.
+fn top_up_for(sewer: Sewer, store: Stock) -> Stock {
+  claim every material: Int { result.of(material) <= store.of(material) }
+  claim every material: Int {
+    result.of(material)
+      == max(exact_need(could_finish(sewer, store), material) - sewer.held.of(material), 0)
+  }
+
+  // Nobody who has the time is left short while the store has all that she lacks.
+  claim if sewer.repair_minutes + exact_minutes(sewer.jobs) <= sewer.minutes_left
+      and every material: Int {
+        exact_need(sewer.jobs, material) <= sewer.held.of(material) + store.of(material)
+      } {
+    every material: Int {
+      result.of(material) == max(exact_need(sewer.jobs, material) - sewer.held.of(material), 0)
+    }
+  }
+
+  target = could_finish(sewer, store)
+  proof workload.enough_is_no_limit(
+    target,
+    sewer.jobs,
+    sewer.sewing_minutes(),
+    store.plus(sewer.held),
+  )
+  workload.needs_of(target).beyond(sewer.held)
+}
+
 fn Workshop.top_up(edit self) -> Map<Int, Stock> {
   var top_ups = Map<Int, Stock>()
   for id in @sewers.keys() {
     edit sewer = @sewers[id]
-    var at_hand = copy @store
-    at_hand.add_all(sewer.held)
-
-    target = workload.feasible(sewer.jobs, sewer.sewing_minutes(), at_hand)
-    for material, amount in workload.needs_of(target).beyond(sewer.held).amounts {
+    for material, amount in top_up_for(sewer, @store).amounts {
       @store.add(material, -amount)
       sewer.held.add(material, amount)
       top_ups.get_or_insert(id, Stock {}).add(material, amount)
@@ -149,14 +184,32 @@ fn Workshop.recall(edit self, edit recalls: Map<Int, Stock>, wants: fn(Sewer) ->
 // While her first job waits for a material she can get on with another, so she keeps enough for
 // either.
 fn usable_in_time(sewer: Sewer) -> Stock {
+  claim every material: Int {
+    result.of(material)
+      == max(exact_need(sewer.has_time_for(), material), exact_need(sewer.can_finish(), material))
+  }
+
   var usable = workload.needs_of(sewer.has_time_for())
   usable.add_all(workload.needs_of(sewer.can_finish()).beyond(usable))
   usable
 }
 
 fn Workshop.to_buy(self) -> Stock {
+  claim every material: Int {
+    needed = @sewers.values().sum(sewer => exact_need(sewer.jobs, material))
+    held = @sewers.values().sum(sewer => sewer.held.of(material))
+    result.of(material) == max(needed - held - @store.of(material), 0)
+  }
+
   var needed = Stock {}, owned = copy @store
-  for _, sewer in @sewers {
+  sewers = @sewers.values()
+  for at, sewer in sewers {
+    invariant every material: Int {
+      needed.of(material) == sewers[..at].sum(done => exact_need(done.jobs, material))
+        and owned.of(material)
+          == @store.of(material) + sewers[..at].sum(done => done.held.of(material))
+    }
+
     needed.add_all(workload.needs_of(sewer.jobs))
     owned.add_all(sewer.held)
   }

@@ -48,6 +48,12 @@ test "what the store lacks is recalled from someone who can't use it" {
   expect proposed.to_buy.of(plumes) == 8
 }
 
+test "a sewer keeps the plumes for her hats while her cape waits for satin" {
+  ana = sewer(1, 200, hats: 3, capes: 1, held: stock(220, 39))
+  proposed = plan(workshop_of([ana, sewer(2, 120, hats: 2, held: stock(220, 0))]))
+  expect amounts_in(proposed.recalls) == [(1, 0, 13)]
+}
+
 test "an empty workshop has an empty plan" { expect plan(workshop_of([])).moves.is_empty() }
 
 type Few = Int where 0 <= it <= 6
@@ -58,7 +64,57 @@ type Some = Int where 0 <= it <= 1200
 data Home { minutes: Some, repairs: Few, hats: Few, capes: Few, satin: Some, plumes: Few }
 data Model { free: Int, hats: Int, capes: Int, satin: Int, plumes: Int }
 
-test "a plan can be carried out, and misses no easy move" (
+// The satin and the plumes that some pieces take.
+fn needs(hats: Int, capes: Int) -> [Int; 2] { [hats * 110 + capes * 300, hats * 13] }
+
+fn Model.held(self) -> [Int; 2] { [@satin, @plumes] }
+
+// Sews one piece at a time, capes first, until her time or this stock runs out. Returns what that
+// uses.
+fn Model.would_use(self, stock: [Int; 2]) -> [Int; 2] {
+  var minutes = @free + @hats * 60 + @capes * 200, used = [0, 0]
+  for (pieces, each_minutes, takes) in [(@capes, 200, needs(0, 1)), (@hats, 60, needs(1, 0))] {
+    for _ in 0..pieces {
+      more = [used[0] + takes[0], used[1] + takes[1]]
+      if minutes < each_minutes or more[0] > stock[0] or more[1] > stock[1] { break }
+      minutes -= each_minutes
+      used = more
+    }
+  }
+
+  used
+}
+
+fn Model.usable_in_time(self) -> [Int; 2] {
+  (in_time, now) = (@would_use(needs(@hats, @capes)), @would_use(@held()))
+  [max(in_time[0], now[0]), max(in_time[1], now[1])]
+}
+
+// Takes back one unit at a time, from the first sewer who has more than she wants, until the store
+// could cover what the others lack.
+fn call_back(edit models: List<Model>, edit store: [Int; 2], wants: fn(Model) -> [Int; 2]) {
+  wanted = models.map(model => wants(model))
+  for material in 0..2 {
+    var lacking = 0
+    for id, model in models {
+      lacking += max(wanted[id][material] - model.held()[material], 0)
+    }
+
+    for id in 0..models.size {
+      while store[material] < lacking and models[id].held()[material] > wanted[id][material] {
+        if material == 0 { models[id].satin -= 1 } else { models[id].plumes -= 1 }
+        store[material] += 1
+      }
+    }
+  }
+}
+
+fn amounts_for(by_sewer: Map<Int, Stock>, id: Int) -> [Int; 2] {
+  amounts = by_sewer.get(id) else return [0, 0]
+  [amounts.of(satin), amounts.of(plumes)]
+}
+
+test "a plan can be carried out, misses no easy move, and has the right top-ups and recalls" (
   homes: [Home; 4],
   store_satin: Some,
   store_plumes: Few,
@@ -123,9 +179,14 @@ test "a plan can be carried out, and misses no easy move" (
     }
   }
 
-  for (id, more_satin, more_plumes) in amounts_in(proposed.top_ups) {
-    store = [store[0] - more_satin, store[1] - more_plumes]
+  for id in 0..4 {
     edit model = models[id]
+    [more_satin, more_plumes] = amounts_for(proposed.top_ups, id)
+    target = model.would_use([model.satin + store[0], model.plumes + store[1]])
+    expect more_satin == max(target[0] - model.satin, 0)
+    expect more_plumes == max(target[1] - model.plumes, 0)
+
+    store = [store[0] - more_satin, store[1] - more_plumes]
     model.satin += more_satin
     model.plumes += more_plumes
     expect more_satin == 0 or model.satin <= model.hats * 110 + model.capes * 300
@@ -139,6 +200,22 @@ test "a plan can be carried out, and misses no easy move" (
     expect min(less_satin, sent.of(satin)) == 0 and min(less_plumes, sent.of(plumes)) == 0
   }
 
+  var (recalled, refilled) = (copy models, copy store)
+  call_back(edit recalled, edit refilled, model => needs(model.hats, model.capes))
+  call_back(edit recalled, edit refilled, model => model.usable_in_time())
+  for id, model in models {
+    [less_satin, less_plumes] = amounts_for(proposed.recalls, id)
+    left = [model.satin - less_satin, model.plumes - less_plumes]
+    expect left == recalled[id].held()
+
+    // What stays in the store would help nobody, and a recall costs nobody a piece.
+    can_use = model.would_use(model.held())
+    expect model.would_use([model.satin + store[0], model.plumes + store[1]]) == can_use
+    expect model.would_use(left) == can_use
+  }
+
   lacking = homes.sum(home => home.hats * 110 + home.capes * 300 - home.satin) - store_satin
   expect proposed.to_buy.of(satin) == max(lacking, 0)
+  lacking_plumes = homes.sum(home => home.hats * 13 - home.plumes * 10) - store_plumes * 10
+  expect proposed.to_buy.of(plumes) == max(lacking_plumes, 0)
 }

@@ -20,6 +20,14 @@ pub fn Stock.add_all(edit self, other: Stock) {
   for material, amount in other.amounts { @add(material, amount) }
 }
 
+pub fn Stock.plus(self, other: Stock) -> Stock {
+  claim every material: Int { result.of(material) == @of(material) + other.of(material) }
+
+  var both = copy self
+  both.add_all(other)
+  both
+}
+
 // Lists only the materials that this has more of than `other` has, with how much more.
 pub fn Stock.beyond(self, other: Stock) -> Stock {
   claim every material: Int {
