@@ -221,5 +221,53 @@ pub Migrations is db.Schema {
                   and need.material_id = moved.material_id))
         """,
     ),
+    // This is on the sewer, so that it also notices a sewn piece whose material has no holding.
+    db_rules.always(
+      "holdings_match_pieces",
+      "sewer",
+      """
+        not exists (
+          select 1 from (
+            select holding.material_id, holding.used, holding.allowance
+            from holding where holding.sewer_id = sewer.id
+            union all
+            select need.material_id, -sewn.pieces * need.quantity, -sewn.pieces * need.waste
+            from (
+              select piece.design_id, count(*) as pieces from piece
+              where piece.sewer_id = sewer.id and piece.state not in ('to_sew', 'cancelled')
+              group by piece.design_id) sewn
+              join need on need.design_id = sewn.design_id) lines
+          group by lines.material_id having sum(lines.used) <> 0 or sum(lines.allowance) <> 0)
+        """,
+    ),
+    // What's held is a running total that starts again at each count, and stops at 0. That comes to
+    // the largest sum of the latest entries, going back no further than the last count. With the
+    // holding's constraints, it leaves just one value each for `waste` and `missing`.
+    //
+    // It has the totals of holding_matches_entries too, so that a commit reads the journal once.
+    db_rules.always(
+      "holding_follows_journal",
+      "holding",
+      """
+        (issued, used, returned, allowance, held) = (
+          select
+            coalesce(sum(line.quantity) filter (where line.kind = 'issued'), 0),
+            coalesce(sum(line.quantity) filter (where line.kind = 'used'), 0),
+            coalesce(sum(line.quantity) filter (where line.kind = 'returned'), 0),
+            coalesce(sum(line.allowed), 0),
+            greatest(max(line.total_since) filter (where line.later_counts = 0), 0)
+          from (
+            select entry.kind, entry.quantity, entry.allowed,
+              sum(case when entry.kind in ('issued', 'counted') then entry.quantity
+                else -entry.quantity - entry.allowed end) over (order by entry.id desc) as total_since,
+              sum((entry.kind = 'counted')::int) over (order by entry.id desc)
+                - (entry.kind = 'counted')::int as later_counts
+            from entry
+            where entry.sewer_id = holding.sewer_id and entry.material_id = holding.material_id) line)
+        """,
+    ),
+    db_rules.drop("holding_matches_entries"),
+    db_rules.on_update("entry_is_final", "entry", "false"),
+    db_rules.on_delete("entry_is_kept", "entry", "false"),
   ]
 }

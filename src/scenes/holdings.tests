@@ -64,6 +64,38 @@ test "the database refuses books that don't add up" {
     expect not database_takes("update holding set held = 29, used = 1")
     expect not database_takes("update material set in_store = 71")
     expect not database_takes("delete from entry")
-    expect database_takes("update holding set held = 29, missing = 1")
+  })
+}
+
+test "the database lets only a count make something missing, and keeps the journal as it is" {
+  with_server(() => {
+    _ = issue(add_sewer("Ana"), [(add_material("satin", 100), 30)])
+    expect not database_takes("update holding set held = 29, missing = 1")
+    expect database_takes("""
+      with short as (update holding set held = 29, missing = 1)
+      insert into entry (sewer_id, material_id, kind, quantity, allowed, recorded_by)
+      values (2, 1, 'counted', 29, 0, 1)
+      """)
+
+    expect not database_takes("update holding set held = 30, missing = 0")
+    expect not database_takes("""
+      with found as (update holding set held = 30, missing = 0)
+      update entry set quantity = 30 where kind = 'counted'
+      """)
+    expect not database_takes("""
+      with found as (update holding set held = 30, missing = 0)
+      delete from entry where kind = 'counted'
+      """)
+  })
+}
+
+test "what's held stops at 0 and starts again, when a sewer returns what seemed missing" {
+  with_server(() => {
+    (ana, satin) = (add_sewer("Ana"), add_material("satin", 100))
+    _ = issue(ana, [(satin, 30)])
+    _ = admin().post("/sewers/{ana.id}/counts", slip([(satin, 10)]))
+    _ = admin().post("/sewers/{ana.id}/returns", slip([(satin, 25)]))
+    _ = issue(ana, [(satin, 7)])
+    expect balances(ana, "held") == [7] and balances(ana, "missing") == [5]
   })
 }

@@ -1,8 +1,8 @@
 import keys { KeyChecks }
 import server/scenarios
 import ./helpers {
-  add_design, add_material, add_sewer, admin, assign, balances, batch, hand_in, issue, states,
-  with_server,
+  add_design, add_material, add_sewer, admin, assign, balances, batch, database_takes, hand_in,
+  issue, states, with_server,
 }
 
 with scenarios
@@ -51,5 +51,35 @@ test "only a piece that isn't sewn yet can be cancelled" {
     expect admin().post("/sewers/{ana.id}/cancellations", batch([hats[1]])).status() == 204
     expect hand_in(ana, [hats[1]]).status() == 409
     expect states(ana) == "handed_in cancelled"
+  })
+}
+
+// Books a hand-in as another program might, with a journal and a balance that agree.
+fn database_takes_hand_in(pieces: [Int], used: Int, allowed: Int) -> Bool {
+  database_takes("""
+    with sewn as (update piece set state = 'handed_in' where id = any({pieces})),
+      booked as (
+        update holding set used = used + {used}, waste = waste + {allowed},
+          allowance = allowance + {allowed}, held = held - {used + allowed})
+    insert into entry (sewer_id, material_id, kind, quantity, allowed, recorded_by)
+    values (2, 1, 'used', {used}, {allowed}, 1)
+    """)
+}
+
+test "the database ties what's used and allowed as waste to the pieces that were handed in" {
+  with_server(() => {
+    (ana, satin) = (add_sewer("Ana"), add_material("satin", 1000))
+    _ = assign(ana, add_design("hat", [(satin, 100, 10)]), 2)
+    expect not database_takes("update piece set state = 'handed_in' where id = 1")
+
+    _ = issue(ana, [(satin, 500)])
+    expect not database_takes_hand_in([], 100, 10)
+    expect not database_takes_hand_in([1, 2], 100, 10)
+    expect not database_takes_hand_in([1], 101, 10)
+    expect not database_takes_hand_in([1], 100, 9) and not database_takes_hand_in([1], 100, 11)
+    expect database_takes_hand_in([1], 100, 10)
+
+    expect not database_takes("delete from piece where id = 1")
+    expect not database_takes("update need set waste = 20")
   })
 }
