@@ -269,5 +269,31 @@ pub Migrations is db.Schema {
     db_rules.drop("holding_matches_entries"),
     db_rules.on_update("entry_is_final", "entry", "false"),
     db_rules.on_delete("entry_is_kept", "entry", "false"),
+    // These are the steps of `progress.next`, so `progress.is_paid_once` holds of the saved pieces.
+    // The first pair is a move.
+    db_rules.on_update(
+      "piece_takes_one_step",
+      "piece",
+      """
+        (old.state, new.state) in (
+          ('to_sew', 'to_sew'), ('to_sew', 'handed_in'), ('to_sew', 'cancelled'),
+          ('handed_in', 'accepted'), ('handed_in', 'in_repair'), ('handed_in', 'scrapped'),
+          ('in_repair', 'handed_in'), ('in_repair', 'scrapped'), ('accepted', 'paid'))
+        """,
+    ),
+    db_rules.drop("paid_only_once_accepted"),
+    db_rules.on_delete("piece_is_kept", "piece", "false"),
+    // It has paid_piece_has_payment in it, so that a commit looks at each piece once.
+    db_rules.always(
+      "piece_matches_verdict_and_payment",
+      "piece",
+      """
+        (state = 'paid') = exists (select 1 from paid_piece where piece_id = piece.id)
+          and (select verdict from piece_check where piece_id = piece.id and verdict <> 'repair')
+            is not distinct from case
+              when state in ('accepted', 'paid') then 'accept' when state = 'scrapped' then 'scrap' end
+        """,
+    ),
+    db_rules.drop("paid_piece_has_payment"),
   ]
 }

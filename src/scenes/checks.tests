@@ -1,8 +1,8 @@
 import keys { KeyChecks }
 import server/scenarios
 import ./helpers {
-  add_design, add_material, add_sewer, add_staff, assign, balances, hand_in, ints_at, issue, judge,
-  states, with_server, Person,
+  add_design, add_material, add_sewer, add_staff, assign, balances, database_takes, hand_in,
+  ints_at, issue, judge, states, with_server, Person,
 }
 
 with scenarios
@@ -42,5 +42,28 @@ test "a scrapped piece is replaced, and its materials stay used" {
     expect judge([1], "scrap").status() == 409
     expect states(ana) == "scrapped to_sew to_sew"
     expect balances(ana, "used") == [100] and balances(ana, "missing") == [0]
+  })
+}
+
+test "the database accepts or scraps a piece only with that verdict" {
+  with_server(() => {
+    _ = ana_with_hats()
+    for (state, verdict, is_taken) in [
+      ("accepted", "scrap", false),
+      ("scrapped", "accept", false),
+      ("accepted", "accept", true),
+    ] {
+      expect not database_takes("update piece set state = {state} where id = 1")
+      expect not database_takes("""
+        insert into piece_check (piece_id, verdict, note, recorded_by) values (1, {verdict}, '', 1)
+        """)
+      expect is_taken == database_takes("""
+        with judged as (update piece set state = {state} where id = 1)
+        insert into piece_check (piece_id, verdict, note, recorded_by) values (1, {verdict}, '', 1)
+        """)
+    }
+
+    expect not database_takes("delete from piece_check")
+    expect not database_takes("delete from piece where id = 2")
   })
 }

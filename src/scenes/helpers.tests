@@ -127,9 +127,14 @@ pub fn states(sewer: Person) -> Text {
 }
 
 // Sends a statement as another program might. Returns false if the database rejects it.
-pub fn database_takes(statement: sql.Statement) -> Bool {
+pub fn database_takes(statement: sql.Statement) -> Bool { database_takes_all([statement]) }
+
+// The same, for several statements in one transaction.
+pub fn database_takes_all(statements: [sql.Statement]) -> Bool {
   with db.Pool = db.new_pool(), db.Db = test_db.of_scene() {
-    db.transaction(tx => tx.execute(statement)) catch _ { return false }
+    db.transaction(tx => for statement in statements { tx.execute(statement) }) catch _ {
+      return false
+    }
   }
 
   true
