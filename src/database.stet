@@ -295,5 +295,43 @@ pub Migrations is db.Schema {
         """,
     ),
     db_rules.drop("paid_piece_has_payment"),
+    // It has move_has_enough_materials in it, since each rule that reads `piece` slows its writes.
+    db_rules.on_insert(
+      "move_has_materials_and_time",
+      "move",
+      """
+        not exists (
+          select 1 from need moved
+          where moved.design_id = new.design_id
+            and (select coalesce(sum(held), 0) from holding
+                where sewer_id = new.to_sewer_id and material_id = moved.material_id)
+              < (select coalesce(sum(need.quantity + need.waste), 0)
+                from piece join need on need.design_id = piece.design_id
+                where piece.sewer_id = new.to_sewer_id and piece.state = 'to_sew'
+                  and need.material_id = moved.material_id))
+        and (
+          select coalesce(
+            sum(case piece.state when 'to_sew' then design.minutes else design.repair_minutes end), 0)
+          from piece join design on design.id = piece.design_id
+          where piece.sewer_id = new.to_sewer_id and piece.state in ('to_sew', 'in_repair'))
+          <= (select minutes_per_day from sewer where id = new.to_sewer_id)
+            * (select parade.date - (now() at time zone 'America/Sao_Paulo')::date from parade)
+        """,
+    ),
+    db_rules.drop("move_has_enough_materials"),
+    db.step("index_move_by_receiver", "create index on move (to_sewer_id, recorded_at)"),
+    // A piece can't get round the rule above by changing hands with no move in the same
+    // transaction.
+    db_rules.on_update(
+      "piece_moves_by_a_move",
+      "piece",
+      """
+        new.sewer_id = old.sewer_id or (old.state = 'to_sew' and new.state = 'to_sew' and exists (
+          select 1 from move
+          where move.to_sewer_id = new.sewer_id and move.from_sewer_id = old.sewer_id
+            and move.design_id = new.design_id and move.recorded_at = now()))
+        """,
+    ),
+    db_rules.drop("only_unsewn_pieces_move"),
   ]
 }

@@ -1,10 +1,10 @@
 import json
 import keys { KeyChecks }
 import tasks
-import server/scenarios { Reply }
+import server/scenarios { Reply, kill, start, wait }
 import ./helpers {
-  Person, add_design, add_material, add_sewer, admin, assign, balances, database_takes, deliver,
-  hand_in, in_store, issue, set_parade, states, with_server,
+  Person, add_design, add_material, add_sewer, admin, assign, balances, batch, database_takes,
+  deliver, hand_in, in_store, issue, judge, set_parade, states, with_server,
 }
 
 with scenarios
@@ -85,5 +85,68 @@ test "the database refuses a move without materials, or of a sewn piece" {
       insert into move (from_sewer_id, to_sewer_id, design_id, piece_ids, materials, recorded_by)
       values ({ana.id}, {bia.id}, 1, array[5], '[]', 1)
       """)
+  })
+}
+
+// Moves one hat as another program might.
+fn database_takes_move(from: Person, to: Person, piece: Int) -> Bool {
+  database_takes("""
+    with moved as (update piece set sewer_id = {to.id} where id = {piece})
+    insert into move (from_sewer_id, to_sewer_id, design_id, piece_ids, materials, recorded_by)
+    values ({from.id}, {to.id}, 1, array[{piece}::bigint], '[]', 1)
+    """)
+}
+
+fn set_time(sewer: Person, minutes_per_day: Int) {
+  body = json.object().put("minutes_per_day", minutes_per_day).finish()
+  expect admin().put("/sewers/{sewer.id}/time", body).status() == 204
+}
+
+fn issue_for_hats(sewer: Person, hats: Int) {
+  _ = deliver(satin, hats * 110)
+  _ = deliver(plumes, hats * 13)
+  expect issue(sewer, [(satin, hats * 110), (plumes, hats * 13)]).status() == 201
+}
+
+test "the database refuses a move to someone whose own work and repairs leave no time for it" {
+  with_server(() => {
+    (ana, bia) = (overloaded_ana(), add_sewer("Bia", minutes_per_day: 139))
+    hats = assign(bia, 1, 3)
+    issue_for_hats(bia, 4)
+    _ = hand_in(bia, hats[..2])
+    _ = judge(hats[..1], "repair")
+
+    expect not database_takes_move(ana, bia, 5)
+    set_time(bia, 60 + 20 + 60)
+    expect database_takes_move(ana, bia, 5)
+  })
+}
+
+test "the database counts a receiver's days in Rio's time, as the routes do" {
+  with_server(() => {
+    (ana, bia) = (overloaded_ana(), add_sewer("Bia"))
+    issue_for_hats(bia, 3)
+    kill()
+    wait(17h)  // It's 23:00 on the parade's eve in Rio, and the next day in UTC.
+    start([])
+    expect database_takes_move(ana, bia, 5) and move_hats(ana, bia, 1).status() == 201
+
+    wait(1h)
+    expect not database_takes_move(ana, bia, 3)
+    expect move_hats(ana, bia, 1).contains("before the parade")
+  })
+}
+
+test "the database lets a piece change hands only if it's unsewn, and a new move says so" {
+  with_server(() => {
+    (ana, bia) = (overloaded_ana(), add_sewer("Bia"))
+    issue_for_hats(bia, 3)
+    expect not database_takes("update piece set sewer_id = {bia.id} where id = 5")
+    expect database_takes_move(ana, bia, 5)
+
+    wait(1s)
+    expect not database_takes("update piece set sewer_id = {bia.id} where id = 4")
+    _ = admin().post("/sewers/{ana.id}/cancellations", batch([4]))
+    expect not database_takes_move(ana, bia, 4)
   })
 }
