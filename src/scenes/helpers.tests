@@ -116,6 +116,18 @@ pub fn judge(pieces: [Int], verdict: Str) -> Reply {
     .post("/checks", json.object().put("piece_ids", copy pieces).put("verdict", verdict).finish())
 }
 
+pub fn pay(sewer: Person) -> Reply { admin().post("/sewers/{sewer.id}/payments", "") }
+
+pub fn move_work(from: Person, to: Person, design: Int, pieces: Int) -> Reply {
+  sewers = json.object().put("from_sewer_id", from.id).put("to_sewer_id", to.id)
+  admin().post("/moves", sewers.put("design_id", design).put("pieces", pieces).finish())
+}
+
+pub fn set_time(sewer: Person, minutes_per_day: Int) {
+  body = json.object().put("minutes_per_day", minutes_per_day).finish()
+  expect admin().put("/sewers/{sewer.id}/time", body).status() == 204
+}
+
 pub fn set_parade(date: Str) {
   expect admin().put("/parade", json.object().put("date", date).finish()).status() == 204
 }

@@ -1,10 +1,9 @@
-import json
 import keys { KeyChecks }
 import tasks
 import server/scenarios { Reply, kill, start, wait }
 import ./helpers {
   Person, add_design, add_material, add_sewer, admin, assign, balances, batch, database_takes,
-  deliver, hand_in, in_store, issue, judge, set_parade, states, with_server,
+  deliver, hand_in, in_store, issue, judge, move_work, set_parade, set_time, states, with_server,
 }
 
 with scenarios
@@ -24,10 +23,7 @@ fn overloaded_ana() -> Person {
   ana
 }
 
-fn move_hats(from: Person, to: Person, pieces: Int) -> Reply {
-  sewers = json.object().put("from_sewer_id", from.id).put("to_sewer_id", to.id)
-  admin().post("/moves", sewers.put("design_id", 1).put("pieces", pieces).finish())
-}
+fn move_hats(from: Person, to: Person, pieces: Int) -> Reply { move_work(from, to, 1, pieces) }
 
 test "work moves only once there's enough of every material" {
   with_server(() => {
@@ -95,11 +91,6 @@ fn database_takes_move(from: Person, to: Person, piece: Int) -> Bool {
     insert into move (from_sewer_id, to_sewer_id, design_id, piece_ids, materials, recorded_by)
     values ({from.id}, {to.id}, 1, array[{piece}::bigint], '[]', 1)
     """)
-}
-
-fn set_time(sewer: Person, minutes_per_day: Int) {
-  body = json.object().put("minutes_per_day", minutes_per_day).finish()
-  expect admin().put("/sewers/{sewer.id}/time", body).status() == 204
 }
 
 fn issue_for_hats(sewer: Person, hats: Int) {

@@ -1,10 +1,10 @@
 import keys { KeyChecks }
 import tasks
-import server/scenarios { Reply }
+import server/scenarios
 import server/test_db
 import ./helpers {
-  Person, add_design, add_material, add_sewer, add_staff, admin, assign, database_takes, hand_in,
-  issue, judge, states, with_server,
+  Person, add_design, add_material, add_sewer, add_staff, assign, database_takes, hand_in, issue,
+  judge, pay, states, with_server,
 }
 
 with scenarios
@@ -19,8 +19,6 @@ fn ana_with_hats() -> Person {
   _ = judge([1, 2], "accept")
   ana
 }
-
-fn pay(sewer: Person) -> Reply { admin().post("/sewers/{sewer.id}/payments", "") }
 
 fn earnings(sewer: Person) -> Text { sewer.client.get("/sewers/{sewer.id}/earnings").body }
 

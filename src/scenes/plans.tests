@@ -56,6 +56,22 @@ test "as the parade nears, the plan turns from top-ups to moves" {
   })
 }
 
+test "the plan recalls what the store lacks, and sends it on once it's back" {
+  with_server(() => {
+    (ana, bia) = ana_and_bia()
+    _ = issue(bia, [(satin, 600)])
+    short = admin().get("/plan")
+    expect short.json_at("top_ups") == "[]"
+    expect short.json_at("recalls")
+      == `[{"sewer_id":3,"materials":[{"material_id":1,"quantity":600}]}]`
+
+    _ = admin().post("/sewers/{bia.id}/returns", helpers.slip([(satin, 600)]))
+    back = admin().get("/plan")
+    expect back.json_at("recalls") == "[]" and back.int_at("top_ups.0.sewer_id") == ana.id
+    expect back.int_at("top_ups.0.materials.0.quantity") == 660
+  })
+}
+
 test "two coordinators who rebalance at once move the work once" {
   with_server(() => {
     (_, bia) = ana_and_bia()

@@ -1,0 +1,218 @@
+// A plain workshop in memory, written from SPEC.md and NOTES.md. It shares no code with the server.
+// Sewers, materials and designs are numbered from 0, and each change returns whether it's allowed.
+import json { Json }
+
+// `quantity` and `waste` have an item for each material.
+pub data Terms {
+  cents: Int,
+  minutes: Int,
+  repair_minutes: Int,
+  quantity: [Int; 2],
+  waste: [Int; 2],
+}
+
+// A hat and a cape, which differ in everything so that a mix-up shows.
+pub const designs: [Terms; 2] = [
+  Terms { cents: 1250, minutes: 60, repair_minutes: 20, quantity: [2, 3], waste: [1, 2] },
+  Terms { cents: 4005, minutes: 150, repair_minutes: 45, quantity: [7, 0], waste: [4, 0] },
+]
+
+pub const longest_first: [Int; 2] = [1, 0]
+
+pub fn takes(design: Int, material: Int) -> Int {
+  designs[design].quantity[material] + designs[design].waste[material]
+}
+
+// Every unit that she was issued is in one of the first five piles.
+pub data Piles {
+  used: Int = 0,
+  returned: Int = 0,
+  waste: Int = 0,
+  held: Int = 0,
+  missing: Int = 0,
+  allowance: Int = 0,
+}
+
+pub Piles is Json
+
+fn Piles.can_find(self, units: Int) -> Bool { units <= @held + @missing + @waste }
+
+fn Piles.take_out(edit self, units: Int) {
+  for _ in 0..units {
+    if @held > 0 { @held -= 1 } else if @missing > 0 { @missing -= 1 } else { @waste -= 1 }
+  }
+}
+
+// Units leave what she holds, and normal waste excuses what it can of all that has gone.
+fn Piles.lose(edit self, units: Int) {
+  @held -= units
+  @missing += units
+  excused = min(@missing, @allowance - @waste)
+  @missing -= excused
+  @waste += excused
+}
+
+pub data Home { minutes_per_day: Int = 0, piles: [Piles; 2] = [Piles {}, Piles {}] }
+pub data Piece { sewer: Int, design: Int, state: Text = "to_sew" }
+
+pub data Workshop {
+  days_left: Int = 0,
+  store: [Int; 2] = [0, 0],
+  homes: [Home; 3] = [Home {}, Home {}, Home {}],
+  pieces: List<Piece> = [],
+}
+
+// ## Materials
+
+pub fn Workshop.deliver(edit self, material: Int, units: Int) -> Bool {
+  if @store[material] + units < 0 { return false }
+  @store[material] += units
+  true
+}
+
+pub fn Workshop.issue(edit self, sewer: Int, material: Int, units: Int) -> Bool {
+  if not @deliver(material, -units) { return false }
+  @homes[sewer].piles[material].held += units
+  true
+}
+
+pub fn Workshop.take_back(edit self, sewer: Int, material: Int, units: Int) -> Bool {
+  edit piles = @homes[sewer].piles[material]
+  if not piles.can_find(units) { return false }
+  piles.take_out(units)
+  piles.returned += units
+  @deliver(material, units)
+}
+
+pub fn Workshop.count(edit self, sewer: Int, material: Int, units: Int) -> Bool {
+  edit piles = @homes[sewer].piles[material]
+  if not piles.can_find(units) { return false }
+  piles.take_out(units)
+  piles.lose(piles.held)
+  piles.held = units
+  true
+}
+
+// ## Pieces
+
+// The positions of her pieces that are in this state.
+pub fn Workshop.pieces_in(self, sewer: Int, state: Str) -> List<Int> {
+  List
+    .filled_by(@pieces.size, at => Int(at))
+    .filter(at => @pieces[at].sewer == sewer and @pieces[at].state == state)
+}
+
+pub fn Workshop.assign(edit self, sewer: Int, design: Int, pieces: Int) {
+  for _ in 0..pieces { @pieces.push(Piece { sewer, design }) }
+}
+
+fn Workshop.change_state(edit self, batch: [Int], from: [Str], to: Str) -> Bool {
+  if not batch.all(at => from.has(@pieces[at].state)) { return false }
+  for at in batch { @pieces[at].state = to }
+  true
+}
+
+pub fn Workshop.cancel(edit self, sewer: Int, batch: [Int]) -> Bool {
+  batch.all(at => @pieces[at].sewer == sewer) and @change_state(batch, ["to_sew"], "cancelled")
+}
+
+pub fn Workshop.hand_in(edit self, sewer: Int, batch: [Int]) -> Bool {
+  sewn = batch.filter(at => @pieces[at].state == "to_sew").map(at => designs[@pieces[at].design])
+  used = [0, 1].map(material => sewn.sum(terms => terms.quantity[material]))
+  if batch.any(at => @pieces[at].sewer != sewer)
+      or [0, 1].any(material => not @homes[sewer].piles[material].can_find(used[material]))
+      or not @change_state(batch, ["to_sew", "in_repair"], "handed_in") {
+    return false
+  }
+
+  for material in 0..2 {
+    edit piles = @homes[sewer].piles[material]
+    allowed = sewn.sum(terms => terms.waste[material])
+    piles.take_out(used[material])
+    piles.used += used[material]
+    piles.allowance += allowed
+    piles.lose(min(allowed, piles.held))
+  }
+
+  true
+}
+
+pub fn Workshop.judge(edit self, batch: [Int], verdict: Str) -> Bool {
+  if verdict == "accept" { return @change_state(batch, ["handed_in"], "accepted") }
+  if verdict == "repair" { return @change_state(batch, ["handed_in"], "in_repair") }
+  if not @change_state(batch, ["handed_in", "in_repair"], "scrapped") { return false }
+  for at in batch.sorted() { @assign(@pieces[at].sewer, @pieces[at].design, 1) }
+  true
+}
+
+pub fn Workshop.cents_for(self, sewer: Int, state: Str) -> Int {
+  @pieces_in(sewer, state).sum(at => designs[@pieces[at].design].cents)
+}
+
+pub fn Workshop.pay(edit self, sewer: Int) -> Bool {
+  owed = @pieces_in(sewer, "accepted")
+  not owed.is_empty() and @change_state(owed, ["accepted"], "paid")
+}
+
+// ## Work and moves
+
+pub fn Workshop.to_sew(self, sewer: Int, design: Int) -> List<Int> {
+  @pieces_in(sewer, "to_sew").filter(at => @pieces[at].design == design)
+}
+
+pub fn Workshop.minutes_left(self, sewer: Int) -> Int { @homes[sewer].minutes_per_day * @days_left }
+
+fn Workshop.repair_minutes(self, sewer: Int) -> Int {
+  @pieces_in(sewer, "in_repair").sum(at => designs[@pieces[at].design].repair_minutes)
+}
+
+pub fn Workshop.minutes_needed(self, sewer: Int) -> Int {
+  @repair_minutes(sewer)
+    + @pieces_in(sewer, "to_sew").sum(at => designs[@pieces[at].design].minutes)
+}
+
+pub fn Workshop.needed(self, sewer: Int, material: Int) -> Int {
+  @pieces_in(sewer, "to_sew").sum(at => takes(@pieces[at].design, material))
+}
+
+// Sews one piece at a time, after her repairs, and returns how many of each design get done.
+pub fn Workshop.gets_done(self, sewer: Int, minds_time: Bool, minds_materials: Bool) -> [Int; 2] {
+  var minutes = @minutes_left(sewer) - @repair_minutes(sewer), done = [0, 0]
+  var held = @homes[sewer].piles.map(piles => piles.held)
+  for design in longest_first {
+    for _ in @to_sew(sewer, design) {
+      if minds_time and minutes < designs[design].minutes { break }
+      if minds_materials and [0, 1].any(material => held[material] < takes(design, material)) {
+        break
+      }
+
+      minutes -= designs[design].minutes
+      for material in 0..2 { held[material] -= takes(design, material) }
+      done[design] += 1
+    }
+  }
+
+  done
+}
+
+// Tries the move on a copy, and keeps that if the receiver can then finish.
+pub fn Workshop.move(edit self, from: Int, to: Int, design: Int, pieces: Int) -> Bool {
+  unsewn = @to_sew(from, design)
+  if unsewn.size < pieces { return false }
+
+  var after = copy self
+  for at in unsewn.last_items(pieces) { after.pieces[at].sewer = to }
+  if after.minutes_needed(to) > after.minutes_left(to) { return false }
+
+  kept = after.gets_done(from, minds_time: true, minds_materials: false)
+  for material in [0, 1].filter(each_material => takes(design, each_material) > 0) {
+    lacking = max(after.needed(to, material) - @homes[to].piles[material].held, 0)
+    keeps = kept[0] * takes(0, material) + kept[1] * takes(1, material)
+    spare = max(@homes[from].piles[material].held - keeps, 0)
+    if not after.take_back(from, material, min(lacking, spare)) { return false }
+    if not after.issue(to, material, lacking) { return false }
+  }
+
+  self = after
+  true
+}

@@ -1,0 +1,217 @@
+// Runs drawn days of work on both the server and the model. Each call has to be taken or refused
+// just as the model says, and to leave the same books, pieces, pay and outlook.
+import json
+import keys { KeyChecks }
+import random { Rng }
+import server/scenarios { Reply }
+import ./helpers {
+  Person, add_material, add_sewer, admin, assign, batch, deliver, hand_in, in_store, ints_at, issue,
+  judge, move_work, pay, set_parade, set_time, slip, with_server,
+}
+import ./model { Workshop, designs }
+
+with scenarios
+with Keys, KeyChecks = helpers.test_keys()
+
+// The server numbers materials, designs and pieces from 1, and these sewers from 2.
+data Both { model: Workshop, people: List<Person> }
+
+fn ids_of(positions: [Int]) -> List<Int> { positions.map(at => at + 1) }
+
+fn reais(cents: Int) -> Text { "{cents / 100}.{(cents % 100).zero_pad(2)}" }
+
+fn open_workshop() -> Both {
+  set_parade("2027-03-04")
+  var both = Both { model: Workshop { days_left: 3, store: [90, 30] }, people: [] }
+  _ = (add_material("satin", 90), add_material("plumes", 30))
+  for design, terms in designs {
+    lines = [0, 1].filter(material => terms.quantity[material] > 0).map(material => {
+      (quantity, waste) = (terms.quantity[material], terms.waste[material])
+      "\{\"material_id\":{material + 1},\"quantity\":{quantity},\"waste\":{waste}}"
+    })
+
+    body = """
+      \{"name":"design {design}","pay":{reais(terms.cents)},"minutes":{terms.minutes},
+      "repair_minutes":{terms.repair_minutes},"materials":[{lines.join(",")}]}
+      """
+    expect admin().post("/designs", body).status() == 201
+  }
+
+  for sewer, name in ["Ana", "Bia", "Cida"] {
+    both.model.homes[sewer].minutes_per_day = 100 + sewer * 100
+    both.people.push(add_sewer(name, 100 + sewer * 100))
+  }
+
+  both
+}
+
+fn agree(reply: Reply, is_allowed: Bool) {
+  if is_allowed { expect reply.status() is 201 | 204 } else { expect reply.status() == 409 }
+}
+
+// It's usually some of her pieces that are in this state, and otherwise any piece at all.
+fn Both.draw_batch(self, edit rng: Rng, sewer: Int, state: Str) -> List<Int> {
+  var pool = @model.pieces_in(sewer, state)
+  if pool.is_empty() or rng.below(6) == 0 { pool.push_unique(rng.below(@model.pieces.size)) }
+  rng.shuffle(edit pool)
+  copy pool.first_items(1 + rng.below(3))
+}
+
+fn Both.assign(edit self, sewer: Int, design: Int, pieces: Int) {
+  expect assign(@people[sewer], design + 1, pieces).size == pieces
+  @model.assign(sewer, design, pieces)
+}
+
+fn Both.take_step(edit self, edit rng: Rng, sewer: Int) {
+  (person, material, design, units) = (@people[sewer], rng.below(2), rng.below(2), rng.below(25))
+  (path, lines) = ("/sewers/{person.id}", slip([(material + 1, units)]))
+  match rng.below(20) {
+    0 => agree(deliver(material + 1, units * 3 - 15), @model.deliver(material, units * 3 - 15))
+    1..=2 => agree(admin().post("{path}/issues", lines), @model.issue(sewer, material, units))
+    3 => agree(admin().post("{path}/returns", lines), @model.take_back(sewer, material, units))
+    4 => agree(admin().post("{path}/counts", lines), @model.count(sewer, material, units))
+    5..=6 => @assign(sewer, design, 1 + rng.below(3))
+    7 => {
+      drawn = @draw_batch(edit rng, sewer, "to_sew")
+      agree(admin().post("{path}/cancellations", batch(ids_of(drawn))), @model.cancel(sewer, drawn))
+    }
+    8..=10 => {
+      is_repair = rng.below(2) == 0 and not @model.pieces_in(sewer, "in_repair").is_empty()
+      drawn = @draw_batch(edit rng, sewer, if is_repair { "in_repair" } else { "to_sew" })
+      agree(hand_in(person, ids_of(drawn)), @model.hand_in(sewer, drawn))
+    }
+    11..=13 => {
+      drawn = @draw_batch(edit rng, sewer, "handed_in")
+      verdict = ["accept", "accept", "repair", "repair", "scrap"][rng.below(5)]
+      agree(judge(ids_of(drawn), verdict), @model.judge(drawn, verdict))
+    }
+    14 => {
+      (reply, owed) = (pay(person), @model.cents_for(sewer, "accepted"))
+      agree(reply, @model.pay(sewer))
+      expect owed == 0 or reply.json_at("amount") == reais(owed)
+    }
+    15 => {
+      set_time(person, units * 20)
+      @model.homes[sewer].minutes_per_day = units * 20
+    }
+    16..=18 => {
+      (to, pieces) = ((sewer + 1 + rng.below(2)) % 3, 1 + rng.below(2))
+      reply = move_work(person, @people[to], design + 1, pieces)
+      agree(reply, @model.move(sewer, to, design, pieces))
+    }
+    else => @follow_plan()
+  }
+}
+
+// The moves that are made are the ones that were shown, and then all the rest can be carried out.
+fn Both.follow_plan(edit self) {
+  (plan, made) = (admin().get("/plan"), admin().post("/plan/moves", ""))
+  expect made.int_at("items.size") == plan.int_at("moves.size")
+  for at in 0..plan.int_at("moves.size") {
+    [from, to, design, pieces] = ["from_sewer_id", "to_sewer_id", "design_id", "pieces"].map(
+      field => plan.int_at("moves.{at}.{field}")
+    ) else panic("there are four")
+    expect made.json_at("items.{at}.materials") == plan.json_at("moves.{at}.materials")
+    expect ints_at(made, "items.{at}.piece_ids")
+      == ids_of(@model.to_sew(from - 2, design - 1).last_items(pieces))
+    expect @model.move(from - 2, to - 2, design - 1, pieces)
+  }
+
+  for (sewer, material, units) in lines_in(plan, "top_ups") {
+    expect issue(@people[sewer], [(material + 1, units)]).status() == 201
+    expect @model.issue(sewer, material, units)
+  }
+
+  for (sewer, material, units) in lines_in(plan, "recalls") {
+    expect units <= @model.homes[sewer].piles[material].held
+    reply = admin().post("/sewers/{sewer + 2}/returns", slip([(material + 1, units)]))
+    expect reply.status() == 201 and @model.take_back(sewer, material, units)
+  }
+}
+
+// Each is a sewer, a material and a quantity.
+fn lines_in(plan: Reply, part: Str) -> List<(Int, Int, Int)> {
+  var lines = List<(Int, Int, Int)>()
+  for hers in json.parse(plan.body).at(part).items() {
+    sewer = hers.at("sewer_id").int() - 2
+    for line in hers.at("materials").items() {
+      lines.push((sewer, line.at("material_id").int() - 1, line.at("quantity").int()))
+    }
+  }
+
+  lines
+}
+
+fn Both.compare_books(self, sewer: Int) {
+  expect [in_store(1), in_store(2)] == @model.store
+
+  var saved = [model.Piles {}, model.Piles {}]
+  reply = @people[sewer].client.get("/sewers/{sewer + 2}/materials")
+  for row in json.parse(reply.body).at("items").items() {
+    saved[row.at("material_id").int() - 1] = row.decode<model.Piles>()
+  }
+
+  expect saved == @model.homes[sewer].piles
+}
+
+fn Both.compare_pieces_and_pay(self, sewer: Int) {
+  var listed = List<Text>()
+  for at, piece in @model.pieces {
+    if piece.sewer != sewer { continue }
+    ids = json.object().put("id", at + 1).put("design_id", piece.design + 1)
+    listed.push(ids.put("sewer_id", sewer + 2).put("state", piece.state).finish())
+  }
+
+  client = @people[sewer].client
+  expect client.get("/pieces?limit=500").json_at("items") == "[{listed.join(",")}]"
+
+  earnings = client.get("/sewers/{sewer + 2}/earnings")
+  expect earnings.json_at("owed") == reais(@model.cents_for(sewer, "accepted"))
+  expect earnings.json_at("paid") == reais(@model.cents_for(sewer, "paid"))
+}
+
+fn Both.compare_outlook(self, sewer: Int) {
+  outlook = @people[sewer].client.get("/sewers/{sewer + 2}/outlook")
+  expect outlook.int_at("minutes_left") == @model.minutes_left(sewer)
+  expect outlook.int_at("minutes_needed") == @model.minutes_needed(sewer)
+
+  work = model.longest_first
+    .filter(design => not @model.to_sew(sewer, design).is_empty())
+    .map(design => {
+      json.object()
+        .put("design_id", design + 1)
+        .put("to_sew", @model.to_sew(sewer, design).size)
+        .put("has_materials_for", @model.gets_done(sewer, false, true)[design])
+        .put("has_time_for", @model.gets_done(sewer, true, false)[design])
+        .put("can_finish", @model.gets_done(sewer, true, true)[design])
+        .finish()
+    })
+
+  expect outlook.json_at("work") == "[{work.join(",")}]"
+}
+
+fn Both.compare(self, sewer: Int) {
+  @compare_books(sewer)
+  @compare_pieces_and_pay(sewer)
+  @compare_outlook(sewer)
+}
+
+// A run takes seconds, so there are few. Raise this to search further.
+type Seed = u64 where it < 16
+
+test "the server agrees with a plain model of the workshop" (seed: Seed) {
+  set_time_limit(10m)
+  with_server(() => {
+    var both = open_workshop(), rng = random.new(seed)
+    for sewer in 0..3 { both.assign(sewer, sewer % 2, 3) }
+    both.follow_plan()
+
+    for _ in 0..120 {
+      sewer = rng.below(3)
+      both.take_step(edit rng, sewer)
+      both.compare(sewer)
+    }
+
+    for sewer in 0..3 { both.compare(sewer) }
+  })
+}
