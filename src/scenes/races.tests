@@ -1,0 +1,107 @@
+// Different calls that touch the same work at once. However they're ordered, the outcome has to be
+// that of one coming after the other.
+import keys { KeyChecks }
+import tasks
+import server/scenarios { Reply }
+import ./helpers {
+  Person, add_design, add_material, add_sewer, admin, assign, balances, hand_in, in_store, issue,
+  judge, move_work, pay, set_parade, slip, states, with_server,
+}
+
+with scenarios
+with Keys, KeyChecks = helpers.test_keys()
+
+const satin = 1
+const hat = 1
+
+// There's one day left. Ana has piece 1 to sew and just the satin for it, and Bia has time for one
+// hat. The store has 110 of satin.
+fn ana_and_bia() -> (Person, Person) {
+  set_parade("2027-03-02")
+  (ana, bia) = (add_sewer("Ana"), add_sewer("Bia", minutes_per_day: 60))
+  _ = assign(ana, add_design("hat", [(add_material("satin", 220), 100, 10)]), 1)
+  _ = issue(ana, [(satin, 110)])
+  (ana, bia)
+}
+
+// Returns the statuses of calls 0 and 1.
+fn at_once(call: concurrent fn(Int) -> Reply) -> List<Int> {
+  simulate(only: [], () => tasks.map_index(2, i => call(i).status()))
+}
+
+test "a piece that's handed in as it's moved is either sewn or moved" {
+  set_time_limit(5m)
+  with_server(() => {
+    (ana, bia) = ana_and_bia()
+    statuses = at_once(i => if i == 0 { hand_in(ana, [1]) } else { move_work(ana, bia, hat, 1) })
+    outcome = (statuses, states(ana), balances(ana, "used"), balances(bia, "held"))
+    expect outcome == ([204, 409], "handed_in", [100], [])
+      or outcome == ([409, 201], "", [0], [110])
+    expect in_store(satin) == 110
+  })
+}
+
+test "two sewers can't both hand work to someone who has time for one" {
+  set_time_limit(5m)
+  with_server(() => {
+    (ana, bia) = ana_and_bia()
+    givers = [ana, add_sewer("Cida")]
+    _ = assign(givers[1], hat, 1)
+    expect at_once(i => move_work(givers[i], bia, hat, 1)).sorted() == [201, 409]
+    expect states(bia) == "to_sew" and balances(bia, "held") == [110]
+  })
+}
+
+test "a piece that two people take in at once uses its materials once" {
+  set_time_limit(5m)
+  with_server(() => {
+    (ana, _) = ana_and_bia()
+    _ = issue(ana, [(satin, 110)])
+    expect at_once(_ => hand_in(ana, [1])).sorted() == [204, 409]
+    expect balances(ana, "used") == [100] and balances(ana, "held") == [110]
+  })
+}
+
+test "a count and an issue at once leave the books as the journal orders them" {
+  set_time_limit(5m)
+  with_server(() => {
+    (ana, _) = ana_and_bia()
+    paths = ["/sewers/{ana.id}/counts", "/sewers/{ana.id}/issues"]
+    expect at_once(i => admin().post(paths[i], slip([(satin, 100)]))) == [201, 201]
+
+    last = ana.client.get("/sewers/{ana.id}/entries").text_at("items.2.kind")
+    outcome = (last, balances(ana, "held"), balances(ana, "missing"))
+    expect outcome == ("issued", [200], [10]) or outcome == ("counted", [100], [110])
+  })
+}
+
+test "a piece that's accepted and scrapped at once is either paid for or replaced" {
+  set_time_limit(5m)
+  with_server(() => {
+    (ana, _) = ana_and_bia()
+    _ = hand_in(ana, [1])
+    statuses = at_once(i => judge([1], ["accept", "scrap"][i]))
+    outcome = (statuses, pay(ana).status(), states(ana))
+    expect outcome == ([201, 409], 201, "paid") or outcome == ([409, 201], 409, "scrapped to_sew")
+  })
+}
+
+test "a piece that's accepted during a payment is in that payment or the next" {
+  set_time_limit(5m)
+  with_server(() => {
+    (ana, _) = ana_and_bia()
+    _ = (
+      assign(ana, hat, 1),
+      issue(ana, [(satin, 110)]),
+      hand_in(ana, [1, 2]),
+      judge([1], "accept"),
+    )
+    expect at_once(i => if i == 0 { pay(ana) } else { judge([2], "accept") }) == [201, 201]
+
+    _ = pay(ana)
+    payments = ana.client.get("/sewers/{ana.id}/payments")
+    amounts =
+      List.filled_by(payments.int_at("items.size"), at => payments.json_at("items.{at}.amount"))
+    expect amounts.join(" ") is "25.00" | "12.50 12.50" and states(ana) == "paid paid"
+  })
+}
