@@ -8,6 +8,10 @@
 - **Does a repair take more material?** It's taken to need time alone. Anything extra that it uses has
   to fit in normal waste, or it shows as missing at the next count.
 - **Is a piece that's beyond repair paid for?** No. Its materials count as used, and not as missing.
+- **May a sewer see the store's stock?** No, since watching it shows what each of the others is issued.
+  Some things about the others still show, as rule 6 is read today. Records are numbered across the
+  workshop, so gaps in her own numbers count theirs. And both sewers in a move see what was carried,
+  which tells each something of what the other could spare or lacked.
 
 ## Rules that must always hold
 

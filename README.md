@@ -50,7 +50,7 @@ so choose a small one. Money is in reais.
 | `POST /materials` | storekeeper | `name`, `unit` |
 | `POST /materials/:id/deliveries` | storekeeper | Stocks the store. A negative `quantity` corrects it |
 | `POST /designs` | | A piece's pay, time and materials, as above |
-| `GET /parade`, `/materials`, `/designs`, `/designs/:id`, `/sewers` | all | |
+| `GET /parade`, `/materials`, `/designs`, `/designs/:id`, `/sewers` | all | Only staff see a material's `in_store` |
 | `POST /sewers` | | `name`, `minutes_per_day` |
 | `PUT /sewers/:id/time` | that sewer | `minutes_per_day` |
 | `POST /sewers/:id/issues`, `/returns`, `/counts` | storekeeper | Each takes `materials`, as above. A count says what was found at her home |

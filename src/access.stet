@@ -41,6 +41,8 @@ pub fn sign_in(request: http.SignInRequest, admin_token: keys.Key) -> auth.SignI
 // Anyone with an account.
 pub check User { pub readonly id: Int, role: Role }
 
+pub fn User.is_staff(self) -> Bool { @role is not :sewer }
+
 // Fails with 403 unless the caller has one of these roles.
 fn user_among(allowed: [Role], caller: SignedIn<Text>) -> User {
   role = allowed.first_where(each => Int(each) == caller.role) else fail error.forbidden()

@@ -15,10 +15,15 @@ pub fn add_routes(edit router: http.Router<Text>) {
   router.change("POST /materials/:id/deliveries", deliver)
 }
 
-data Material is Json, Row { id: Int, name: Text, unit: Text, in_store: Int }
+data Material is Json, Row { id: Int, name: Text, unit: Text, in_store: Int? }
 
+// Only staff see the store's stock, since it changes by just what each sewer is issued or returns.
 fn list_materials(user: User, paging: Paging) -> Page<Material> {
-  db.page<Material>(access.materials(user), "id", paging.page())
+  rows: sql.Rows<Material> = """
+    select id, name, unit, case when {user.is_staff()} then in_store end as in_store
+    from {access.materials(user)}
+    """
+  db.page<Material>(rows, "id", paging.page())
 }
 
 data NewMaterial is Json { name: Name, unit: Name }
@@ -63,9 +68,11 @@ pub fn change_stock(edit tx: Tx, user: User, id: Int, change: Int) -> Int {
   after
 }
 
+data Stocked is Row { id: Int, in_store: Int }
+
 pub fn load_store(edit tx: Tx, user: User) -> workload.Stock {
   var store = workload.Stock {}
-  for material in tx.all<Material>("select * from {access.materials(user)}") {
+  for material in tx.all<Stocked>("select id, in_store from {access.materials(user)}") {
     store.add(material.id, material.in_store)
   }
 

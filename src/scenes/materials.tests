@@ -1,6 +1,6 @@
 import keys { KeyChecks }
 import server/scenarios
-import ./helpers { add_material, add_staff, admin, deliver, in_store, with_server }
+import ./helpers { add_material, add_sewer, add_staff, admin, deliver, in_store, with_server }
 
 with scenarios
 with Keys, KeyChecks = helpers.test_keys()
@@ -24,5 +24,16 @@ test "the storekeeper adds materials, each under its own name" {
     expect add_staff("storekeeper").client.post("/materials", body).status() == 201
     expect admin().post("/materials", body).status() == 409
     expect admin().post("/materials", `{"name":" ","unit":"cm"}`).status() == 400
+  })
+}
+
+test "a sewer sees the materials' names, and only staff see the store's stock" {
+  with_server(() => {
+    _ = add_material("satin", 500)
+    expect add_sewer("Ana").client.get("/materials").json_at("items")
+      == `[{"id":1,"name":"satin","unit":"each"}]`
+    for role in ["checker", "storekeeper"] {
+      expect add_staff(role).client.get("/materials").int_at("items.0.in_store") == 500
+    }
   })
 }
