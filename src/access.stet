@@ -9,6 +9,8 @@ import server/auth
 import server/http { SignedIn }
 import server/tables
 import server/verbs { NoDatabase }
+import ./ledger
+import ./progress
 
 // ## Callers
 
@@ -43,8 +45,27 @@ pub check User { pub readonly id: Int, role: Role }
 
 pub fn User.is_staff(self) -> Bool { @role is not :sewer }
 
+// The functions that change a sewer's records require these, so each route has to prove them.
+pub spec fn User.may_change_store(self) -> Bool { @role is :storekeeper | :coordinator }
+pub spec fn User.may_judge(self) -> Bool { @role is :checker | :coordinator }
+
+pub spec fn User.may_record(self, event: ledger.Event) -> Bool {
+  if event is :sew(_, _) { @role is not :sewer } else { @may_change_store() }
+}
+
+pub spec fn User.may_take(self, step: progress.Step) -> Bool {
+  match step {
+    :hand_in => @role is not :sewer
+    :accept | :send_back | :scrap => @may_judge()
+    :pay | :cancel => @role is :coordinator
+  }
+}
+
 // Fails with 403 unless the caller has one of these roles.
 fn user_among(allowed: [Role], caller: SignedIn<Text>) -> User {
+  claim succeeds == allowed.any(role => Int(role) == caller.role)
+  claim if succeeds { allowed.has(result.role) and Int(result.role) == caller.role }
+
   role = allowed.first_where(each => Int(each) == caller.role) else fail error.forbidden()
   User { id: caller.id.to_int() else panic("sign_in gives a number as the id"), role }
 }
@@ -60,7 +81,7 @@ pub User is verbs.Caller<Text> {
   }
 }
 
-pub check Coordinator { pub readonly user: User }
+pub check Coordinator { pub readonly user: User } where user.role is :coordinator
 
 pub Coordinator is verbs.Caller<Text> {
   checks = refused_roles([:coordinator])
@@ -69,7 +90,7 @@ pub Coordinator is verbs.Caller<Text> {
   }
 }
 
-pub check Storekeeper { pub readonly user: User }
+pub check Storekeeper { pub readonly user: User } where user.role is :storekeeper | :coordinator
 
 pub Storekeeper is verbs.Caller<Text> {
   checks = refused_roles([:storekeeper, :coordinator])
@@ -78,7 +99,7 @@ pub Storekeeper is verbs.Caller<Text> {
   }
 }
 
-pub check Checker { pub readonly user: User }
+pub check Checker { pub readonly user: User } where user.role is :checker | :coordinator
 
 pub Checker is verbs.Caller<Text> {
   checks = refused_roles([:checker, :coordinator])
@@ -88,7 +109,7 @@ pub Checker is verbs.Caller<Text> {
 }
 
 // Takes finished pieces in at the workshop's door.
-pub check Receiver { pub readonly user: User }
+pub check Receiver { pub readonly user: User } where user.role is not :sewer
 
 pub Receiver is verbs.Caller<Text> {
   checks = refused_roles([:checker, :storekeeper, :coordinator])
@@ -98,7 +119,7 @@ pub Receiver is verbs.Caller<Text> {
 }
 
 // Deals with a sewer's time and pay. A sewer reaches only her own rows.
-pub check SewerOrCoordinator { pub readonly user: User }
+pub check SewerOrCoordinator { pub readonly user: User } where user.role is :sewer | :coordinator
 
 pub SewerOrCoordinator is verbs.Caller<Text> {
   checks = refused_roles([:sewer, :coordinator])

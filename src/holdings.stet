@@ -74,6 +74,8 @@ pub fn record(
   event: Event,
   move_id: Int? = none,
 ) -> Holding {
+  proved require user.may_record(event)
+
   (kind, quantity, allowed, to_store) = match event {
     :issue(n) => (Kind.issued, n, 0, -n)
     :give_back(n) => (Kind.returned, n, 0, n)

@@ -23,6 +23,27 @@ import ./pieces
 import ./plans
 import ./sewers
 
+// Only these write to the database. Each takes a caller whose role is proved, or has a
+// `proved require` about it, so give one of those to any function that's added here.
+claim never uses Db.write except [
+  accounts.add_account,
+  accounts.replace_token,
+  accounts.revoke_token,
+  checks.check_pieces,
+  designs.add_design,
+  holdings.record,
+  materials.add_material,
+  materials.change_stock,
+  materials.deliver,
+  moves.make,
+  parade.set_date,
+  payments.pay,
+  pieces.add,
+  pieces.advance,
+  sewers.add_sewer,
+  sewers.set_time,
+]
+
 fn add_routes(edit router: http.Router<Text>) {
   accounts.add_routes(edit router)
   materials.add_routes(edit router)

@@ -58,6 +58,8 @@ pub fn in_store(edit tx: Tx, user: User, id: Int) -> Int {
 
 // Returns how much the store then has.
 pub fn change_stock(edit tx: Tx, user: User, id: Int, change: Int) -> Int {
+  proved require change == 0 or user.may_change_store()
+
   before = in_store(edit tx, user, id)
   after = before + change
   if after < 0 {

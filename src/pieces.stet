@@ -56,6 +56,8 @@ pub data NewPiece { design_id: Int, sewer_id: Int }
 
 // Returns the pieces' numbers.
 pub fn add(edit tx: Tx, user: User, new: [NewPiece]) -> List<Int> {
+  proved require user.may_judge()  // A checker adds the replacement for a piece that's scrapped.
+
   ids = tx.execute_all<Int>("""
     insert into {access.pieces(user)} (design_id, sewer_id)
     select * from unnest(
@@ -112,6 +114,8 @@ fn find_hers(edit tx: Tx, user: User, sewer_id: Int, ids: [Int]) -> List<Piece> 
 
 // Has all of these pieces take a step, or fails with 409. Nothing else changes a piece's state.
 pub fn advance(edit tx: Tx, user: User, pieces: [Piece], step: Step) {
+  proved require user.may_take(step)
+
   var by_next = Map<State, List<Int>>()
   for piece in pieces {
     state = progress.next(piece.state, step)

@@ -16,16 +16,21 @@ fn set_up_sewer(name: Str) -> Customer {
   set_parade("2027-03-05")
   (sewer, helper) = (add_sewer(name), add_sewer("{name}'s neighbor"))
   (keeper, checker) = (add_staff("storekeeper").client, add_staff("checker").client)
-  material = add_material("satin {sewer.id}", 30)
+  material = add_material("satin {sewer.id}", 33)
   design = add_design("hat {sewer.id}", [(material, 2, 1)])
-  (hats, path) = (assign(sewer, design, 7), "/sewers/{sewer.id}")
+  (hats, path) = (assign(sewer, design, 8), "/sewers/{sewer.id}")
 
-  _ = issue(sewer, [(material, 21)])
+  _ = issue(sewer, [(material, 24)])
   _ = keeper.post("{path}/returns", slip([(material, 1)]))
-  _ = keeper.post("{path}/counts", slip([(material, 19)]))
-  _ = hand_in(sewer, hats[..4])
-  _ = judge(hats[..1], "accept")
-  _ = admin().post("{path}/payments", "")
+  _ = keeper.post("{path}/counts", slip([(material, 22)]))
+  _ = hand_in(sewer, hats[..4] + hats[7..])
+  for paid in [hats[0], hats[7]] {
+    _ = judge([paid], "accept")
+    _ = admin().post("{path}/payments", "")
+  }
+
+  next = sewer.client.get("{path}/payments?limit=1").text_at("next")
+  expect sewer.client.get("{path}/payments?limit=1&after={next}").int_at("items.size") == 1
   _ = judge(hats[1..2], "accept")
   repair = json.object().put("piece_ids", copy hats[2..4]).put("verdict", "repair")
   _ = checker.post("/checks", repair.put("note", "{name}'s hem is loose").finish())
@@ -49,6 +54,13 @@ fn set_up_sewer(name: Str) -> Customer {
         "POST PUT DELETE /* except /materials/* /sewers/:id/issues /sewers/:id/returns /sewers/:id/counts /sewers/:id/hand-ins",
       ),
       (checker, "POST PUT DELETE /* except /checks /sewers/:id/hand-ins"),
+      (checker, "GET /plan"),
+      (keeper, "GET /accounts"),
+      (checker, "GET /accounts"),
+      (keeper, "GET /sewers/:id/earnings"),
+      (checker, "GET /sewers/:id/earnings"),
+      (keeper, "GET /sewers/:id/payments"),
+      (checker, "GET /sewers/:id/payments"),
     ],
   }
 }
