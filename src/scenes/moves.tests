@@ -141,3 +141,16 @@ test "the database lets a piece change hands only if it's unsewn, and a new move
     expect not database_takes_move(ana, bia, 4)
   })
 }
+
+test "a parade that's far off leaves time for any move, and one that's long past for none" {
+  with_server(() => {
+    (ana, bia) = (overloaded_ana(), add_sewer("Bia", minutes_per_day: 1440))
+    issue_for_hats(bia, 2)
+    set_parade("9999-12-31")
+    expect move_hats(ana, bia, 1).status() == 201
+    set_parade("0001-01-01")
+    expect move_hats(ana, bia, 1).contains("before the parade")
+    expect not database_takes_move(ana, bia, 4)
+    expect admin().put("/parade", `{"date":"0000-01-01"}`).status() == 400
+  })
+}
