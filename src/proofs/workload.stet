@@ -20,7 +20,6 @@ proof fn one_more_takes_no_more(part: [Job], jobs: [Job], at: Int, material: Int
     <= exact_need(jobs, material)
 
   part_takes_no_more(part[..at], jobs[..at], material)
-  part_takes_no_more(part[at + 1..], jobs[at + 1..], material)
 }
 
 // Time that's enough for all the jobs never cuts one short, and nor does such a stock.
