@@ -39,6 +39,7 @@
 - A move also makes up whatever the receiver's own work lacks of the moved design's materials.
 - In the books, material that moves is returned by one sewer and issued to the other.
 - A first assignment needs neither materials nor time. The plan shows what it lacks.
+- Of two designs that take equally long, the older has the first call on her time and materials.
 - When the store can't top everyone up, the sewer with the lower id comes first.
 - A design can't be changed. For new terms, add another.
 - A sewer who leaves keeps her records. Set her time to 0, and revoke her token.

@@ -74,22 +74,57 @@ a retry isn't recorded twice. NOTES.md has the finer rules.
 
 ## What's proved, and what's tested
 
-These are proved of the calculations, for every input:
+### Proved
+
+These are proved of the calculations, for every input that doesn't overflow. A proof can't see what a
+SQL statement does, so each stops at the figures that a route loads and the answer that it's given.
 
 - Issued equals used, returned, waste, held and missing together. Waste never exceeds the allowance,
   nothing is missing until that's spent, and only a count can add to what's missing (src/ledger.stet).
 - Through any series of hand-ins, repairs, verdicts and payments, a piece uses its materials at most
   once and is paid for at most once, and only if it was accepted (src/progress.stet).
-- A move is allowed only if the receiver has the time, and will hold enough of each of the design's
-  materials for the moved pieces on top of her own. It takes no more than the giver and the store have
+- What a sewer is told she can finish fits her materials and her time, and is all that fits: taking her
+  designs in turn, each is cut short only if one more piece wouldn't fit. With enough of both, she's told
+  that she can finish everything. Adding work keeps the longest pieces first (src/workload.stet).
+- A move is allowed exactly when it's to another sewer, the giver has the pieces, the receiver has the
+  time, and what the receiver lacks can come from the giver's spare material and the store. She then holds
+  enough of each of the design's materials for the moved pieces on top of her own. No more is carried than
+  she lacks, and the giver keeps the materials for the work that she still has time for
   (src/reassign.stet).
-- What a sewer is told she can finish never takes more material or time than she has (src/workload.stet).
+- One sewer's top-up is just what she lacks for the pieces that she could finish with all that's in the
+  store, and never more than it has. What's to buy is just what all the unsewn pieces need, beyond what the
+  store and the sewers hold (src/planner.stet). Sharing the store among sewers is only tested.
 
-The database checks these at every commit: each balance adds up and matches its journal; the store holds
-what was delivered less what's out, and never less than nothing; a paid piece was accepted and is in
-exactly one payment, whose amount is right; and a move leaves its receiver with enough materials.
+This is proved of every route, including any that's added (src/access.stet):
 
-The rest is only tested: loading and saving the figures that the proofs start from, who may see and do
-what, calls that race or are retried, that a possible move isn't refused, and the plan's choices. The
-planner is greedy, so a better plan may exist. test/season.py runs 100 sewers and 21,000 pieces through
-the built program.
+- Only a storekeeper or a coordinator changes the store's stock, or records an issue, a return or a count.
+  Only staff take a piece in, only a checker or a coordinator judges it, and only a coordinator cancels it
+  or marks it paid. The proof covers calls of the functions that do those things, and the compiler lets
+  only the functions listed in src/main.stet write. That each of those writes just its own rows is only
+  tested, and so is finding a token's role.
+
+### Checked at every commit
+
+The database refuses a change that would break one of these, whichever route or program makes it
+(src/database.stet). They're checked, and not proved, so a route that broke one would get a 500.
+
+- Each balance adds up. What's issued, used, returned, allowed and held follows from the journal, which
+  can only be added to, and that fixes what's waste and what's missing.
+- What a sewer has used and is allowed as waste is just what's in the pieces that she has handed in.
+- The store holds what was delivered less what's out, and never less than nothing.
+- A saved piece changes state only by the steps that are proved above, and is never deleted. It's accepted
+  or scrapped only with that verdict. A paid piece is in exactly one payment, whose amount is right.
+- Only an unsewn piece changes hands, and only with a move. A move leaves its receiver with enough of the
+  design's materials, and with time for all of her work and repairs.
+
+### Only tested
+
+- Loading, saving and replies. src/scenes/workshop.tests runs drawn days of work on the server and on a
+  plain model, which says which calls have to be taken and what they leave.
+- The plan's choice of moves, and its recalls. Drawn workshops of four sewers check top-ups and recalls
+  to the unit. The planner is greedy, so a better plan may exist.
+- Who may see what, and the roles of the other routes. Every route is tried in every role, and
+  src/scenes/privacy.tests checks that nothing a sewer is sent depends on another's day. It leaves out the
+  two things that NOTES.md's open questions say still show.
+- Calls that race or are retried, and that the database's steps for a piece are the proved ones.
+- Size: test/season.py runs 100 sewers and 21,000 pieces through the built program.
