@@ -93,7 +93,8 @@ SQL statement does, so each stops at the figures that a route loads and the answ
   (src/reassign.stet).
 - One sewer's top-up is just what she lacks for the pieces that she could finish with all that's in the
   store, and never more than it has. What's to buy is just what all the unsewn pieces need, beyond what the
-  store and the sewers hold (src/planner.stet). Sharing the store among sewers is only tested.
+  store and the sewers hold (src/planner.stet). Sharing the store among sewers, and carrying the figures
+  from one part of the plan to the next, are only tested.
 
 This is proved of every route, including any that's added (src/access.stet):
 
