@@ -2,8 +2,8 @@ import keys { KeyChecks }
 import tasks
 import server/scenarios
 import ./helpers {
-  add_material, add_sewer, add_staff, admin, balances, database_takes, deliver, in_store, issue,
-  slip, with_server,
+  add_design, add_material, add_sewer, add_staff, admin, assign, balances, database_takes, deliver,
+  hand_in, in_store, issue, slip, with_server,
 }
 
 with scenarios
@@ -97,5 +97,18 @@ test "what's held stops at 0 and starts again, when a sewer returns what seemed 
     _ = admin().post("/sewers/{ana.id}/returns", slip([(satin, 25)]))
     _ = issue(ana, [(satin, 7)])
     expect balances(ana, "held") == [7] and balances(ana, "missing") == [5]
+  })
+}
+
+test "a count that finds finished pieces doesn't take their normal waste twice" {
+  with_server(() => {
+    (ana, satin) = (add_sewer("Ana"), add_material("satin", 1000))
+    hats = assign(ana, add_design("hat", [(satin, 100, 10)]), 5)
+    _ = issue(ana, [(satin, 1000)])
+
+    // She has sewn three hats, with normal waste. So there's 300 in them, and 670 on the roll.
+    _ = admin().post("/sewers/{ana.id}/counts", slip([(satin, 970)]))
+    expect hand_in(ana, hats[..3]).status() == 204
+    expect (balances(ana, "held"), balances(ana, "missing")) == ([670], [0])
   })
 }
