@@ -94,3 +94,22 @@ pub fn Holding.after(self, event: Event) -> Holding {
   waste = min(gone, allowance)
   Holding { issued, used, returned, waste, held, missing: gone - waste, allowance }
 }
+
+// A sewer has finished pieces at home, with `used` in them, and a count finds them with the `rest`.
+// She's no worse off than if she'd handed them in first, either at the count or once she has.
+pub proof fn early_count_blames_no_more(
+  holding: Holding,
+  used: Amount,
+  allowed: Amount,
+  rest: Amount,
+) {
+  require used + rest <= holding.outstanding()
+
+  spec counted_early = holding.after(:count(used + rest))
+  spec counted_late = holding.after(:sew(used, allowed)).after(:count(rest))
+  claim counted_early.missing == counted_late.missing
+  claim counted_early.after(:sew(used, allowed)).missing == counted_late.missing
+
+  // Nor is she then thought to hold what isn't there.
+  claim counted_early.after(:sew(used, allowed)).held <= rest
+}
