@@ -29,7 +29,9 @@
 - Normal waste adds up over all of a sewer's pieces. What she didn't waste on one can excuse a later loss.
 - If she turns up more than the books expect, that clears what's missing first, and then waste. A
   return, count or hand-in of more than she could have, with no waste at all, is refused.
-- A count has to include the material in pieces that she has begun or finished but not handed in.
+- A count has to include the material in pieces that she has begun or finished but not handed in, and
+  to name them. Pieces that are out for repair are left out. If the named pieces' normal waste would
+  show as missing, she's taken to hold it until they're handed in, and the journal's count includes it.
 - A piece counts as unsewn until it's handed in, however far along it is. A hand-in and a verdict of
   `accept` or `scrap` can't be undone.
 - A piece that's out for repair takes its design's `repair_minutes`, and never moves. If its sewer
@@ -43,5 +45,5 @@
 - When the store can't top everyone up, the sewer with the lower id comes first.
 - A design can't be changed. For new terms, add another.
 - A sewer who leaves keeps her records. Set her time to 0, and revoke her token.
-- One call assigns, hands in, cancels or checks at most 1,000 pieces. A quantity is at most
+- One call assigns, counts, hands in, cancels or checks at most 1,000 pieces. A quantity is at most
   1,000,000,000, and a request's body at most 64 KiB.

@@ -53,7 +53,7 @@ so choose a small one. Money is in reais.
 | `GET /parade`, `/materials`, `/designs`, `/designs/:id`, `/sewers` | all | Only staff see a material's `in_store` |
 | `POST /sewers` | | `name`, `minutes_per_day` |
 | `PUT /sewers/:id/time` | that sewer | `minutes_per_day` |
-| `POST /sewers/:id/issues`, `/returns`, `/counts` | storekeeper | Each takes `materials`, as above. A count says what was found at her home |
+| `POST /sewers/:id/issues`, `/returns`, `/counts` | storekeeper | Each takes `materials`, as above. A count says what was found at her home, and lists any unsewn pieces that she has begun or finished as `begun_piece_ids` |
 | `GET /sewers/:id/materials`, `/entries` | all | Her balance of each material, and the journal behind it |
 | `GET /sewers/:id/outlook` | all | What she can finish with her materials and time, and what she's short of |
 | `POST /sewers/:id/assignments` | | Gives her new numbered pieces: `design_id`, `pieces` |

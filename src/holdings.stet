@@ -15,44 +15,41 @@ import ./sewers
 pub fn add_routes(edit router: http.Router<Text>) {
   router.change("POST /sewers/:id/issues", issue)
   router.change("POST /sewers/:id/returns", take_back)
-  router.change("POST /sewers/:id/counts", count)
   router.query("GET /sewers/:id/materials", list_holdings)
   router.query("GET /sewers/:id/entries", list_entries)
 }
 
 type Quantity = Int where 0 <= it <= max_quantity
-data Line is Json { material_id: Int, quantity: Quantity }
+pub data Line { material_id: Int, quantity: Quantity }
+pub Line is Json
 
-type Lines = List<Line>
+pub type Lines = List<Line>
   where not it.is_empty() and api.are_distinct(it.map(l => l.material_id)),
     "must list one or more materials, each once"
 
 data Slip is Json { materials: Lines }
-data Balance is Json { material_id: Int, holding: Flat<Holding> }
+pub data Balance { material_id: Int, holding: Flat<Holding> }
+pub Balance is Json
 
 fn issue(by: Storekeeper, edit tx: Tx, id: Int, slip: Slip) -> Created<Items<Balance>> {
-  record_slip(edit tx, by, id, slip, quantity => :issue(quantity))
+  record_lines(edit tx, by, id, slip.materials, line => :issue(line.quantity))
 }
 
 fn take_back(by: Storekeeper, edit tx: Tx, id: Int, slip: Slip) -> Created<Items<Balance>> {
-  record_slip(edit tx, by, id, slip, quantity => :give_back(quantity))
+  record_lines(edit tx, by, id, slip.materials, line => :give_back(line.quantity))
 }
 
-fn count(by: Storekeeper, edit tx: Tx, id: Int, slip: Slip) -> Created<Items<Balance>> {
-  record_slip(edit tx, by, id, slip, quantity => :count(quantity))
-}
-
-fn record_slip(
+pub fn record_lines(
   edit tx: Tx,
   by: Storekeeper,
   sewer_id: Int,
-  slip: Slip,
-  event_of: fn(Amount) -> Event,
+  lines: [Line],
+  event_of: fn(Line) -> Event,
 ) -> Created<Items<Balance>> {
   sewers.check_exists(edit tx, by.user, sewer_id)
   var items = List<Balance>()
-  for line in slip.materials {
-    holding = record(edit tx, by.user, sewer_id, line.material_id, event_of(line.quantity))
+  for line in lines {
+    holding = record(edit tx, by.user, sewer_id, line.material_id, event_of(line))
     items.push(Balance { material_id: line.material_id, holding: Flat(holding) })
   }
 
@@ -76,11 +73,10 @@ pub fn record(
 ) -> Holding {
   proved require user.may_record(event)
 
-  (kind, quantity, allowed, to_store) = match event {
-    :issue(n) => (Kind.issued, n, 0, -n)
-    :give_back(n) => (Kind.returned, n, 0, n)
-    :sew(used, allowed) => (Kind.used, used, allowed, 0)
-    :count(n) => (Kind.counted, n, 0, 0)
+  to_store = match event {
+    :issue(n) => -n
+    :give_back(n) => n
+    :sew(_, _) | :count(_, _) => 0
   }
 
   _ = materials.change_stock(edit tx, user, material_id, to_store)
@@ -94,6 +90,13 @@ pub fn record(
       "Sewer {sewer_id} can have at most {e.most} of material {material_id}.",
       code: "more_than_issued",
     )
+  }
+
+  (kind, quantity, allowed) = match event {
+    :issue(n) => (Kind.issued, n, 0)
+    :give_back(n) => (Kind.returned, n, 0)
+    :sew(used, allowed) => (Kind.used, used, allowed)
+    :count(_, _) => (Kind.counted, after.held, 0)
   }
 
   save(edit tx, user, sewer_id, material_id, after)

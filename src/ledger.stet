@@ -30,8 +30,9 @@ pub type Event =
   | give_back(Amount)
   // Pieces were handed in, with `used` in them and a normal waste of `allowed`.
   | sew(used: Amount, allowed: Amount)
-  // This much was found at the sewer's home.
-  | count(Amount)
+  // This much was found at the sewer's home, where she has begun pieces whose normal waste is
+  // `begun_waste`.
+  | count(found: Amount, begun_waste: Amount)
 
 // An event would account for more than the sewer was ever given.
 pub data MoreThanIssued { most: Amount }
@@ -43,10 +44,13 @@ pub fn Holding.outstanding(self) -> Amount { @issued - @used - @returned }
 
 // A sewer may turn up more than the books say she holds, if she wasted less than is normal or found
 // what was missing. That clears what's missing first, and then waste.
+//
+// A piece's waste comes off what she holds when it's handed in. So where a count would find that
+// waste missing, she's taken to hold it until then.
 pub fn Holding.after(self, event: Event) -> Holding {
   claim fails == match event {
     :issue(_) => false
-    :give_back(n) | :sew(n, _) | :count(n) => n > @waste + @held + @missing
+    :give_back(n) | :sew(n, _) | :count(n, _) => n > @waste + @held + @missing
   }
 
   claim if succeeds {
@@ -61,14 +65,14 @@ pub fn Holding.after(self, event: Event) -> Holding {
       :issue(n) => @held + n
       :give_back(n) => max(@held - n, 0)
       :sew(used, allowed) => max(@held - used - allowed, 0)
-      :count(n) => n
+      :count(n, begun_waste) => n + min(begun_waste, max(@outstanding() - n - @allowance, 0))
     }
   }
 
   // Only a count can find that something is missing.
-  claim if succeeds and event is not :count(_) { result.missing <= @missing }
+  claim if succeeds and event is not :count(_, _) { result.missing <= @missing }
 
-  if event is :give_back(n) | :sew(n, _) | :count(n) and n > @outstanding() {
+  if event is :give_back(n) | :sew(n, _) | :count(n, _) and n > @outstanding() {
     fail MoreThanIssued { most: @outstanding() }
   }
 
@@ -87,7 +91,10 @@ pub fn Holding.after(self, event: Event) -> Holding {
       allowance += allowed
       held -= min(held, in_pieces + allowed)
     }
-    :count(n) => held = n
+    :count(found, begun_waste) => {
+      unexplained = max(@outstanding() - found - allowance, 0)
+      held = found + min(unexplained, begun_waste)
+    }
   }
 
   gone = issued - used - returned - held
@@ -105,8 +112,8 @@ pub proof fn early_count_blames_no_more(
 ) {
   require used + rest <= holding.outstanding()
 
-  spec counted_early = holding.after(:count(used + rest))
-  spec counted_late = holding.after(:sew(used, allowed)).after(:count(rest))
+  spec counted_early = holding.after(:count(used + rest, allowed))
+  spec counted_late = holding.after(:sew(used, allowed)).after(:count(rest, 0))
   claim counted_early.missing == counted_late.missing
   claim counted_early.after(:sew(used, allowed)).missing == counted_late.missing
 

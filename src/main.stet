@@ -11,6 +11,7 @@ import server/http
 import ./access
 import ./accounts
 import ./checks
+import ./counts
 import ./database
 import ./designs
 import ./holdings
@@ -49,6 +50,7 @@ fn add_routes(edit router: http.Router<Text>) {
   materials.add_routes(edit router)
   sewers.add_routes(edit router)
   holdings.add_routes(edit router)
+  counts.add_routes(edit router)
   designs.add_routes(edit router)
   pieces.add_routes(edit router)
   checks.add_routes(edit router)

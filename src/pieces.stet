@@ -41,6 +41,9 @@ type BatchSize = Int where 1 <= it <= max_batch
 pub type PieceIds = List<Int>
   where 1 <= it.size <= max_batch and api.are_distinct(it), "must list 1 to 1000 pieces, each once"
 
+pub type AnyPieceIds = List<Int>
+  where it.size <= max_batch and api.are_distinct(it), "must list up to 1000 pieces, each once"
+
 data Assignment is Json { design_id: Int, pieces: BatchSize }
 data Batch is Json { piece_ids: PieceIds }
 data Assigned is Json { piece_ids: List<Int> }
@@ -78,18 +81,23 @@ fn hand_in(by: Receiver, edit tx: Tx, id: Int, batch: Batch) {
   advance(edit tx, by.user, pieces, :hand_in)
 
   sewn = pieces.filter(piece => progress.uses_materials(piece.state, :hand_in))
-  usage = tx.all<Usage>("""
-    select material_id, sum(quantity)::bigint as used, sum(waste)::bigint as allowed
-    from {access.pieces(by.user)} join {access.needs(by.user)} using (design_id)
-    where piece.id = any({sewn.map(piece => piece.id)})
-    group by material_id order by material_id
-    """)
-  for line in usage {
+  for line in usage_of(edit tx, by.user, sewn) {
     _ = holdings.record(edit tx, by.user, id, line.material_id, :sew(line.used, line.allowed))
   }
 }
 
-data Usage is Row { material_id: Int, used: ledger.Amount, allowed: ledger.Amount }
+pub data Usage { material_id: Int, used: ledger.Amount, allowed: ledger.Amount }
+Usage is Row
+
+// How much of each material ends up in these pieces, and their normal waste.
+pub fn usage_of(edit tx: Tx, user: User, pieces: [Piece]) -> List<Usage> {
+  tx.all<Usage>("""
+    select material_id, sum(quantity)::bigint as used, sum(waste)::bigint as allowed
+    from {access.pieces(user)} join {access.needs(user)} using (design_id)
+    where piece.id = any({pieces.map(piece => piece.id)})
+    group by material_id order by material_id
+    """)
+}
 
 // Fails with 404 unless there's a piece for each id.
 pub fn find_all(edit tx: Tx, user: User, ids: [Int]) -> List<Piece> {
@@ -102,7 +110,7 @@ pub fn find_all(edit tx: Tx, user: User, ids: [Int]) -> List<Piece> {
   pieces
 }
 
-fn find_hers(edit tx: Tx, user: User, sewer_id: Int, ids: [Int]) -> List<Piece> {
+pub fn find_hers(edit tx: Tx, user: User, sewer_id: Int, ids: [Int]) -> List<Piece> {
   sewers.check_exists(edit tx, user, sewer_id)
   pieces = find_all(edit tx, user, ids)
   if pieces.first_where(piece => piece.sewer_id != sewer_id) is some(other) {
@@ -112,14 +120,17 @@ fn find_hers(edit tx: Tx, user: User, sewer_id: Int, ids: [Int]) -> List<Piece> 
   pieces
 }
 
+pub fn wrong_state(piece: Piece) -> error.Error {
+  error.conflict("Piece {piece.id} is {piece.state}.", code: "wrong_state")
+}
+
 // Has all of these pieces take a step, or fails with 409. Nothing else changes a piece's state.
 pub fn advance(edit tx: Tx, user: User, pieces: [Piece], step: Step) {
   proved require user.may_take(step)
 
   var by_next = Map<State, List<Int>>()
   for piece in pieces {
-    state = progress.next(piece.state, step)
-      else fail error.conflict("Piece {piece.id} is {piece.state}.", code: "wrong_state")
+    state = progress.next(piece.state, step) else fail wrong_state(piece)
     by_next.get_or_insert(state, []).push(piece.id)
   }
 

@@ -69,6 +69,11 @@ pub fn issue(sewer: Person, lines: [(Int, Int)]) -> Reply {
   admin().post("/sewers/{sewer.id}/issues", slip(lines))
 }
 
+pub fn count(sewer: Person, lines: [(Int, Int)], begun: [Int]) -> Reply {
+  body = "{slip(lines).trim_suffix("}")},\"begun_piece_ids\":{json.encode(copy begun)}}"
+  admin().post("/sewers/{sewer.id}/counts", body)
+}
+
 // Reads one column, such as "held", for each material that the sewer has had.
 pub fn balances(sewer: Person, column: Str) -> List<Int> {
   reply = sewer.client.get("/sewers/{sewer.id}/materials")

@@ -2,8 +2,8 @@ import keys { KeyChecks }
 import tasks
 import server/scenarios
 import ./helpers {
-  add_design, add_material, add_sewer, add_staff, admin, assign, balances, database_takes, deliver,
-  hand_in, in_store, issue, slip, with_server,
+  add_design, add_material, add_sewer, add_staff, admin, assign, balances, count, database_takes,
+  deliver, hand_in, in_store, issue, slip, with_server,
 }
 
 with scenarios
@@ -107,8 +107,23 @@ test "a count that finds finished pieces doesn't take their normal waste twice" 
     _ = issue(ana, [(satin, 1000)])
 
     // She has sewn three hats, with normal waste. So there's 300 in them, and 670 on the roll.
-    _ = admin().post("/sewers/{ana.id}/counts", slip([(satin, 970)]))
+    expect count(ana, [(satin, 970)], begun: hats[..3]).int_at("items.0.missing") == 0
     expect hand_in(ana, hats[..3]).status() == 204
     expect (balances(ana, "held"), balances(ana, "missing")) == ([670], [0])
+  })
+}
+
+test "only her own unsewn pieces excuse waste at a count, each once" {
+  with_server(() => {
+    (ana, bia, satin) = (add_sewer("Ana"), add_sewer("Bia"), add_material("satin", 1000))
+    hat = add_design("hat", [(satin, 100, 10)])
+    _ = (assign(ana, hat, 2), assign(bia, hat, 1), issue(ana, [(satin, 220)]), hand_in(ana, [1]))
+    for (begun, status) in [([2, 1], 409), ([2, 3], 409), ([2, 99], 404), ([2, 2], 400)] {
+      expect count(ana, [(satin, 90)], begun).status() == status
+    }
+
+    expect count(ana, [(satin, 111 + 10)], begun: [2]).status() == 409
+    expect count(ana, [(satin, 90)], begun: [2]).int_at("items.0.missing") == 10
+    expect ana.client.get("/sewers/{ana.id}/entries").int_at("items.2.quantity") == 100
   })
 }

@@ -84,12 +84,17 @@ pub fn Workshop.take_back(edit self, sewer: Int, material: Int, units: Int) -> B
   @deliver(material, units)
 }
 
-pub fn Workshop.count(edit self, sewer: Int, material: Int, units: Int) -> Bool {
+pub fn Workshop.count(edit self, sewer: Int, material: Int, units: Int, begun: [Int]) -> Bool {
+  if not begun.all(at => @pieces_in(sewer, "to_sew").has(at)) { return false }
+
+  begun_waste = begun.sum(at => designs[@pieces[at].design].waste[material])
   edit piles = @homes[sewer].piles[material]
   if not piles.can_find(units) { return false }
   piles.take_out(units)
   piles.lose(piles.held)
-  piles.held = units
+  excused = min(piles.missing, begun_waste)
+  piles.missing -= excused
+  piles.held = units + excused
   true
 }
 

@@ -5,8 +5,8 @@ import keys { KeyChecks }
 import random { Rng }
 import server/scenarios { Reply }
 import ./helpers {
-  Person, add_material, add_sewer, admin, assign, batch, deliver, hand_in, in_store, ints_at, issue,
-  judge, move_work, pay, set_parade, set_time, slip, with_server,
+  Person, add_material, add_sewer, admin, assign, batch, count, deliver, hand_in, in_store, ints_at,
+  issue, judge, move_work, pay, set_parade, set_time, slip, with_server,
 }
 import ./model { Workshop, designs }
 
@@ -69,7 +69,11 @@ fn Both.take_step(edit self, edit rng: Rng, sewer: Int) {
     0 => agree(deliver(material + 1, units * 3 - 15), @model.deliver(material, units * 3 - 15))
     1..=2 => agree(admin().post("{path}/issues", lines), @model.issue(sewer, material, units))
     3 => agree(admin().post("{path}/returns", lines), @model.take_back(sewer, material, units))
-    4 => agree(admin().post("{path}/counts", lines), @model.count(sewer, material, units))
+    4 => {
+      begun: List<Int> = if rng.below(2) == 0 { [] } else { @draw_batch(edit rng, sewer, "to_sew") }
+      reply = count(person, [(material + 1, units)], ids_of(begun))
+      agree(reply, @model.count(sewer, material, units, begun))
+    }
     5..=6 => @assign(sewer, design, 1 + rng.below(3))
     7 => {
       drawn = @draw_batch(edit rng, sewer, "to_sew")
