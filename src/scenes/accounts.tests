@@ -26,3 +26,12 @@ test "a token ends when it's replaced or revoked" {
     expect second.client.get("/accounts").status() == 401
   })
 }
+
+test "ADMIN_TOKEN isn't said to be replaced or revoked, since it would still work" {
+  with_server(() => {
+    other = add_staff("coordinator").client
+    expect other.delete("/accounts/1/token").status() == 409
+    expect other.post("/accounts/1/token", "").status() == 409
+    expect admin().get("/accounts").status() == 200
+  })
+}
