@@ -1,6 +1,6 @@
 import keys { KeyChecks }
 import server/scenarios { anonymous }
-import ./helpers { add_staff, admin, with_server }
+import ./helpers { Person, add_sewer, add_staff, admin, with_server }
 
 with scenarios
 with Keys, KeyChecks = helpers.test_keys()
@@ -33,5 +33,23 @@ test "ADMIN_TOKEN isn't said to be replaced or revoked, since it would still wor
     expect other.delete("/accounts/1/token").status() == 409
     expect other.post("/accounts/1/token", "").status() == 409
     expect admin().get("/accounts").status() == 200
+  })
+}
+
+test "whoever's token it is, it stops working just if a call to end it succeeds" {
+  set_time_limit(5m)
+  with_server(() => {
+    staff = ["checker", "storekeeper", "coordinator"].map(role => add_staff(role))
+    everyone = [Person { id: 1, client: admin() }, add_sewer("Ana")] + staff
+    (by, is_revoked) = (add_staff("coordinator").client, each(true, false))
+
+    // A new kind of account has to be added above.
+    expect by.get("/accounts").int_at("items.size") == everyone.size + 1
+    for person in everyone {
+      path = "/accounts/{person.id}/token"
+      reply = if is_revoked { by.delete(path) } else { by.post(path, "") }
+      expect person.client.get("/materials").status()
+        == if reply.status() < 300 { 401 } else { 200 }
+    }
   })
 }
