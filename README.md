@@ -45,7 +45,7 @@ so choose a small one. Money is in reais.
 | Route | Who else | What it does |
 |-|-|-|
 | `GET`, `POST /accounts` | | Adds staff: `name`, and a `role` of `storekeeper`, `checker` or `coordinator` |
-| `POST`, `DELETE /accounts/:id/token` | | Replaces or revokes anyone's token. A sewer's id is her account's |
+| `POST`, `DELETE /accounts/:id/token` | | Replaces or revokes a token. A sewer's id is her account's. Account 1's token is ADMIN_TOKEN, so change that setting instead |
 | `PUT /parade` | | Sets the `date`. Sewing days run from today, in Rio, to the day before it |
 | `POST /materials` | storekeeper | `name`, `unit` |
 | `POST /materials/:id/deliveries` | storekeeper | Stocks the store. A negative `quantity` corrects it |

@@ -1,4 +1,5 @@
 // The coordinator adds the workshop's staff, and hands out everyone's tokens.
+import error
 import json { Json }
 import sql { Row }
 import server/auth
@@ -41,11 +42,22 @@ pub fn add_account(edit tx: Tx, by: Coordinator, name: Name, role: Role) -> Adde
 
 // The account's last token stops working.
 fn replace_token(by: Coordinator, edit tx: Tx, id: Int) -> http.Response {
+  check_token_is_stored(id)
   token = auth.new_token()
   tx.must_change("update {access.accounts(by.user)} set token_hash = {token.hash} where id = {id}")
   http.json_with_token(201, "token", token)
 }
 
 fn revoke_token(by: Coordinator, edit tx: Tx, id: Int) {
+  check_token_is_stored(id)
   tx.must_change("update {access.accounts(by.user)} set token_hash = null where id = {id}")
+}
+
+fn check_token_is_stored(id: Int) {
+  if id == access.admin_id {
+    fail error.conflict(
+      "That token is the ADMIN_TOKEN setting. Change it there, and restart the service.",
+      code: "token_is_a_setting",
+    )
+  }
 }

@@ -333,5 +333,14 @@ pub Migrations is db.Schema {
         """,
     ),
     db_rules.drop("only_unsewn_pieces_move"),
+    // Changing ADMIN_TOKEN has to shut out everyone who could sign in to the first account.
+    db.step(
+      "admin_has_no_stored_token",
+      """
+        update account set token_hash = null where id = 1;
+        alter table account add constraint admin_has_no_stored_token
+          check (id <> 1 or token_hash is null)
+        """,
+    ),
   ]
 }

@@ -1,6 +1,10 @@
 import keys { KeyChecks }
+import sql
 import server/scenarios { anonymous }
-import ./helpers { Person, add_sewer, add_staff, admin, with_server }
+import server/test_db
+import /src/database
+import /src/main
+import ./helpers { Person, add_sewer, add_staff, admin, database_takes, with_server }
 
 with scenarios
 with Keys, KeyChecks = helpers.test_keys()
@@ -51,5 +55,14 @@ test "whoever's token it is, it stops working just if a call to end it succeeds"
       expect person.client.get("/materials").status()
         == if reply.status() < 300 { 401 } else { 200 }
     }
+  })
+}
+
+test "a token that an older build stored for the first account is ended, and none can be added" {
+  stored: Sql = "update account set token_hash = 'old' where id = 1"
+  test_db.run(main.main, database.Migrations.steps[..34], inserts: [stored], () => {
+    expect admin().get("/accounts").status() == 200
+    expect test_db.rows("select id from account where token_hash is not null").is_empty()
+    expect not database_takes("update account set token_hash = 'new' where id = 1")
   })
 }
