@@ -45,6 +45,17 @@ claim never uses Db.write except [
   sewers.set_time,
 ]
 
+// These handlers change holdings, and each records all of its materials in one call. With a call
+// for each material, a large request takes so many trips to the database that it runs out of time.
+claim before holdings.record inside counts.count,
+    holdings.issue,
+    holdings.take_back,
+    moves.move_work,
+    pieces.hand_in,
+    plans.make_moves {
+  holdings.record never called
+}
+
 fn add_routes(edit router: http.Router<Text>) {
   accounts.add_routes(edit router)
   materials.add_routes(edit router)
