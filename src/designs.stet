@@ -46,8 +46,9 @@ fn add_design(by: Coordinator, edit tx: Tx, new: NewDesign) -> Created<Added> {
     """)
     else fail error.conflict("Another design has that name.", code: "name_taken")
 
+  // It's 404 unless they all exist.
+  _ = materials.in_store(edit tx, by.user, new.materials.map(line => line.material_id))
   for line in new.materials {
-    _ = materials.in_store(edit tx, by.user, line.material_id)  // It's 404 if there's none.
     tx.execute("""
       insert into {access.needs(by.user)} (design_id, material_id, quantity, waste)
       values ({added.id}, {line.material_id}, {line.quantity}, {line.waste})

@@ -47,78 +47,102 @@ pub fn record_lines(
   event_of: fn(Line) -> Event,
 ) -> Created<Items<Balance>> {
   sewers.check_exists(edit tx, by.user, sewer_id)
-  var items = List<Balance>()
-  for line in lines {
-    holding = record(edit tx, by.user, sewer_id, line.material_id, event_of(line))
-    items.push(Balance { material_id: line.material_id, holding: Flat(holding) })
+  changes =
+    lines.map(line => Change { sewer_id, material_id: line.material_id, event: event_of(line) })
+  Created(Items { items: record(edit tx, by.user, changes).map(row => row.balance()) })
+}
+
+pub data Change { sewer_id: Int, material_id: Int, event: Event, move_id: Int? = none }
+
+pub data Stored { sewer_id: Int, material_id: Int, holding: Holding }
+Stored is Row
+
+fn Stored.balance(self) -> Balance {
+  Balance { material_id: @material_id, holding: Flat(@holding) }
+}
+
+// Applies these in order to the sewers' holdings and to the store, and writes them in the journal.
+// Returns the holdings that they're about.
+pub fn record(edit tx: Tx, user: User, changes: [Change]) -> List<Stored> {
+  proved require every change in changes { user.may_record(change.event) }
+
+  _ = materials.change_stock(
+    edit tx,
+    user,
+    changes.map(change => (change.material_id, to_store(change.event))),
+  )
+
+  var books = load(edit tx, user, changes), entries = List<NewEntry>()
+  for change in changes {
+    edit holding = books[(change.sewer_id, change.material_id)]
+    holding = holding.after(change.event) catch MoreThanIssued(e) {
+      fail error.conflict(
+        "Sewer {change.sewer_id} can have at most {e.most} of material {change.material_id}.",
+        code: "more_than_issued",
+      )
+    }
+
+    entries.push(entry_for(change, holding, user))
   }
 
-  Created(Items { items })
+  rows = books.map(((sewer_id, material_id), holding) => Stored { sewer_id, material_id, holding })
+  _ = tx.insert_all(access.holdings(user), rows, on_conflict: """
+    (sewer_id, material_id) do update set
+      issued = excluded.issued, used = excluded.used, returned = excluded.returned,
+      waste = excluded.waste, held = excluded.held, missing = excluded.missing,
+      allowance = excluded.allowance
+    """)
+  _ = tx.insert_all(access.entries(user), entries)
+  rows
+}
+
+fn to_store(event: Event) -> Int {
+  match event {
+    :issue(n) => -n
+    :give_back(n) => n
+    :sew(_, _) | :count(_, _) => 0
+  }
+}
+
+// Returns the holding that each change is about, by sewer and material. A new one is empty.
+fn load(edit tx: Tx, user: User, changes: [Change]) -> Map<(Int, Int), Holding> {
+  var books = Map<(Int, Int), Holding>()
+  for change in changes { books[(change.sewer_id, change.material_id)] = Holding() }
+
+  keys = books.keys()
+  rows = tx.all<Stored>("""
+    select * from {access.holdings(user)} where (sewer_id, material_id) in (
+      select * from unnest({keys.map(key => key.0)}::bigint[], {keys.map(key => key.1)}::bigint[]))
+    """)
+  for row in rows { books[(row.sewer_id, row.material_id)] = row.holding }
+
+  books
 }
 
 type Kind = issued | returned | used | counted
 Kind is Json
 Kind is Row
 
-data Stored is Row { sewer_id: Int, material_id: Int, holding: Holding }
-
-// Applies an event to the sewer's holding and to the store, and writes it in the journal.
-pub fn record(
-  edit tx: Tx,
-  user: User,
+data NewEntry is Row {
   sewer_id: Int,
   material_id: Int,
-  event: Event,
-  move_id: Int? = none,
-) -> Holding {
-  proved require user.may_record(event)
+  kind: Kind,
+  quantity: Int,
+  allowed: Int,
+  move_id: Int?,
+  recorded_by: Int,
+}
 
-  to_store = match event {
-    :issue(n) => -n
-    :give_back(n) => n
-    :sew(_, _) | :count(_, _) => 0
-  }
-
-  _ = materials.change_stock(edit tx, user, material_id, to_store)
-  before = tx.one<Holding>("""
-    select * from {access.holdings(user)} where sewer_id = {sewer_id} and material_id = {material_id}
-    """)
-    else Holding()
-
-  after = before.after(event) catch MoreThanIssued(e) {
-    fail error.conflict(
-      "Sewer {sewer_id} can have at most {e.most} of material {material_id}.",
-      code: "more_than_issued",
-    )
-  }
-
-  (kind, quantity, allowed) = match event {
+fn entry_for(change: Change, after: Holding, user: User) -> NewEntry {
+  (kind, quantity, allowed) = match change.event {
     :issue(n) => (Kind.issued, n, 0)
     :give_back(n) => (Kind.returned, n, 0)
     :sew(used, allowed) => (Kind.used, used, allowed)
     :count(_, _) => (Kind.counted, after.held, 0)
   }
 
-  save(edit tx, user, sewer_id, material_id, after)
-  tx.execute("""
-    insert into {access.entries(user)}
-      (sewer_id, material_id, kind, quantity, allowed, move_id, recorded_by)
-    values ({sewer_id}, {material_id}, {kind}, {quantity}, {allowed}, {move_id}, {user.id})
-    """)
-  after
-}
-
-fn save(edit tx: Tx, user: User, sewer_id: Int, material_id: Int, holding: Holding) {
-  tx.execute("""
-    insert into {access.holdings(user)}
-      (sewer_id, material_id, issued, used, returned, waste, held, missing, allowance)
-    values ({sewer_id}, {material_id}, {holding.issued}, {holding.used}, {holding.returned},
-      {holding.waste}, {holding.held}, {holding.missing}, {holding.allowance})
-    on conflict (sewer_id, material_id) do update set
-      issued = excluded.issued, used = excluded.used, returned = excluded.returned,
-      waste = excluded.waste, held = excluded.held, missing = excluded.missing,
-      allowance = excluded.allowance
-    """)
+  Change { sewer_id, material_id, move_id, .. } = change
+  NewEntry { sewer_id, material_id, kind, quantity, allowed, move_id, recorded_by: user.id }
 }
 
 fn list_holdings(user: User, edit tx: Tx, id: Int) -> Items<Balance> {
@@ -126,9 +150,7 @@ fn list_holdings(user: User, edit tx: Tx, id: Int) -> Items<Balance> {
   rows = tx.all<Stored>(
     "select * from {access.holdings(user)} where sewer_id = {id} order by material_id"
   )
-  Items {
-    items: rows.map(row => Balance { material_id: row.material_id, holding: Flat(row.holding) }),
-  }
+  Items { items: rows.map(row => row.balance()) }
 }
 
 data Entry is Json, Row {

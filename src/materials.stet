@@ -42,7 +42,7 @@ data Delivery is Json { quantity: Change }
 data Stock is Json { in_store: Int }
 
 fn deliver(by: Storekeeper, edit tx: Tx, id: Int, delivery: Delivery) -> Created<Stock> {
-  in_store = change_stock(edit tx, by.user, id, delivery.quantity)
+  in_store = change_stock(edit tx, by.user, [(id, delivery.quantity)])[id]
   tx.execute("""
     insert into {access.deliveries(by)} (material_id, quantity, recorded_by)
     values ({id}, {delivery.quantity}, {by.user.id})
@@ -50,27 +50,43 @@ fn deliver(by: Storekeeper, edit tx: Tx, id: Int, delivery: Delivery) -> Created
   Created(Stock { in_store })
 }
 
-// Fails with 404 if there's no such material.
-pub fn in_store(edit tx: Tx, user: User, id: Int) -> Int {
-  tx.one<Int>("select in_store from {access.materials(user)} where id = {id}")
-    else fail error.not_found("There's no material {id}.")
-}
+data Stocked is Row { id: Int, in_store: Int }
 
-// Returns how much the store then has.
-pub fn change_stock(edit tx: Tx, user: User, id: Int, change: Int) -> Int {
-  proved require change == 0 or user.may_change_store()
-
-  before = in_store(edit tx, user, id)
-  after = before + change
-  if after < 0 {
-    fail error.conflict("The store has only {before} of material {id}.", code: "not_in_store")
+// Returns how much the store has of each, by id. Fails with 404 unless they all exist.
+pub fn in_store(edit tx: Tx, user: User, ids: [Int]) -> Map<Int, Int> {
+  rows = tx.all<Stocked>(
+    "select id, in_store from {access.materials(user)} where id = any({Set.of(ids).keys()}) order by id"
+  )
+  found = Map.of(rows, row => (row.id, row.in_store))
+  if ids.first_where(id => not found.has(id)) is some(id) {
+    fail error.not_found("There's no material {id}.")
   }
 
-  tx.must_change("update {access.materials(user)} set in_store = {after} where id = {id}")
-  after
+  found
 }
 
-data Stocked is Row { id: Int, in_store: Int }
+// Each change is a material and what's added to it, and they're made in order. Returns how much the
+// store then has of those materials.
+pub fn change_stock(edit tx: Tx, user: User, changes: [(Int, Int)]) -> Map<Int, Int> {
+  proved require user.may_change_store() or every change in changes { change.1 == 0 }
+
+  before = in_store(edit tx, user, changes.map(change => change.0))
+  var after = copy before
+  for (id, added) in changes {
+    if after[id] + added < 0 {
+      fail error.conflict("The store has only {after[id]} of material {id}.", code: "not_in_store")
+    }
+
+    after[id] += added
+  }
+
+  for id, amount in after {
+    if amount == before[id] { continue }
+    tx.must_change("update {access.materials(user)} set in_store = {amount} where id = {id}")
+  }
+
+  after
+}
 
 pub fn load_store(edit tx: Tx, user: User) -> workload.Stock {
   var store = workload.Stock {}

@@ -9,7 +9,8 @@ import server/verbs { Verbs }
 import ./access { Coordinator, User }
 import ./api { Paging }
 import ./designs
-import ./holdings
+import ./holdings { Change }
+import ./ledger { Event }
 import ./materials
 import ./outlook
 import ./reassign { Move, Refusal }
@@ -71,7 +72,7 @@ fn move_work(by: Coordinator, edit tx: Tx, order: Order) -> Created<Made> {
     fail explain(refusal)
   }
 
-  Created(make(edit tx, by, move))
+  Created(make(edit tx, by, [move])[0])
 }
 
 fn explain(refusal: Refusal) -> error.Error {
@@ -86,8 +87,21 @@ fn explain(refusal: Refusal) -> error.Error {
   }
 }
 
-// The move has to have been decided in this transaction.
-pub fn make(edit tx: Tx, by: Coordinator, move: Move) -> Made {
+// The moves have to have been decided in this transaction, and in this order.
+pub fn make(edit tx: Tx, by: Coordinator, moves: [Move]) -> List<Made> {
+  var made = List<Made>(), changes = List<Change>()
+  for move in moves {
+    saved = hand_over(edit tx, by, move)
+    changes.append(changes_for(move, saved.id))
+    made.push(saved)
+  }
+
+  _ = holdings.record(edit tx, by.user, changes)
+  made
+}
+
+// Gives the pieces to the receiver, and saves the move.
+fn hand_over(edit tx: Tx, by: Coordinator, move: Move) -> Made {
   // Sewers work up from their lowest number, so the highest are the least likely to be begun.
   piece_ids = tx.all<Int>("""
     select id from {access.pieces(by.user)}
@@ -99,32 +113,34 @@ pub fn make(edit tx: Tx, by: Coordinator, move: Move) -> Made {
     "update {access.pieces(by.user)} set sewer_id = {move.receiver_id} where id = any({piece_ids})"
   )
 
-  made = row.required(tx.execute_one<Made>("""
+  row.required(tx.execute_one<Made>("""
     insert into {access.moves(by.user)}
       (from_sewer_id, to_sewer_id, design_id, piece_ids, materials, recorded_by)
     values ({move.giver_id}, {move.receiver_id}, {move.design.id}, {piece_ids}::bigint[],
       {AsText(lines_of(move))}, {by.user.id})
     returning *
     """))
+}
 
-  // In the books, what's carried is returned by one sewer and issued to the other.
-  for material, carried in move.carried {
+// In the books, what's carried is returned by one sewer and issued to the other.
+fn changes_for(move: Move, move_id: Int) -> List<Change> {
+  var changes = List<Change>()
+  for material_id, carried in move.carried {
     if carried.from_giver > 0 {
-      _ = holdings.record(
-        edit tx,
-        by.user,
-        move.giver_id,
-        material,
-        :give_back(carried.from_giver),
-        made.id,
-      )
+      event: Event = :give_back(carried.from_giver)
+      changes.push(Change { sewer_id: move.giver_id, material_id, event, move_id })
     }
 
     total = carried.from_giver + carried.from_store
     if total > 0 {
-      _ = holdings.record(edit tx, by.user, move.receiver_id, material, :issue(total), made.id)
+      changes.push(Change {
+        sewer_id: move.receiver_id,
+        material_id,
+        event: :issue(total),
+        move_id,
+      })
     }
   }
 
-  made
+  changes
 }

@@ -81,9 +81,15 @@ fn hand_in(by: Receiver, edit tx: Tx, id: Int, batch: Batch) {
   advance(edit tx, by.user, pieces, :hand_in)
 
   sewn = pieces.filter(piece => progress.uses_materials(piece.state, :hand_in))
-  for line in usage_of(edit tx, by.user, sewn) {
-    _ = holdings.record(edit tx, by.user, id, line.material_id, :sew(line.used, line.allowed))
-  }
+  changes = usage_of(edit tx, by.user, sewn).map(line => {
+    holdings.Change {
+      sewer_id: id,
+      material_id: line.material_id,
+      event: :sew(line.used, line.allowed),
+    }
+  })
+
+  _ = holdings.record(edit tx, by.user, changes)
 }
 
 pub data Usage { material_id: Int, used: ledger.Amount, allowed: ledger.Amount }

@@ -70,8 +70,6 @@ fn show_plan(by: Storekeeper, edit tx: Tx) -> PlanView {
 
 // This plans afresh, so it never acts on figures that have changed since a plan was shown.
 fn make_moves(by: Coordinator, edit tx: Tx) -> Items<Made> {
-  var workshop = load_workshop(edit tx, by.user), items = List<Made>()
-  for move in workshop.rebalance() { items.push(moves.make(edit tx, by, move)) }
-
-  Items { items }
+  var workshop = load_workshop(edit tx, by.user)
+  Items { items: moves.make(edit tx, by, workshop.rebalance()) }
 }
