@@ -342,5 +342,33 @@ pub Migrations is db.Schema {
           check (id <> 1 or token_hash is null)
         """,
     ),
+    // This says what move_has_materials_and_time does, but counts the receiver's pieces once, and
+    // not once for each material.
+    db_rules.on_insert(
+      "receiver_has_materials_and_time",
+      "move",
+      """
+        not exists (
+          select 1 from (
+            select piece.design_id, count(*) as pieces from piece
+            where piece.sewer_id = new.to_sewer_id and piece.state = 'to_sew'
+            group by piece.design_id) unsewn
+            join need on need.design_id = unsewn.design_id
+            join need moved on moved.material_id = need.material_id
+          where moved.design_id = new.design_id
+          group by need.material_id
+          having sum(unsewn.pieces * (need.quantity + need.waste)) > (
+            select coalesce(sum(holding.held), 0) from holding
+            where holding.sewer_id = new.to_sewer_id and holding.material_id = need.material_id))
+        and (
+          select coalesce(
+            sum(case piece.state when 'to_sew' then design.minutes else design.repair_minutes end), 0)
+          from piece join design on design.id = piece.design_id
+          where piece.sewer_id = new.to_sewer_id and piece.state in ('to_sew', 'in_repair'))
+          <= (select minutes_per_day from sewer where id = new.to_sewer_id)
+            * (select parade.date - (now() at time zone 'America/Sao_Paulo')::date from parade)
+        """,
+    ),
+    db_rules.drop("move_has_materials_and_time"),
   ]
 }

@@ -113,6 +113,19 @@ test "the database refuses a move to someone whose own work and repairs leave no
   })
 }
 
+test "the database counts a receiver's other designs, but only for the moved one's materials" {
+  with_server(() => {
+    (ana, bia, lace) = (overloaded_ana(), add_sewer("Bia"), add_material("lace", 0))
+    _ = assign(bia, add_design("fan", [(plumes, 4, 1), (lace, 1, 0)]), 2)
+    issue_for_hats(bia, 1)
+    _ = (deliver(plumes, 10), issue(bia, [(plumes, 9)]))
+    expect not database_takes_move(ana, bia, 5)
+
+    _ = issue(bia, [(plumes, 1)])
+    expect database_takes_move(ana, bia, 5)
+  })
+}
+
 test "the database counts a receiver's days in Rio's time, as the routes do" {
   with_server(() => {
     (ana, bia) = (overloaded_ana(), add_sewer("Bia"))
