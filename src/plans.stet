@@ -14,7 +14,7 @@ import ./planner { Workshop }
 import ./workload { Stock }
 
 pub fn add_routes(edit router: http.Router<Text>) {
-  router.with(http.Options { cpu: 5s }, group => {
+  router.with(http.Options { cpu: 5s, time_limit: 60s }, group => {
     group.query("GET /plan", show_plan)
     group.change("POST /plan/moves", make_moves)
   })
