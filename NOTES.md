@@ -8,6 +8,18 @@
 - **Does a repair take more material?** It's taken to need time alone. Anything extra that it uses has
   to fit in normal waste, or it shows as missing at the next count.
 - **Is a piece that's beyond repair paid for?** No. Its materials count as used, and not as missing.
+- **Should a sewer be able to mark a piece as finished, so that it can't move?** Today she can't. If she
+  finishes three hats and falls ill, the plan moves them, with satin that's already sewn into them. Her
+  hand-in is then refused, and they can't be moved back while she has no time. So take in finished
+  pieces before making moves.
+- **Should a move count on material that hasn't been bought?** It does. Say Ana has time for a cape or
+  three hats, and materials only for the hats. She keeps materials for the cape alone, so a move can take
+  all of her plumes, partly for the receiver's own work. If nothing's bought, three hats that could be
+  finished can become one. The alternative is that she keeps what she could sew today, and less moves.
+- **How much of today is left?** All of it, at any hour. At 23:00 on the parade's eve, a sewer can still
+  be given a full day's work. The alternative is to count from tomorrow, or by the clock.
+- **Should a payment state its amount?** It doesn't, and covers all that's owed at that moment, including
+  a piece that was accepted since the coordinator last looked. So hand over the amount in the reply.
 - **May a sewer see the store's stock?** No, since watching it shows what each of the others is issued.
   Some things about the others still show, as rule 6 is read today. Records are numbered across the
   workshop, so gaps in her own numbers count theirs. And both sewers in a move see what was carried,
@@ -44,6 +56,7 @@
 - Of two designs that take equally long, the older has the first call on her time and materials.
 - When the store can't top everyone up, the sewer with the lower id comes first.
 - A design can't be changed. For new terms, add another.
+- Other writes may wait for up to 15 s while a large plan's moves are made.
 - A sewer who leaves keeps her records. Set her time to 0, and revoke her token.
 - One call assigns, counts, hands in, cancels or checks at most 1,000 pieces. A quantity is at most
   1,000,000,000, and a request's body at most 64 KiB.

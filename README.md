@@ -80,7 +80,8 @@ These are proved of the calculations, for every input that doesn't overflow. A p
 SQL statement does, so each stops at the figures that a route loads and the answer that it's given.
 
 - Issued equals used, returned, waste, held and missing together. Waste never exceeds the allowance,
-  nothing is missing until that's spent, and only a count can add to what's missing (src/ledger.stet).
+  nothing is missing until that's spent, and only a count can add to what's missing. A count that
+  names her finished pieces finds the same missing as if she'd handed them in first (src/ledger.stet).
 - Through any series of hand-ins, repairs, verdicts and payments, a piece uses its materials at most
   once and is paid for at most once, and only if it was accepted (src/progress.stet).
 - What a sewer is told she can finish fits her materials and her time, and is all that fits: taking her
@@ -89,8 +90,8 @@ SQL statement does, so each stops at the figures that a route loads and the answ
 - A move is allowed exactly when it's to another sewer, the giver has the pieces, the receiver has the
   time, and what the receiver lacks can come from the giver's spare material and the store. She then holds
   enough of each of the design's materials for the moved pieces on top of her own. No more is carried than
-  she lacks, and the giver keeps the materials for the work that she still has time for
-  (src/reassign.stet).
+  she lacks. The giver keeps the materials for the work that she still has time for, taking her longest
+  pieces first, even if she lacks something for those and could sew shorter ones (src/reassign.stet).
 - One sewer's top-up is just what she lacks for the pieces that she could finish with all that's in the
   store, and never more than it has. What's to buy is just what all the unsewn pieces need, beyond what the
   store and the sewers hold (src/planner.stet). Sharing the store among sewers, and carrying the figures
@@ -128,4 +129,5 @@ The database refuses a change that would break one of these, whichever route or 
   src/scenes/privacy.tests checks that nothing a sewer is sent depends on another's day. It leaves out the
   two things that NOTES.md's open questions say still show.
 - Calls that race or are retried, and that the database's steps for a piece are the proved ones.
-- Size: test/season.py runs 100 sewers and 21,000 pieces through the built program.
+- Size: test/season.py runs 100 sewers and 21,000 pieces through the built program, and test/dropouts.py
+  makes a plan of 800 moves while other staff go on working.
