@@ -112,6 +112,15 @@ pub fn assign(sewer: Person, design: Int, pieces: Int) -> List<Int> {
 
 pub fn batch(pieces: [Int]) -> Text { json.object().put("piece_ids", copy pieces).finish() }
 
+pub fn marks(pieces: [Int], finished: Bool) -> Text {
+  json.object().put("piece_ids", copy pieces).put("finished", finished).finish()
+}
+
+// The sewer makes this call herself.
+pub fn mark(sewer: Person, pieces: [Int], finished: Bool) -> Reply {
+  sewer.client.post("/sewers/{sewer.id}/progress", marks(pieces, finished))
+}
+
 pub fn hand_in(sewer: Person, pieces: [Int]) -> Reply {
   admin().post("/sewers/{sewer.id}/hand-ins", batch(pieces))
 }
