@@ -85,9 +85,11 @@ pub fn Workshop.take_back(edit self, sewer: Int, material: Int, units: Int) -> B
 }
 
 pub fn Workshop.count(edit self, sewer: Int, material: Int, units: Int, begun: [Int]) -> Bool {
-  if not begun.all(at => @pieces_in(sewer, "to_sew").has(at)) { return false }
+  (unsewn, finished) = (@pieces_in(sewer, "to_sew"), @pieces_in(sewer, "finished"))
+  if not begun.all(at => unsewn.has(at) or finished.has(at)) { return false }
 
-  begun_waste = begun.sum(at => designs[@pieces[at].design].waste[material])
+  named = finished + unsewn.filter(at => begun.has(at))
+  begun_waste = named.sum(at => designs[@pieces[at].design].waste[material])
   edit piles = @homes[sewer].piles[material]
   if not piles.can_find(units) { return false }
   piles.take_out(units)
@@ -122,11 +124,11 @@ pub fn Workshop.cancel(edit self, sewer: Int, batch: [Int]) -> Bool {
 }
 
 pub fn Workshop.hand_in(edit self, sewer: Int, batch: [Int]) -> Bool {
-  sewn = batch.filter(at => @pieces[at].state == "to_sew").map(at => designs[@pieces[at].design])
+  sewn = batch.filter(at => @pieces[at].state != "in_repair").map(at => designs[@pieces[at].design])
   used = [0, 1].map(material => sewn.sum(terms => terms.quantity[material]))
   if batch.any(at => @pieces[at].sewer != sewer)
       or [0, 1].any(material => not @homes[sewer].piles[material].can_find(used[material]))
-      or not @change_state(batch, ["to_sew", "in_repair"], "handed_in") {
+      or not @change_state(batch, ["to_sew", "finished", "in_repair"], "handed_in") {
     return false
   }
 
@@ -139,6 +141,20 @@ pub fn Workshop.hand_in(edit self, sewer: Int, batch: [Int]) -> Bool {
     piles.lose(min(allowed, piles.held))
   }
 
+  true
+}
+
+pub fn Workshop.mark(edit self, sewer: Int, batch: [Int], finished: Bool) -> Bool {
+  var after = copy self
+  state = if finished { "finished" } else { "to_sew" }
+  if batch.any(at => @pieces[at].sewer != sewer)
+      or not after.change_state(batch, ["to_sew", "finished"], state) {
+    return false
+  }
+
+  var trial = copy after
+  if finished and not trial.hand_in(sewer, after.pieces_in(sewer, "finished")) { return false }
+  self = after
   true
 }
 
@@ -180,10 +196,19 @@ pub fn Workshop.needed(self, sewer: Int, material: Int) -> Int {
   @pieces_in(sewer, "to_sew").sum(at => takes(@pieces[at].design, material))
 }
 
+fn Workshop.set_aside(self, sewer: Int, material: Int) -> Int {
+  @pieces_in(sewer, "finished").sum(at => takes(@pieces[at].design, material))
+}
+
+// What she holds outside her finished pieces.
+pub fn Workshop.loose(self, sewer: Int, material: Int) -> Int {
+  max(@homes[sewer].piles[material].held - @set_aside(sewer, material), 0)
+}
+
 // Sews one piece at a time, after her repairs, and returns how many of each design get done.
 pub fn Workshop.gets_done(self, sewer: Int, minds_time: Bool, minds_materials: Bool) -> [Int; 2] {
   var minutes = @minutes_left(sewer) - @repair_minutes(sewer), done = [0, 0]
-  var held = @homes[sewer].piles.map(piles => piles.held)
+  var held = [@loose(sewer, 0), @loose(sewer, 1)]
   for design in longest_first {
     for _ in @to_sew(sewer, design) {
       if minds_time and minutes < designs[design].minutes { break }
@@ -211,9 +236,9 @@ pub fn Workshop.move(edit self, from: Int, to: Int, design: Int, pieces: Int) ->
 
   kept = after.gets_done(from, minds_time: true, minds_materials: false)
   for material in [0, 1].filter(each_material => takes(design, each_material) > 0) {
-    lacking = max(after.needed(to, material) - @homes[to].piles[material].held, 0)
+    lacking = max(after.needed(to, material) - @loose(to, material), 0)
     keeps = kept[0] * takes(0, material) + kept[1] * takes(1, material)
-    spare = max(@homes[from].piles[material].held - keeps, 0)
+    spare = max(@loose(from, material) - keeps, 0)
     if not after.take_back(from, material, min(lacking, spare)) { return false }
     if not after.issue(to, material, lacking) { return false }
   }

@@ -6,7 +6,7 @@ import random { Rng }
 import server/scenarios { Reply }
 import ./helpers {
   Person, add_material, add_sewer, admin, assign, batch, count, deliver, hand_in, in_store, ints_at,
-  issue, judge, move_work, pay, set_parade, set_time, slip, with_server,
+  issue, judge, marks, move_work, pay, set_parade, set_time, slip, with_server,
 }
 import ./model { Workshop, designs }
 
@@ -57,6 +57,12 @@ fn Both.draw_batch(self, edit rng: Rng, sewer: Int, state: Str) -> List<Int> {
   copy pool.first_items(1 + rng.below(3))
 }
 
+// The same, for pieces that she has yet to hand in for the first time.
+fn Both.draw_at_home(self, edit rng: Rng, sewer: Int) -> List<Int> {
+  is_finished = rng.below(2) == 0 and not @model.pieces_in(sewer, "finished").is_empty()
+  @draw_batch(edit rng, sewer, if is_finished { "finished" } else { "to_sew" })
+}
+
 fn Both.assign(edit self, sewer: Int, design: Int, pieces: Int) {
   expect assign(@people[sewer], design + 1, pieces).size == pieces
   @model.assign(sewer, design, pieces)
@@ -65,23 +71,28 @@ fn Both.assign(edit self, sewer: Int, design: Int, pieces: Int) {
 fn Both.take_step(edit self, edit rng: Rng, sewer: Int) {
   (person, material, design, units) = (@people[sewer], rng.below(2), rng.below(2), rng.below(25))
   (path, lines) = ("/sewers/{person.id}", slip([(material + 1, units)]))
-  match rng.below(20) {
+  match rng.below(24) {
     0 => agree(deliver(material + 1, units * 3 - 15), @model.deliver(material, units * 3 - 15))
     1..=2 => agree(admin().post("{path}/issues", lines), @model.issue(sewer, material, units))
     3 => agree(admin().post("{path}/returns", lines), @model.take_back(sewer, material, units))
     4 => {
-      begun: List<Int> = if rng.below(2) == 0 { [] } else { @draw_batch(edit rng, sewer, "to_sew") }
+      begun: List<Int> = if rng.below(2) == 0 { [] } else { @draw_at_home(edit rng, sewer) }
       reply = count(person, [(material + 1, units)], ids_of(begun))
       agree(reply, @model.count(sewer, material, units, begun))
     }
     5..=6 => @assign(sewer, design, 1 + rng.below(3))
     7 => {
-      drawn = @draw_batch(edit rng, sewer, "to_sew")
+      drawn = @draw_at_home(edit rng, sewer)
       agree(admin().post("{path}/cancellations", batch(ids_of(drawn))), @model.cancel(sewer, drawn))
     }
     8..=10 => {
       is_repair = rng.below(2) == 0 and not @model.pieces_in(sewer, "in_repair").is_empty()
-      drawn = @draw_batch(edit rng, sewer, if is_repair { "in_repair" } else { "to_sew" })
+      drawn = if is_repair {
+        @draw_batch(edit rng, sewer, "in_repair")
+      } else {
+        @draw_at_home(edit rng, sewer)
+      }
+
       agree(hand_in(person, ids_of(drawn)), @model.hand_in(sewer, drawn))
     }
     11..=13 => {
@@ -103,6 +114,11 @@ fn Both.take_step(edit self, edit rng: Rng, sewer: Int) {
       reply = move_work(person, @people[to], design + 1, pieces)
       agree(reply, @model.move(sewer, to, design, pieces))
     }
+    19..=22 => {
+      (drawn, finished) = (@draw_at_home(edit rng, sewer), rng.below(4) > 0)
+      reply = admin().post("{path}/progress", marks(ids_of(drawn), finished))
+      agree(reply, @model.mark(sewer, drawn, finished))
+    }
     else => @follow_plan()
   }
 }
@@ -121,13 +137,24 @@ fn Both.follow_plan(edit self) {
     expect @model.move(from - 2, to - 2, design - 1, pieces)
   }
 
+  var to_buy = [0, 0]
+  for line in json.parse(plan.body).at("to_buy").items() {
+    to_buy[line.at("material_id").int() - 1] = line.at("quantity").int()
+  }
+
+  for material in 0..2 {
+    lacking = [0, 1, 2].sum(sewer => @model.needed(sewer, material) - @model.loose(sewer, material))
+    expect to_buy[material] == max(lacking - @model.store[material], 0)
+  }
+
   for (sewer, material, units) in lines_in(plan, "top_ups") {
+    expect units <= @model.needed(sewer, material) - @model.loose(sewer, material)
     expect issue(@people[sewer], [(material + 1, units)]).status() == 201
     expect @model.issue(sewer, material, units)
   }
 
   for (sewer, material, units) in lines_in(plan, "recalls") {
-    expect units <= @model.homes[sewer].piles[material].held
+    expect units <= @model.loose(sewer, material)
     reply = admin().post("/sewers/{sewer + 2}/returns", slip([(material + 1, units)]))
     expect reply.status() == 201 and @model.take_back(sewer, material, units)
   }
@@ -210,7 +237,7 @@ test "the server agrees with a plain model of the workshop" (seed: Seed) {
     for sewer in 0..3 { both.assign(sewer, sewer % 2, 3) }
     both.follow_plan()
 
-    for _ in 0..120 {
+    for _ in 0..144 {
       sewer = rng.below(3)
       both.take_step(edit rng, sewer)
       both.compare(sewer)
