@@ -2,16 +2,19 @@
 
 ## Open questions
 
+- **May a move make up what a receiver's finished pieces lack?** It does. Say she holds 200, and has
+  finished two hats that take 220 with their normal waste. Nothing is topped up or bought for those, but
+  the 20 is set aside from the next satin that she gets. So a move of one more hat brings her 130, and not
+  110, or the books would show her short of it, against rule 4. After a top-up, the 20 shows as a lack of
+  her other work, and the next plan sends it.
+- **Should a return be refused if it takes what's in her finished pieces?** It isn't, since it records
+  what really came back. If it leaves too little, their hand-in is refused until she's issued more.
 - **Does the service move work by itself?** A move means that somebody carries a bag across town, so it
   only proposes. The coordinator then makes one move, or all the proposed ones in one call.
 - **Is missing material taken out of a sewer's pay?** The spec doesn't say so, and it isn't.
 - **Does a repair take more material?** It's taken to need time alone. Anything extra that it uses has
   to fit in normal waste, or it shows as missing at the next count.
 - **Is a piece that's beyond repair paid for?** No. Its materials count as used, and not as missing.
-- **Should a sewer be able to mark a piece as finished, so that it can't move?** Today she can't. If she
-  finishes three hats and falls ill, the plan moves them, with satin that's already sewn into them. Her
-  hand-in is then refused, and they can't be moved back while she has no time. So take in finished
-  pieces before making moves.
 - **Should a move count on material that hasn't been bought?** It does. Say Ana has time for a cape or
   three hats, and materials only for the hats. She keeps materials for the cape alone, so a move can take
   all of her plumes, partly for the receiver's own work. If nothing's bought, three hats that could be
@@ -35,6 +38,7 @@
 5. Each piece of mine that's accepted is paid for once, even if it was first sent back for repair, and
    no other piece is paid for.
 6. No other sewer sees my materials, work or pay, and only the right staff change them.
+7. A piece that I've marked finished stays mine, and no move or recall takes the material in it.
 
 ## Other rules
 
@@ -42,10 +46,17 @@
 - If she turns up more than the books expect, that clears what's missing first, and then waste. A
   return, count or hand-in of more than she could have, with no waste at all, is refused.
 - A count has to include the material in pieces that she has begun or finished but not handed in, and
-  to name them. Pieces that are out for repair are left out. If the named pieces' normal waste would
-  show as missing, she's taken to hold it until they're handed in, and the journal's count includes it.
-- A piece counts as unsewn until it's handed in, however far along it is. A hand-in and a verdict of
-  `accept` or `scrap` can't be undone.
+  to name them. Those marked finished count as named, once. Pieces that are out for repair are left out.
+  If the named pieces' normal waste would show as missing, she's taken to hold it until they're handed
+  in, and the journal's count includes it.
+- A piece counts as unsewn until it's marked finished or handed in, however far along it is. A hand-in
+  and a verdict of `accept` or `scrap` can't be undone.
+- Marking is optional, changes no balance and earns no pay, and repeating a mark changes nothing. It's
+  refused whole if a piece isn't hers, or is neither unsewn nor finished. Marking pieces finished is also
+  refused if handing in all of her finished pieces would be.
+- A finished piece can't be cancelled, and takes no more time. Its materials and normal waste are set
+  aside first from what she holds, and never count toward another piece. Nothing is topped up or bought
+  for it. Her balance's `held` includes what's set aside, and her outlook's leaves it out.
 - A piece that's out for repair takes its design's `repair_minutes`, and never moves. If its sewer
   can't mend it, the checker can scrap it and the replacement can move.
 - A move takes the giver's highest-numbered pieces. She keeps the materials for the work that she still

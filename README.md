@@ -53,11 +53,12 @@ so choose a small one. Money is in reais.
 | `GET /parade`, `/materials`, `/designs`, `/designs/:id`, `/sewers` | all | Only staff see a material's `in_store` |
 | `POST /sewers` | | `name`, `minutes_per_day` |
 | `PUT /sewers/:id/time` | that sewer | `minutes_per_day` |
-| `POST /sewers/:id/issues`, `/returns`, `/counts` | storekeeper | Each takes `materials`, as above. A count says what was found at her home, and lists any unsewn pieces that she has begun or finished as `begun_piece_ids` |
+| `POST /sewers/:id/issues`, `/returns`, `/counts` | storekeeper | Each takes `materials`, as above. A count says what was found at her home, and lists any pieces that she has begun, and not marked finished, as `begun_piece_ids` |
 | `GET /sewers/:id/materials`, `/entries` | all | Her balance of each material, and the journal behind it |
 | `GET /sewers/:id/outlook` | all | What she can finish with her materials and time, and what she's short of |
 | `POST /sewers/:id/assignments` | | Gives her new numbered pieces: `design_id`, `pieces` |
 | `POST /sewers/:id/cancellations` | | Takes back unsewn `piece_ids` |
+| `POST /sewers/:id/progress` | that sewer, storekeeper | Marks `piece_ids` as `finished` (true), so that they and their materials stay with her, or as still to sew (false) |
 | `POST /sewers/:id/hand-ins` | storekeeper, checker | Takes in sewn or repaired `piece_ids` |
 | `POST /checks` | checker | `piece_ids`, a `verdict` of `accept`, `repair` or `scrap`, and maybe a `note`. Scrapping gives her a replacement to sew |
 | `GET /pieces`, `/pieces/:id` | all | Filters by `sewer_id`, `design_id` and `state`. One piece comes with its checks |

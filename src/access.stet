@@ -55,6 +55,7 @@ pub spec fn User.may_record(self, event: ledger.Event) -> Bool {
 
 pub spec fn User.may_take(self, step: progress.Step) -> Bool {
   match step {
+    :finish | :reopen => @role is not :checker
     :hand_in => @role is not :sewer
     :accept | :send_back | :scrap => @may_judge()
     :pay | :cancel => @role is :coordinator
@@ -125,6 +126,16 @@ pub SewerOrCoordinator is verbs.Caller<Text> {
   checks = refused_roles([:sewer, :coordinator])
   fn admit(take by: SignedIn<Text>, _given: (), edit _tx: NoDatabase) -> SewerOrCoordinator {
     SewerOrCoordinator { user: user_among([:sewer, :coordinator], by) }
+  }
+}
+
+// Says which of a sewer's pieces are finished. A sewer reaches only her own rows.
+pub check SewerOrStorekeeper { pub readonly user: User } where user.role is not :checker
+
+pub SewerOrStorekeeper is verbs.Caller<Text> {
+  checks = refused_roles([:sewer, :storekeeper, :coordinator])
+  fn admit(take by: SignedIn<Text>, _given: (), edit _tx: NoDatabase) -> SewerOrStorekeeper {
+    SewerOrStorekeeper { user: user_among([:sewer, :storekeeper, :coordinator], by) }
   }
 }
 

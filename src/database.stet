@@ -370,5 +370,50 @@ pub Migrations is db.Schema {
         """,
     ),
     db_rules.drop("move_has_materials_and_time"),
+    // A build from before this step would carry off the material in a finished piece.
+    db.step(
+      "piece_can_be_finished",
+      """
+        alter table piece drop constraint piece_state_check,
+          add constraint piece_state_check check (state in (
+            'to_sew', 'finished', 'handed_in', 'in_repair', 'accepted', 'paid', 'scrapped',
+            'cancelled'))
+        """,
+    ).block_rollback(),
+    // This is piece_takes_one_step, with the steps to and from `finished`.
+    db_rules.on_update(
+      "piece_takes_a_proved_step",
+      "piece",
+      """
+        (old.state, new.state) in (
+          ('to_sew', 'to_sew'), ('to_sew', 'finished'), ('to_sew', 'handed_in'),
+          ('to_sew', 'cancelled'), ('finished', 'to_sew'), ('finished', 'handed_in'),
+          ('handed_in', 'accepted'), ('handed_in', 'in_repair'), ('handed_in', 'scrapped'),
+          ('in_repair', 'handed_in'), ('in_repair', 'scrapped'), ('accepted', 'paid'))
+        """,
+    ),
+    db_rules.drop("piece_takes_one_step"),
+    // This is holdings_match_pieces, where a finished piece isn't in the books until it's handed
+    // in.
+    db_rules.always(
+      "holdings_match_hand_ins",
+      "sewer",
+      """
+        not exists (
+          select 1 from (
+            select holding.material_id, holding.used, holding.allowance
+            from holding where holding.sewer_id = sewer.id
+            union all
+            select need.material_id, -sewn.pieces * need.quantity, -sewn.pieces * need.waste
+            from (
+              select piece.design_id, count(*) as pieces from piece
+              where piece.sewer_id = sewer.id
+                and piece.state not in ('to_sew', 'finished', 'cancelled')
+              group by piece.design_id) sewn
+              join need on need.design_id = sewn.design_id) lines
+          group by lines.material_id having sum(lines.used) <> 0 or sum(lines.allowance) <> 0)
+        """,
+    ),
+    db_rules.drop("holdings_match_pieces"),
   ]
 }

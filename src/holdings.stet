@@ -75,13 +75,7 @@ pub fn record(edit tx: Tx, user: User, changes: [Change]) -> List<Stored> {
   var books = load(edit tx, user, changes), entries = List<NewEntry>()
   for change in changes {
     edit holding = books[(change.sewer_id, change.material_id)]
-    holding = holding.after(change.event) catch MoreThanIssued(e) {
-      fail error.conflict(
-        "Sewer {change.sewer_id} can have at most {e.most} of material {change.material_id}.",
-        code: "more_than_issued",
-      )
-    }
-
+    apply(edit holding, change)
     entries.push(entry_for(change, holding, user))
   }
 
@@ -94,6 +88,23 @@ pub fn record(edit tx: Tx, user: User, changes: [Change]) -> List<Stored> {
     """)
   _ = tx.insert_all(access.entries(user), entries)
   rows
+}
+
+// Fails as `record` would if the holdings can't take these changes, and saves nothing.
+pub fn try_out(edit tx: Tx, user: User, changes: [Change]) {
+  var books = load(edit tx, user, changes)
+  for change in changes {
+    apply(edit books[(change.sewer_id, change.material_id)], change)
+  }
+}
+
+fn apply(edit holding: Holding, change: Change) {
+  holding = holding.after(change.event) catch MoreThanIssued(e) {
+    fail error.conflict(
+      "Sewer {change.sewer_id} can have at most {e.most} of material {change.material_id}.",
+      code: "more_than_issued",
+    )
+  }
 }
 
 fn to_store(event: Event) -> Int {

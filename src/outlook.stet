@@ -8,15 +8,16 @@ import ./access { User }
 import ./designs
 import ./ledger { Amount }
 import ./parade
+import ./progress { State }
 import ./sewers
-import ./workload { Sewer }
+import ./workload { Job, Sewer, Stock }
 
 pub fn add_routes(edit router: http.Router<Text>) {
   router.query("GET /sewers/:id/outlook", show_outlook)
 }
 
 data Time is Row { id: Int, minutes_per_day: Amount, repair_minutes: Amount }
-data ToSew is Row { sewer_id: Int, design_id: Int, pieces: Amount }
+data AtHome is Row { sewer_id: Int, design_id: Int, state: State, pieces: Amount }
 data Held is Row { sewer_id: Int, material_id: Int, held: Amount }
 
 // Returns these sewers in order of their ids, and leaves out any that there's no record of.
@@ -34,20 +35,30 @@ pub fn load_sewers(edit tx: Tx, user: User, ids: [Int]) -> List<Sewer> {
     (time.id, Sewer { id: time.id, minutes_left, repair_minutes: time.repair_minutes })
   })
 
-  to_sew = tx.all<ToSew>("""
-    select sewer_id, design_id, count(*) as pieces from {access.pieces(user)}
-    where sewer_id = any({ids}) and state = 'to_sew' group by sewer_id, design_id
+  at_home = tx.all<AtHome>("""
+    select sewer_id, design_id, state, count(*) as pieces from {access.pieces(user)}
+    where sewer_id = any({ids}) and state in ('to_sew', 'finished')
+    group by sewer_id, design_id, state
     """)
-  catalog = designs.load(edit tx, user, Set.of(to_sew.map(row => row.design_id)).keys())
-  for row in to_sew {
-    loaded[row.sewer_id].add_pieces(catalog[row.design_id], row.pieces)
+  catalog = designs.load(edit tx, user, Set.of(at_home.map(row => row.design_id)).keys())
+  var finished = Map.of(times, time => (time.id, List<Job>()))
+  for row in at_home {
+    if row.state is :finished {
+      finished[row.sewer_id].push(Job { design: catalog[row.design_id], pieces: row.pieces })
+    } else {
+      loaded[row.sewer_id].add_pieces(catalog[row.design_id], row.pieces)
+    }
   }
 
   holdings = tx.all<Held>("""
     select sewer_id, material_id, held from {access.holdings(user)}
     where sewer_id = any({ids}) and held > 0
     """)
-  for row in holdings { loaded[row.sewer_id].held.add(row.material_id, row.held) }
+  var in_books = Map.of(times, time => (time.id, Stock {}))
+  for row in holdings { in_books[row.sewer_id].add(row.material_id, row.held) }
+  for id, jobs in finished {
+    loaded[id].set_holdings(in_books[id], workload.needs_of(jobs))
+  }
 
   loaded.values()
 }

@@ -5,7 +5,7 @@ import sql { Row }
 import server/db { Page, Tx }
 import server/http { Created }
 import server/verbs { Verbs }
-import ./access { Coordinator, Receiver, User }
+import ./access { Coordinator, Receiver, SewerOrStorekeeper, User }
 import ./api { Paging }
 import ./designs
 import ./holdings
@@ -17,6 +17,7 @@ pub fn add_routes(edit router: http.Router<Text>) {
   router.read("GET /pieces", list_pieces)
   router.change("POST /sewers/:id/assignments", assign)
   router.change("POST /sewers/:id/cancellations", cancel)
+  router.change("POST /sewers/:id/progress", mark)
   router.change("POST /sewers/:id/hand-ins", hand_in)
 }
 
@@ -74,6 +75,19 @@ fn cancel(by: Coordinator, edit tx: Tx, id: Int, batch: Batch) {
   advance(edit tx, by.user, find_hers(edit tx, by.user, id, batch.piece_ids), :cancel)
 }
 
+data Marks is Json { piece_ids: PieceIds, finished: Bool }
+
+fn mark(by: SewerOrStorekeeper, edit tx: Tx, id: Int, marks: Marks) {
+  named = find_hers(edit tx, by.user, id, marks.piece_ids)
+  if marks.finished {
+    advance(edit tx, by.user, named.filter(piece => piece.state is not :finished), :finish)
+    finished = find_finished(edit tx, by.user, id)
+    holdings.try_out(edit tx, by.user, changes_for(id, usage_of(edit tx, by.user, finished)))
+  } else {
+    advance(edit tx, by.user, named.filter(piece => piece.state is not :to_sew), :reopen)
+  }
+}
+
 // This names the sewer, so that she can't be credited with a piece that was moved to someone else,
 // nor they with hers.
 fn hand_in(by: Receiver, edit tx: Tx, id: Int, batch: Batch) {
@@ -81,15 +95,16 @@ fn hand_in(by: Receiver, edit tx: Tx, id: Int, batch: Batch) {
   advance(edit tx, by.user, pieces, :hand_in)
 
   sewn = pieces.filter(piece => progress.uses_materials(piece.state, :hand_in))
-  changes = usage_of(edit tx, by.user, sewn).map(line => {
-    holdings.Change {
-      sewer_id: id,
-      material_id: line.material_id,
-      event: :sew(line.used, line.allowed),
-    }
-  })
+  _ = holdings.record(edit tx, by.user, changes_for(id, usage_of(edit tx, by.user, sewn)))
+}
 
-  _ = holdings.record(edit tx, by.user, changes)
+// What a hand-in does to her holdings.
+fn changes_for(sewer_id: Int, usage: [Usage]) -> List<holdings.Change> {
+  usage.map(line => holdings.Change {
+    sewer_id,
+    material_id: line.material_id,
+    event: :sew(line.used, line.allowed),
+  })
 }
 
 pub data Usage { material_id: Int, used: ledger.Amount, allowed: ledger.Amount }
@@ -124,6 +139,12 @@ pub fn find_hers(edit tx: Tx, user: User, sewer_id: Int, ids: [Int]) -> List<Pie
   }
 
   pieces
+}
+
+pub fn find_finished(edit tx: Tx, user: User, sewer_id: Int) -> List<Piece> {
+  tx.all<Piece>(
+    "select * from {access.pieces(user)} where sewer_id = {sewer_id} and state = 'finished'"
+  )
 }
 
 pub fn wrong_state(piece: Piece) -> error.Error {

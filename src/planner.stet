@@ -87,7 +87,8 @@ fn Workshop.most_movable(self, design: Design, spare: Stock, receiver: Sewer) ->
   var pieces = receiver.free_minutes() / design.minutes
   for material, each_takes in design.takes {
     at_hand = receiver.held.of(material) + spare.of(material) + @store.of(material)
-    pieces = min(pieces, (at_hand - workload.need_of(receiver.jobs, material)) / each_takes)
+    spoken_for = receiver.overdrawn.of(material) + workload.need_of(receiver.jobs, material)
+    pieces = min(pieces, (at_hand - spoken_for) / each_takes)
   }
 
   pieces
@@ -99,7 +100,11 @@ fn Workshop.carry_out(edit self, move: Move) {
   for material, carried in move.carried {
     @sewers[move.giver_id].held.add(material, -carried.from_giver)
     @store.add(material, -carried.from_store)
-    @sewers[move.receiver_id].held.add(material, carried.from_giver + carried.from_store)
+
+    edit receiver = @sewers[move.receiver_id]
+    set_aside = receiver.overdrawn.of(material)
+    receiver.overdrawn.add(material, -set_aside)
+    receiver.held.add(material, carried.from_giver + carried.from_store - set_aside)
   }
 }
 

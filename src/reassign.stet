@@ -58,7 +58,7 @@ fn relieved(giver: Sewer, design: Design, pieces: Positive) -> Sewer {
 // What the receiver lacks of a material, for these pieces on top of her own.
 spec fn shortfall(receiver: Sewer, design: Design, pieces: Int, material: Int) -> Int {
   needed = exact_need(receiver.jobs, material) + pieces * (design.takes.get(material) else 0)
-  max(needed - receiver.held.of(material), 0)
+  max(needed + receiver.overdrawn.of(material) - receiver.held.of(material), 0)
 }
 
 // The receiver's own spare material counts first, then the giver's, and then the store's.
@@ -83,12 +83,15 @@ pub fn decide(
       <= receiver.minutes_left
   }
 
-  // She'll have enough of every material for them, without taking from her own work.
+  // She'll have enough of every material for them, without taking from her own work, finished or
+  // not.
   claim if succeeds {
     every material, each_takes in design.takes {
       result.carried.get(material) is some(carried)
         and receiver.held.of(material) + carried.from_giver + carried.from_store
-          >= exact_need(receiver.jobs, material) + pieces * each_takes
+          >= receiver.overdrawn.of(material)
+            + exact_need(receiver.jobs, material)
+            + pieces * each_takes
     }
   }
 
@@ -162,7 +165,7 @@ pub fn decide(
   var carried = Map<Int, Carried>()
   for material, each_takes in design.takes {
     needed = workload.need_of(receiver.jobs, material) + pieces * each_takes
-    lacking = max(needed - receiver.held.of(material), 0)
+    lacking = max(needed + receiver.overdrawn.of(material) - receiver.held.of(material), 0)
     from_giver = min(lacking, freed.of(material))
     from_store = lacking - from_giver
     if from_store > store.of(material) {

@@ -180,7 +180,22 @@ pub data Sewer {
   // There's one for each design. The longest pieces come first, so that the ones left over for
   // others are the easiest to fit in.
   jobs: List<Job> = [],
+  // It leaves out what's set aside for her finished pieces, so nothing can count on that.
   held: Stock = Stock {},
+  // What her finished pieces take beyond all that she holds, as when she wasted less than is
+  // normal. It's set aside from the next material that she gets.
+  overdrawn: Stock = Stock {},
+}
+
+// `in_books` is all that she holds, and `finished` is what her finished pieces take of it.
+pub fn Sewer.set_holdings(edit self, in_books: Stock, finished: Stock) {
+  claim every material: Int {
+    @held.of(material) == max(in_books.of(material) - finished.of(material), 0)
+      and @overdrawn.of(material) == max(finished.of(material) - in_books.of(material), 0)
+  }
+
+  @held = in_books.beyond(finished)
+  @overdrawn = finished.beyond(in_books)
 }
 
 pub fn Sewer.sewing_minutes(self) -> Amount { max(@minutes_left - @repair_minutes, 0) }

@@ -4,7 +4,7 @@ import server/access_test { Customer }
 import server/request_search
 import server/scenarios
 import ./helpers {
-  add_design, add_material, add_sewer, add_staff, admin, assign, batch, hand_in, issue, judge,
+  add_design, add_material, add_sewer, add_staff, admin, assign, batch, hand_in, issue, judge, mark,
   set_parade, slip, with_server,
 }
 
@@ -35,6 +35,7 @@ fn set_up_sewer(name: Str) -> Customer {
   repair = json.object().put("piece_ids", copy hats[2..4]).put("verdict", "repair")
   _ = checker.post("/checks", repair.put("note", "{name}'s hem is loose").finish())
   _ = hand_in(sewer, hats[3..4])
+  expect mark(sewer, hats[5..6], finished: true).status() == 204
   _ = admin().post("{path}/cancellations", batch(hats[4..5]))
   sewers = json.object().put("from_sewer_id", sewer.id).put("to_sewer_id", helper.id)
   expect admin().post("/moves", sewers.put("design_id", design).put("pieces", 1).finish()).status()
@@ -44,14 +45,20 @@ fn set_up_sewer(name: Str) -> Customer {
     people: [sewer.client],
     staff: [admin(), keeper, checker],
     staff_only: [
-      "/accounts/*", "/plan/*", "/checks", "POST /materials/*", "POST /designs", "POST /moves",
-      "POST /sewers/*", "PUT /parade",
+      "/accounts/*",
+      "/plan/*",
+      "/checks",
+      "POST /materials/*",
+      "POST /designs",
+      "POST /moves",
+      "POST /sewers/* except /sewers/:id/progress",
+      "PUT /parade",
     ],
     refused: [
-      (sewer.client, "POST DELETE /*"),
+      (sewer.client, "POST DELETE /* except /sewers/:id/progress"),
       (
         keeper,
-        "POST PUT DELETE /* except /materials/* /sewers/:id/issues /sewers/:id/returns /sewers/:id/counts /sewers/:id/hand-ins",
+        "POST PUT DELETE /* except /materials/* /sewers/:id/issues /sewers/:id/returns /sewers/:id/counts /sewers/:id/progress /sewers/:id/hand-ins",
       ),
       (checker, "POST PUT DELETE /* except /checks /sewers/:id/hand-ins"),
       (checker, "GET /plan"),

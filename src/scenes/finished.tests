@@ -1,9 +1,10 @@
 // Pieces that a sewer has marked finished, and that are still at her home.
 import keys { KeyChecks }
-import server/scenarios
+import server/scenarios { Reply }
 import ./helpers {
-  Person, add_design, add_material, add_sewer, admin, assign, hand_in, issue, mark, set_parade,
-  set_time, with_server,
+  Person, add_design, add_material, add_sewer, add_staff, admin, assign, balances, batch, count,
+  hand_in, ints_at, issue, judge, mark, marks, move_work, set_parade, set_time, slip, states,
+  with_server,
 }
 
 with scenarios
@@ -22,9 +23,14 @@ fn ana_and_bia() -> (Person, Person) {
   (ana, bia)
 }
 
-fn get(sewer: Person, part: Str) -> scenarios.Reply {
-  sewer.client.get("/sewers/{sewer.id}/{part}")
+// The same, once Ana has marked hats 3 to 5 finished.
+fn with_three_finished() -> (Person, Person) {
+  (ana, bia) = ana_and_bia()
+  expect mark(ana, [3, 4, 5], finished: true).status() == 204
+  (ana, bia)
 }
+
+fn get(sewer: Person, part: Str) -> Reply { sewer.client.get("/sewers/{sewer.id}/{part}") }
 
 test "a sewer who falls ill keeps her finished hats, and can hand them in" {
   with_server(() => {
@@ -48,5 +54,115 @@ test "a sewer who falls ill keeps her finished hats, and can hand them in" {
     expect get(ana, "materials").json_at("items.0")
       == `{"material_id":1,"issued":550,"used":300,"returned":220,"waste":30,"held":0,"missing":0,`
         + `"allowance":30}`
+  })
+}
+
+test "a finished hat can't be moved or cancelled, until she takes the mark back" {
+  with_server(() => {
+    (ana, bia) = with_three_finished()
+    expect move_work(ana, bia, hat, 3).text_at("code") == "too_few_pieces"
+    expect admin().post("/sewers/{ana.id}/cancellations", batch([5])).text_at("code")
+      == "wrong_state"
+
+    expect mark(ana, [5], finished: false).status() == 204
+    moved = move_work(ana, bia, hat, 3)
+    expect ints_at(moved, "piece_ids") == [1, 2, 5]
+    expect moved.json_at("materials") == `[{"material_id":1,"from_sewer":330,"from_store":0}]`
+  })
+}
+
+test "a count excuses each finished hat's waste once, whether or not it names them" {
+  with_server(() => {
+    (ana, _) = with_three_finished()
+    named: List<Int> = each([], [3, 4, 5], [4])
+    expect count(ana, [(satin, 519)], named).int_at("items.0.missing") == 1
+    expect count(ana, [(satin, 520)], named).int_at("items.0.missing") == 0
+    expect hand_in(ana, [3, 4, 5]).status() == 204
+    expect ["held", "waste", "missing"].map(column => balances(ana, column)[0]) == [220, 30, 0]
+  })
+}
+
+test "the satin in a finished hat isn't counted toward another" {
+  with_server(() => {
+    (ana, _) = with_three_finished()
+    _ = assign(ana, hat, 2)
+    outlook = get(ana, "outlook")
+    expect outlook.int_at("work.0.to_sew") == 4 and outlook.int_at("work.0.has_materials_for") == 2
+    expect outlook.json_at("materials") == `[{"material_id":1,"needed":440,"held":220,"short":220}]`
+    expect admin().get("/plan").json_at("top_ups")
+      == `[{"sewer_id":2,"materials":[{"material_id":1,"quantity":220}]}]`
+  })
+}
+
+test "the satin in a finished hat isn't recalled, or carried with other work" {
+  with_server(() => {
+    (ana, bia) = with_three_finished()
+    _ = admin().post("/sewers/{ana.id}/cancellations", batch([2]))
+    _ = assign(bia, hat, 8)
+    plan = admin().get("/plan")
+    expect plan.json_at("recalls")
+      == `[{"sewer_id":2,"materials":[{"material_id":1,"quantity":110}]}]`
+    expect plan.json_at("to_buy") == `[{"material_id":1,"quantity":320}]`
+
+    set_time(bia, 480)
+    expect move_work(ana, bia, hat, 1).contains("needs 320 more of material 1")
+  })
+}
+
+test "marks are refused whole for the wrong caller, a repair, or more than she was issued" {
+  with_server(() => {
+    (ana, bia) = ana_and_bia()
+    path = "/sewers/{ana.id}"
+    expect bia.client.post("{path}/progress", marks([1], true)).status() == 404
+    expect mark(bia, [1], finished: true).status() == 404
+    expect add_staff("checker").client.post("{path}/progress", marks([1], true)).status() == 403
+    expect admin().post("/sewers/{bia.id}/progress", marks([1], true)).text_at("code")
+      == "other_sewer"
+
+    _ = (hand_in(ana, [1]), judge([1], "repair"))
+    for finished in [true, false] {
+      expect mark(ana, [1, 2], finished).text_at("code") == "wrong_state"
+    }
+
+    expect states(ana) == "in_repair to_sew to_sew to_sew to_sew"
+
+    expect admin().post("{path}/returns", slip([(satin, 250)])).status() == 201
+    expect mark(ana, [2, 3], finished: true).status() == 204
+    expect mark(ana, [4], finished: true).text_at("code") == "more_than_issued"
+    expect states(ana) == "in_repair finished finished to_sew to_sew"
+
+    // She holds 190, and the finished hats take 220. The top-up is just for hats 4 and 5.
+    expect admin().get("/plan").int_at("top_ups.0.materials.0.quantity") == 220
+  })
+}
+
+test "a storekeeper can mark pieces too, and repeating a mark changes nothing" {
+  with_server(() => {
+    (ana, _) = with_three_finished()
+    (keeper, path) = (add_staff("storekeeper").client, "/sewers/{ana.id}/progress")
+    for _ in 0..2 {
+      expect keeper.post(path, marks([2, 3], true)).status() == 204
+      expect keeper.post(path, marks([1, 5], false)).status() == 204
+      expect states(ana) == "to_sew finished finished finished to_sew"
+    }
+
+    expect ana.client.get("/pieces?state=finished").int_at("items.size") == 3
+    expect get(ana, "entries").int_at("items.size") == 1
+    expect keeper.post(path, batch([1])).status() == 400
+  })
+}
+
+test "a receiver gets enough for the moved work, even if her finished hats take more than she holds" {
+  with_server(() => {
+    (ana, bia) = ana_and_bia()
+    hers = assign(bia, hat, 2)
+    _ = issue(bia, [(satin, 200)])
+    expect mark(bia, hers, finished: true).status() == 204
+
+    set_time(ana, 120)
+    expect admin().post("/plan/moves", "").json_at("items.0.materials")
+      == `[{"material_id":1,"from_sewer":110,"from_store":20}]`
+    expect get(bia, "outlook").int_at("work.0.can_finish") == 1
+    expect hand_in(bia, hers).status() == 204 and balances(bia, "held") == [110]
   })
 }

@@ -236,7 +236,8 @@ pub fn Workshop.move(edit self, from: Int, to: Int, design: Int, pieces: Int) ->
 
   kept = after.gets_done(from, minds_time: true, minds_materials: false)
   for material in [0, 1].filter(each_material => takes(design, each_material) > 0) {
-    lacking = max(after.needed(to, material) - @loose(to, material), 0)
+    needed = after.needed(to, material) + @set_aside(to, material)
+    lacking = max(needed - @homes[to].piles[material].held, 0)
     keeps = kept[0] * takes(0, material) + kept[1] * takes(1, material)
     spare = max(@loose(from, material) - keeps, 0)
     if not after.take_back(from, material, min(lacking, spare)) { return false }
