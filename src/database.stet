@@ -415,5 +415,46 @@ pub Migrations is db.Schema {
         """,
     ),
     db_rules.drop("holdings_match_pieces"),
+    // This is receiver_has_materials_and_time, with what's set aside for finished pieces. The
+    // receiver can't count on that, and the giver still holds it.
+    db_rules.on_insert(
+      "move_leaves_enough_with_both",
+      "move",
+      """
+        not exists (
+          select 1 from (
+            select piece.design_id, count(*) as pieces from piece
+            where piece.sewer_id = new.to_sewer_id and piece.state in ('to_sew', 'finished')
+            group by piece.design_id) at_home
+            join need on need.design_id = at_home.design_id
+            join need moved on moved.material_id = need.material_id
+          where moved.design_id = new.design_id
+          group by need.material_id
+          having sum(at_home.pieces * (need.quantity + need.waste)) > (
+            select coalesce(sum(holding.held), 0) from holding
+            where holding.sewer_id = new.to_sewer_id and holding.material_id = need.material_id))
+        and (
+          select coalesce(
+            sum(case piece.state when 'to_sew' then design.minutes else design.repair_minutes end), 0)
+          from piece join design on design.id = piece.design_id
+          where piece.sewer_id = new.to_sewer_id and piece.state in ('to_sew', 'in_repair'))
+          <= (select minutes_per_day from sewer where id = new.to_sewer_id)
+            * (select parade.date - (now() at time zone 'America/Sao_Paulo')::date from parade)
+        and not exists (
+          select 1 from (
+            select piece.design_id, count(*) as pieces from piece
+            where piece.sewer_id = new.from_sewer_id and piece.state = 'finished'
+            group by piece.design_id) finished
+            join need on need.design_id = finished.design_id
+          where need.material_id in (
+            select (line ->> 'material_id')::bigint from jsonb_array_elements(new.materials) line
+            where (line ->> 'from_sewer')::bigint > 0)
+          group by need.material_id
+          having sum(finished.pieces * (need.quantity + need.waste)) > (
+            select coalesce(sum(holding.held), 0) from holding
+            where holding.sewer_id = new.from_sewer_id and holding.material_id = need.material_id))
+        """,
+    ),
+    db_rules.drop("receiver_has_materials_and_time"),
   ]
 }

@@ -3,7 +3,8 @@ import tasks
 import server/scenarios { Reply, kill, start, wait }
 import ./helpers {
   Person, add_design, add_material, add_sewer, admin, assign, balances, batch, database_takes,
-  deliver, hand_in, in_store, issue, judge, move_work, set_parade, set_time, states, with_server,
+  deliver, hand_in, in_store, issue, judge, mark, move_work, set_parade, set_time, slip, states,
+  with_server,
 }
 
 with scenarios
@@ -84,12 +85,12 @@ test "the database refuses a move without materials, or of a sewn piece" {
   })
 }
 
-// Moves one hat as another program might.
-fn database_takes_move(from: Person, to: Person, piece: Int) -> Bool {
+// Moves one hat as another program might. `carried` is what the move says went with it.
+fn database_takes_move(from: Person, to: Person, piece: Int, carried: Str = "[]") -> Bool {
   database_takes("""
     with moved as (update piece set sewer_id = {to.id} where id = {piece})
     insert into move (from_sewer_id, to_sewer_id, design_id, piece_ids, materials, recorded_by)
-    values ({from.id}, {to.id}, 1, array[{piece}::bigint], '[]', 1)
+    values ({from.id}, {to.id}, 1, array[{piece}::bigint], {carried}::text::jsonb, 1)
     """)
 }
 
@@ -123,6 +124,33 @@ test "the database counts a receiver's other designs, but only for the moved one
 
     _ = issue(bia, [(plumes, 1)])
     expect database_takes_move(ana, bia, 5)
+  })
+}
+
+test "the database sets aside a receiver's materials for her finished pieces, but not her time" {
+  with_server(() => {
+    (ana, bia) = (overloaded_ana(), add_sewer("Bia", minutes_per_day: 60))
+    issue_for_hats(bia, 1)
+    _ = mark(bia, assign(bia, 1, 1), finished: true)
+    expect not database_takes_move(ana, bia, 5)
+
+    issue_for_hats(bia, 1)
+    expect database_takes_move(ana, bia, 5)
+  })
+}
+
+test "the database refuses to move a finished piece, or the material in one" {
+  with_server(() => {
+    (ana, bia) = (overloaded_ana(), add_sewer("Bia"))
+    issue_for_hats(bia, 3)
+    _ = mark(ana, [1, 2], finished: true)
+    expect not database_takes_move(ana, bia, 1)
+
+    of_satin = `[{"material_id":1,"from_sewer":110},{"material_id":2,"from_sewer":0}]`
+    of_plumes = `[{"material_id":1,"from_sewer":0},{"material_id":2,"from_sewer":13}]`
+    _ = admin().post("/sewers/{ana.id}/returns", slip([(satin, 550 - 220), (plumes, 39 - 25)]))
+    expect not database_takes_move(ana, bia, 5, of_plumes)
+    expect database_takes_move(ana, bia, 5, of_satin)
   })
 }
 
