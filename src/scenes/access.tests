@@ -5,7 +5,7 @@ import server/request_search
 import server/scenarios
 import ./helpers {
   add_design, add_material, add_sewer, add_staff, admin, assign, batch, hand_in, issue, judge, mark,
-  set_parade, slip, with_server,
+  marks, set_parade, slip, with_server,
 }
 
 with scenarios
@@ -35,7 +35,9 @@ fn set_up_sewer(name: Str) -> Customer {
   repair = json.object().put("piece_ids", copy hats[2..4]).put("verdict", "repair")
   _ = checker.post("/checks", repair.put("note", "{name}'s hem is loose").finish())
   _ = hand_in(sewer, hats[3..4])
-  expect mark(sewer, hats[5..6], finished: true).status() == 204
+  done = hats[6..7] + assign(sewer, design, 1)
+  expect mark(sewer, done, finished: true).status() == 204
+  expect admin().post("{path}/progress", marks(hats[6..7], finished: false)).status() == 204
   _ = admin().post("{path}/cancellations", batch(hats[4..5]))
   sewers = json.object().put("from_sewer_id", sewer.id).put("to_sewer_id", helper.id)
   expect admin().post("/moves", sewers.put("design_id", design).put("pieces", 1).finish()).status()

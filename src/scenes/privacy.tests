@@ -4,8 +4,8 @@ import keys { KeyChecks }
 import server/scenarios { Reply, anonymous }
 import server/two_worlds
 import ./helpers {
-  Person, add_design, add_material, add_sewer, admin, assign, hand_in, issue, judge, move_work, pay,
-  set_parade, set_time, slip, with_server,
+  Person, add_design, add_material, add_sewer, admin, assign, hand_in, issue, judge, mark, marks,
+  move_work, pay, set_parade, set_time, slip, with_server,
 }
 
 with scenarios
@@ -28,18 +28,19 @@ fn sewer_with_hats(name: Str) -> Person {
 fn busy_day(ana: Person, cida: Person) -> Reply {
   path = "/sewers/{ana.id}"
   set_time(ana, 90)
-  _ = assign(ana, hat, 2)
+  more = assign(ana, hat, 2)
   replies = [
-    issue(ana, [(satin, 70)]),
+    issue(ana, [(satin, 80)]),
     admin().post("{path}/returns", slip([(satin, 5)])),
     admin().post("{path}/counts", slip([(satin, 150)])),
     hand_in(ana, [3]),
     admin().post("/checks", `{"piece_ids":[2],"verdict":"repair","note":"loose hem"}`),
     pay(ana),
+    mark(ana, more[..1], finished: true),
     move_work(ana, cida, hat, 1),
   ]
   expect replies.all(reply => reply.status() is 201 | 204)
-  replies[6]
+  replies[7]
 }
 
 test "a sewer can't tell what has happened to another's materials, work or pay" {
@@ -53,6 +54,14 @@ test "a sewer can't tell what has happened to another's materials, work or pay" 
       outsiders: [bia.client, anonymous()],
       () => busy_day(ana, cida),
     )
+
+    // Piece 3 is Ana's, and is handed in only on her busy day. Piece 6 is Bia's own.
+    for sewer in [ana, bia] {
+      for piece in [3, 6] {
+        _ = bia.client.post("/sewers/{sewer.id}/progress", marks([piece], true))
+      }
+    }
+
     worlds.also_get([
       "/pieces?sewer_id={ana.id}",
       "/pieces?limit=3",

@@ -5,7 +5,7 @@ import tasks
 import server/scenarios { Reply }
 import ./helpers {
   Person, add_design, add_material, add_sewer, admin, assign, balances, hand_in, in_store, issue,
-  judge, move_work, pay, set_parade, slip, states, with_server,
+  judge, mark, move_work, pay, set_parade, slip, states, with_server,
 }
 
 with scenarios
@@ -38,6 +38,27 @@ test "a piece that's handed in as it's moved is either sewn or moved" {
     expect outcome == ([204, 409], "handed_in", [100], [])
       or outcome == ([409, 201], "", [0], [110])
     expect in_store(satin) == 110
+  })
+}
+
+test "a piece that's marked finished as it's moved either stays with its satin, or moves unmarked" {
+  set_time_limit(5m)
+  with_server(() => {
+    (ana, bia) = ana_and_bia()
+    statuses = at_once(i => if i == 0 { mark(ana, [1], true) } else { move_work(ana, bia, hat, 1) })
+    outcome = (statuses, states(ana), states(bia), balances(ana, "held"))
+    expect outcome == ([204, 409], "finished", "", [110])
+      or outcome == ([404, 201], "", "to_sew", [0])
+  })
+}
+
+test "two marks at once can't both count on the same satin" {
+  set_time_limit(5m)
+  with_server(() => {
+    (ana, _) = ana_and_bia()
+    _ = assign(ana, hat, 1)
+    expect at_once(i => mark(ana, [i + 1], true)).sorted() == [204, 409]
+    expect states(ana) is "finished to_sew" | "to_sew finished"
   })
 }
 
