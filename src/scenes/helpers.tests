@@ -80,9 +80,9 @@ pub fn balances(sewer: Person, column: Str) -> List<Int> {
   List.filled_by(reply.int_at("items.size"), at => reply.int_at("items.{at}.{column}"))
 }
 
-// Each need is a material, how much of it is in a piece, and its normal waste. A piece pays R$12.50
-// and takes an hour, and a repair takes 20 minutes.
-pub fn post_design(name: Str, needs: [(Int, Int, Int)]) -> Reply {
+// Each need is a material, how much of it is in a piece, and its normal waste. A piece pays R$12.50,
+// and a repair takes 20 minutes.
+pub fn post_design(name: Str, needs: [(Int, Int, Int)], minutes: Int = 60) -> Reply {
   lines = needs.map(((material, quantity, waste)) => {
     json.object()
       .put("material_id", material)
@@ -91,13 +91,13 @@ pub fn post_design(name: Str, needs: [(Int, Int, Int)]) -> Reply {
       .finish()
   })
 
-  terms = `"pay":12.50,"minutes":60,"repair_minutes":20`
+  terms = "\"pay\":12.50,\"minutes\":{minutes},\"repair_minutes\":20"
   admin()
     .post("/designs", "\{\"name\":{json.quote(name)},{terms},\"materials\":[{lines.join(",")}]}")
 }
 
-pub fn add_design(name: Str, needs: [(Int, Int, Int)]) -> Int {
-  post_design(name, needs).int_at("id")
+pub fn add_design(name: Str, needs: [(Int, Int, Int)], minutes: Int = 60) -> Int {
+  post_design(name, needs, minutes).int_at("id")
 }
 
 pub fn ints_at(reply: Reply, path: Str) -> List<Int> {

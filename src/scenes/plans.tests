@@ -2,8 +2,8 @@ import keys { KeyChecks }
 import tasks
 import server/scenarios { day, kill, start, wait }
 import ./helpers {
-  Person, add_design, add_material, add_sewer, admin, assign, balances, in_store, issue, set_parade,
-  with_server,
+  Person, add_design, add_material, add_sewer, admin, assign, balances, in_store, issue, move_work,
+  set_parade, with_server,
 }
 
 with scenarios
@@ -78,5 +78,40 @@ test "two coordinators who rebalance at once move the work once" {
     set_parade("2027-03-03")
     made = tasks.map_index(2, _ => admin().post("/plan/moves", "").int_at("items.size"))
     expect made.sorted() == [0, 1] and balances(bia, "held") == [440]
+  })
+}
+
+const hat = 2
+const collar = 3
+
+// There's one day left, of three hours each, and the store is empty. Ana has time for her cape or
+// her three hats, and materials only for the hats.
+fn ana_without_velvet() -> (Person, Person) {
+  set_parade("2027-03-02")
+  (ana, bia) = (add_sewer("Ana", minutes_per_day: 180), add_sewer("Bia", minutes_per_day: 180))
+  (velvet, plume) = (add_material("velvet", 0), add_material("plume", 3))
+  _ = assign(ana, add_design("cape", [(velvet, 1, 0)], minutes: 180), 1)
+  _ = assign(ana, add_design("hat", [(plume, 1, 0)]), 3)
+  expect add_design("collar", [(plume, 1, 0), (velvet, 1, 0)]) == collar
+  _ = issue(ana, [(plume, 3)])
+  (ana, bia)
+}
+
+test "a move doesn't take the plumes for hats that the giver could finish today" {
+  with_server(() => {
+    (ana, bia) = ana_without_velvet()
+    _ = assign(bia, collar, 2)
+    expect admin().get("/plan").json_at("moves") == "[]"
+    expect move_work(ana, bia, hat, 1).text_at("code") == "not_enough_material"
+    expect ana.client.get("/sewers/{ana.id}/outlook").int_at("work.1.can_finish") == 3
+  })
+}
+
+test "hats that the giver could finish can still move, with their own plumes" {
+  with_server(() => {
+    _ = ana_without_velvet()
+    expect admin().get("/plan").json_at("moves")
+      == `[{"from_sewer_id":2,"to_sewer_id":3,"design_id":2,"pieces":3,`
+        + `"materials":[{"material_id":2,"from_sewer":3,"from_store":0}]}]`
   })
 }
