@@ -1,3 +1,4 @@
+import random { Rng }
 import ./samples { plumes, satin, sewer, stock }
 
 fn workshop_of(sewers: [Sewer], take store: Stock = Stock {}) -> Workshop {
@@ -147,13 +148,17 @@ test "a plan can be carried out, misses no easy move, and has the right top-ups 
 
     from = models[move.giver_id]
     expect from.free < 0
-    models[move.giver_id] = Model {
+    left = Model {
       free: from.free + hats * 60 + capes * 200,
       hats: from.hats - hats,
       capes: from.capes - capes,
       satin: from.satin - of_satin.from_giver,
       plumes: from.plumes - of_plumes.from_giver,
     }
+
+    // What's carried off costs her none of the pieces that stay with her.
+    expect left.would_use(left.held()) == left.would_use(from.held())
+    models[move.giver_id] = left
 
     edit to = models[move.receiver_id]
     to.free -= hats * 60 + capes * 200
@@ -218,4 +223,36 @@ test "a plan can be carried out, misses no easy move, and has the right top-ups 
   expect proposed.to_buy.of(satin) == max(lacking, 0)
   lacking_plumes = homes.sum(home => home.hats * 13 - home.plumes * 10) - store_plumes * 10
   expect proposed.to_buy.of(plumes) == max(lacking_plumes, 0)
+}
+
+// Three sewers share three designs, and are often short of time and of one material or another.
+fn draw_workshop(edit rng: Rng) -> Workshop {
+  var designs = List<Design>(), sewers = List<Sewer>()
+  for id in 0..3 {
+    var takes = Map<Int, workload.Positive>()
+    for _ in 0..2 { takes[1 + rng.below(2)] = 1 + rng.below(2) }
+    designs.push(Design { id, minutes: 1 + rng.below(4), takes })
+  }
+
+  for id in 0..3 {
+    held = stock(rng.below(2) * rng.below(16), rng.below(2) * rng.below(16))
+    var drawn = Sewer { id, minutes_left: rng.below(24), held }
+    for design in designs { drawn.add_pieces(design, rng.below(2) * rng.below(8)) }
+    sewers.push(drawn)
+  }
+
+  workshop_of(sewers, stock(rng.below(3), rng.below(3)))
+}
+
+test "whatever the designs, no move costs its giver a piece that she could finish" (seed: u64) {
+  var rng = random.new(seed)
+  for _ in 0..20 {
+    var workshop = draw_workshop(edit rng)
+    for move in plan(workshop).moves {
+      held_before = workshop.sewers[move.giver_id].held
+      workshop.carry_out(move)
+      giver = workshop.sewers[move.giver_id]
+      expect giver.can_finish() == Sewer { ..giver, held: held_before }.can_finish()
+    }
+  }
 }

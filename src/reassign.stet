@@ -145,6 +145,14 @@ pub fn decide(
     }
   }
 
+  // She isn't left short for the pieces that stay with her, and that she could finish as things are.
+  claim if succeeds {
+    every material, carried in result.carried {
+      giver.held.of(material) - carried.from_giver
+        >= exact_need(relieved(giver, design, pieces).can_finish(), material)
+    }
+  }
+
   // If she has time for all that's left to her, the move takes nothing that any of it needs.
   claim if succeeds
       and agree_on(giver.jobs, design)

@@ -234,11 +234,15 @@ pub fn Workshop.move(edit self, from: Int, to: Int, design: Int, pieces: Int) ->
   for at in unsewn.last_items(pieces) { after.pieces[at].sewer = to }
   if after.minutes_needed(to) > after.minutes_left(to) { return false }
 
-  kept = after.gets_done(from, minds_time: true, minds_materials: false)
+  in_time = after.gets_done(from, minds_time: true, minds_materials: false)
+  at_once = after.gets_done(from, minds_time: true, minds_materials: true)
   for material in [0, 1].filter(each_material => takes(design, each_material) > 0) {
     needed = after.needed(to, material) + @set_aside(to, material)
     lacking = max(needed - @homes[to].piles[material].held, 0)
-    keeps = kept[0] * takes(0, material) + kept[1] * takes(1, material)
+    keeps = max(
+      in_time[0] * takes(0, material) + in_time[1] * takes(1, material),
+      at_once[0] * takes(0, material) + at_once[1] * takes(1, material),
+    )
     spare = max(@loose(from, material) - keeps, 0)
     if not after.take_back(from, material, min(lacking, spare)) { return false }
     if not after.issue(to, material, lacking) { return false }
