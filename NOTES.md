@@ -15,10 +15,6 @@
 - **Does a repair take more material?** It's taken to need time alone. Anything extra that it uses has
   to fit in normal waste, or it shows as missing at the next count.
 - **Is a piece that's beyond repair paid for?** No. Its materials count as used, and not as missing.
-- **Should a move count on material that hasn't been bought?** It does. Say Ana has time for a cape or
-  three hats, and materials only for the hats. She keeps materials for the cape alone, so a move can take
-  all of her plumes, partly for the receiver's own work. If nothing's bought, three hats that could be
-  finished can become one. The alternative is that she keeps what she could sew today, and less moves.
 - **How much of today is left?** All of it, at any hour. At 23:00 on the parade's eve, a sewer can still
   be given a full day's work. The alternative is to count from tomorrow, or by the clock.
 - **Should a payment state its amount?** It doesn't, and covers all that's owed at that moment, including
@@ -39,6 +35,8 @@
    no other piece is paid for.
 6. No other sewer sees my materials, work or pay, and only the right staff change them.
 7. A piece that I've marked finished stays mine, and no move or recall takes the material in it.
+8. A move never takes material that I need for the pieces that stay with me and that I could finish
+   with what I hold.
 
 ## Other rules
 
@@ -59,8 +57,9 @@
   for it. Her balance's `held` includes what's set aside, and her outlook's leaves it out.
 - A piece that's out for repair takes its design's `repair_minutes`, and never moves. If its sewer
   can't mend it, the checker can scrap it and the replacement can move.
-- A move takes the giver's highest-numbered pieces. She keeps the materials for the work that she still
-  has time for, longest pieces first.
+- A move takes the giver's highest-numbered unsewn pieces. Of each material, she keeps enough for the
+  remaining work that she has time for, longest pieces first, or for the remaining pieces that she could
+  finish with what she holds, whichever is more. A recall leaves her the same.
 - A move also makes up whatever the receiver's own work lacks of the moved design's materials.
 - In the books, material that moves is returned by one sewer and issued to the other.
 - A first assignment needs neither materials nor time. The plan shows what it lacks.

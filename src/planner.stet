@@ -23,7 +23,7 @@ pub fn plan(take workshop: Workshop) -> Plan {
 
   var recalls = Map<Int, Stock>()
   workshop.recall(edit recalls, sewer => workload.needs_of(sewer.jobs))
-  workshop.recall(edit recalls, usable_in_time)
+  workshop.recall(edit recalls, reassign.usable_in_time)
 
   var minutes_over = Map<Int, Int>()
   for id, sewer in workshop.sewers {
@@ -57,28 +57,41 @@ fn Workshop.by_free_time(self) -> List<Int> {
 // Offers each piece that she has no time for to the others, starting with whoever has most time.
 fn Workshop.relieve(edit self, giver: Int, edit moves: List<Move>) {
   for kept in @sewers[giver].has_time_for() {
-    var spare = reassign.spare_stock(@sewers[giver])
+    var extra = @sewers[giver].pieces_of(kept.design) - kept.pieces
+    if extra == 0 { continue }
+
+    var freed_by_one = reassign.freed_stock(@sewers[giver], kept.design, 1)
     for receiver in @by_free_time().reversed() {
-      extra = @sewers[giver].pieces_of(kept.design) - kept.pieces
-      if extra == 0 { break }
+      if @most_movable(kept.design, freed_by_one, @sewers[receiver]) <= 0 { continue }
 
-      pieces = min(extra, @most_movable(kept.design, spare, @sewers[receiver]))
-      if pieces <= 0 { continue }
-
-      move = reassign.decide(
-        @sewers[giver],
-        @sewers[receiver],
-        @store,
-        kept.design,
-        pieces,
-      ) catch _ {
-        panic("most_movable allows only what decide does")
-      }
-
+      move = @largest_move(@sewers[giver], @sewers[receiver], kept.design, extra)
       @carry_out(move)
       moves.push(move)
-      spare = reassign.spare_stock(@sewers[giver])
+      extra -= move.pieces
+      if extra == 0 { break }
+
+      freed_by_one = reassign.freed_stock(@sewers[giver], kept.design, 1)
     }
+  }
+}
+
+// The receiver has to be able to take one piece. What the giver can spare depends on how many leave
+// her, so this tries all that there's time for, and then halves the range.
+fn Workshop.largest_move(self, giver: Sewer, receiver: Sewer, design: Design, extra: Int) -> Move {
+  var low = 1, high = min(extra, receiver.free_minutes() / design.minutes)
+  var pieces = high
+  while low < high {
+    if @most_movable(design, reassign.freed_stock(giver, design, pieces), receiver) >= pieces {
+      low = pieces
+    } else {
+      high = pieces - 1
+    }
+
+    pieces = (low + high).ceil_div(2)
+  }
+
+  reassign.decide(giver, receiver, @store, design, low) catch _ {
+    panic("most_movable allows only what decide does")
   }
 }
 
@@ -184,19 +197,6 @@ fn Workshop.recall(edit self, edit recalls: Map<Int, Stock>, wants: fn(Sewer) ->
       recalls.get_or_insert(id, Stock {}).add(material, amount)
     }
   }
-}
-
-// While her first job waits for a material she can get on with another, so she keeps enough for
-// either.
-fn usable_in_time(sewer: Sewer) -> Stock {
-  claim every material: Int {
-    result.of(material)
-      == max(exact_need(sewer.has_time_for(), material), exact_need(sewer.can_finish(), material))
-  }
-
-  var usable = workload.needs_of(sewer.has_time_for())
-  usable.add_all(workload.needs_of(sewer.can_finish()).beyond(usable))
-  usable
 }
 
 fn Workshop.to_buy(self) -> Stock {

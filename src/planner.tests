@@ -55,6 +55,15 @@ test "a sewer keeps the plumes for her hats while her cape waits for satin" {
   expect amounts_in(proposed.recalls) == [(1, 0, 13)]
 }
 
+test "as many pieces move as the giver can then spare the materials for" {
+  // Her cape takes all of her time, but waits for velvet. Each hat that leaves gives her time for
+  // a bow, so she keeps one of its plumes, and the store has to make that up.
+  var ana = sewer(1, 1200, hats: 20, held: stock(2200, 260))
+  ana.add_pieces(Design { id: 3, minutes: 1200, takes: Map.of_pairs([(3, 1)]) }, 1)
+  ana.add_pieces(Design { id: 4, minutes: 60, takes: Map.of_pairs([(plumes, 1)]) }, 20)
+  expect moves_in(plan(workshop_of([ana, sewer(2, 1200)], stock(0, 7))))[0] == (1, 2, 7)
+}
+
 test "an empty workshop has an empty plan" { expect plan(workshop_of([])).moves.is_empty() }
 
 type Few = Int where 0 <= it <= 6

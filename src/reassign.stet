@@ -18,28 +18,30 @@ pub type Move {
 
 pub type Refusal = same_sewer | too_few_pieces | no_time | short_of(material: Int, by: Int)
 
-// What she holds beyond the needs of the work that she has time for.
-pub fn spare_stock(sewer: Sewer) -> Stock {
+// What a move or a recall has to leave with her. While her first job waits for a material she can
+// get on with another, so she keeps enough for either.
+pub fn usable_in_time(sewer: Sewer) -> Stock {
   claim every material: Int {
     result.of(material)
-      == max(sewer.held.of(material) - exact_need(sewer.has_time_for(), material), 0)
+      == max(exact_need(sewer.has_time_for(), material), exact_need(sewer.can_finish(), material))
   }
 
-  sewer.held.beyond(workload.needs_of(sewer.has_time_for()))
+  var usable = workload.needs_of(sewer.has_time_for())
+  usable.add_all(workload.needs_of(sewer.can_finish()).beyond(usable))
+  usable
 }
 
 // What the giver can spare once these pieces are off her list.
-fn freed_stock(giver: Sewer, design: Design, pieces: Positive) -> Stock {
+pub fn freed_stock(giver: Sewer, design: Design, pieces: Positive) -> Stock {
   claim every material: Int { result.of(material) <= giver.held.of(material) }
   claim every material: Int {
-    result.of(material) == max(
-      giver.held.of(material)
-        - exact_need(relieved(giver, design, pieces).has_time_for(), material),
-      0,
-    )
+    after = relieved(giver, design, pieces)
+    keeps =
+      max(exact_need(after.has_time_for(), material), exact_need(after.can_finish(), material))
+    result.of(material) == max(giver.held.of(material) - keeps, 0)
   }
 
-  spare_stock(relieved(giver, design, pieces))
+  giver.held.beyond(usable_in_time(relieved(giver, design, pieces)))
 }
 
 // The giver, without these pieces.
@@ -145,7 +147,7 @@ pub fn decide(
     }
   }
 
-  // She isn't left short for the pieces that stay with her, and that she could finish as things are.
+  // She isn't left short for the remaining pieces that she could finish with what she holds.
   claim if succeeds {
     every material, carried in result.carried {
       giver.held.of(material) - carried.from_giver

@@ -47,3 +47,10 @@ test "time that a move frees goes to the giver's other work, which keeps its mat
   move = decide(ana, sewer(2, 200), stock(300, 0), samples.cape(), 1)
   expect move.carried[satin] == Carried { from_giver: 70, from_store: 230 }
 }
+
+test "a giver whose cape waits for satin keeps the plumes for the hats that stay with her" {
+  (ana, bia) = (sewer(1, 200, hats: 3, capes: 1, held: stock(220, 39)), sewer(2, 600, hats: 2))
+  expect sources(decide(ana, bia, stock(330, 26), hat(), 1)) == [(0, 330), (13, 26)]
+  expect decide(ana, bia, stock(330, 25), hat(), 1) fails :short_of(2, 1)
+  expect sources(decide(ana, bia, stock(440, 26), hat(), 2)) == [(0, 440), (26, 26)]
+}

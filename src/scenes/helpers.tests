@@ -80,8 +80,8 @@ pub fn balances(sewer: Person, column: Str) -> List<Int> {
   List.filled_by(reply.int_at("items.size"), at => reply.int_at("items.{at}.{column}"))
 }
 
-// Each need is a material, how much of it is in a piece, and its normal waste. A piece pays R$12.50,
-// and a repair takes 20 minutes.
+// Each need is a material, how much of it is in a piece, and its normal waste. A piece pays
+// R$12.50, and a repair takes 20 minutes.
 pub fn post_design(name: Str, needs: [(Int, Int, Int)], minutes: Int = 60) -> Reply {
   lines = needs.map(((material, quantity, waste)) => {
     json.object()
