@@ -132,6 +132,11 @@ pub fn judge(pieces: [Int], verdict: Str) -> Reply {
 
 pub fn pay(sewer: Person) -> Reply { admin().post("/sewers/{sewer.id}/payments", "") }
 
+// `amount` is JSON, such as 12.50.
+pub fn pay_exactly(sewer: Person, amount: Str) -> Reply {
+  admin().post("/sewers/{sewer.id}/payments", "\{\"amount\":{amount}}")
+}
+
 pub fn move_work(from: Person, to: Person, design: Int, pieces: Int) -> Reply {
   sewers = json.object().put("from_sewer_id", from.id).put("to_sewer_id", to.id)
   admin().post("/moves", sewers.put("design_id", design).put("pieces", pieces).finish())

@@ -4,7 +4,7 @@ import server/scenarios
 import server/test_db
 import ./helpers {
   Person, add_design, add_material, add_sewer, add_staff, assign, database_takes, hand_in, issue,
-  judge, pay, states, with_server,
+  judge, pay, pay_exactly, states, with_server,
 }
 
 with scenarios
@@ -41,6 +41,20 @@ test "each accepted piece is paid for once, even after two repairs" {
     expect states(ana) == "paid paid paid scrapped to_sew"
     expect earnings(ana) == `{"owed":0.00,"pieces_owed":0,"paid":37.50,"pieces_paid":3}`
     expect ana.client.get("/sewers/{ana.id}/payments").int_at("items.size") == 2
+  })
+}
+
+test "a payment that states its amount is recorded only if that's what is owed" {
+  with_server(() => {
+    ana = ana_with_hats()
+    refused = pay_exactly(ana, "12.50")
+    expect refused.status() == 409 and refused.text_at("code") == "wrong_amount"
+    expect refused.text_at("error").contains("25.00")
+    expect earnings(ana) == `{"owed":25.00,"pieces_owed":2,"paid":0.00,"pieces_paid":0}`
+
+    paid = pay_exactly(ana, "25.00")
+    expect paid.json_at("amount") == "25.00" and paid.int_at("pieces") == 2
+    expect pay_exactly(ana, "25.00").text_at("code") == "nothing_owed"
   })
 }
 
