@@ -170,7 +170,9 @@ pub fn Workshop.cents_for(self, sewer: Int, state: Str) -> Int {
   @pieces_in(sewer, state).sum(at => designs[@pieces[at].design].cents)
 }
 
-pub fn Workshop.pay(edit self, sewer: Int) -> Bool {
+pub fn Workshop.pay(edit self, sewer: Int, stated_cents: Int?) -> Bool {
+  if stated_cents is some(cents) and cents != @cents_for(sewer, "accepted") { return false }
+
   owed = @pieces_in(sewer, "accepted")
   not owed.is_empty() and @change_state(owed, ["accepted"], "paid")
 }

@@ -5,7 +5,7 @@ import tasks
 import server/scenarios { Reply }
 import ./helpers {
   Person, add_design, add_material, add_sewer, admin, assign, balances, hand_in, in_store, issue,
-  judge, mark, move_work, pay, set_parade, slip, states, with_server,
+  judge, mark, move_work, pay, pay_exactly, set_parade, slip, states, with_server,
 }
 
 with scenarios
@@ -124,5 +124,20 @@ test "a piece that's accepted during a payment is in that payment or the next" {
     amounts =
       List.filled_by(payments.int_at("items.size"), at => payments.json_at("items.{at}.amount"))
     expect amounts.join(" ") is "25.00" | "12.50 12.50" and states(ana) == "paid paid"
+  })
+}
+
+test "a stated payment never covers a piece that's accepted while it's made" {
+  set_time_limit(5m)
+  with_server(() => {
+    (ana, _) = ana_and_bia()
+    _ = (assign(ana, hat, 1), issue(ana, [(satin, 110)]))
+    _ = (hand_in(ana, [1, 2]), judge([1], "accept"))
+    statuses = at_once(i => if i == 0 { judge([2], "accept") } else { pay_exactly(ana, "12.50") })
+
+    paid = ana.client.get("/sewers/{ana.id}/earnings").json_at("paid")
+    outcome = (statuses, paid, states(ana))
+    expect outcome == ([201, 201], "12.50", "paid accepted")
+      or outcome == ([201, 409], "0.00", "accepted accepted")
   })
 }

@@ -6,7 +6,7 @@ import random { Rng }
 import server/scenarios { Reply }
 import ./helpers {
   Person, add_material, add_sewer, admin, assign, batch, count, deliver, hand_in, in_store, ints_at,
-  issue, judge, marks, move_work, pay, set_parade, set_time, slip, with_server,
+  issue, judge, marks, move_work, pay, pay_exactly, set_parade, set_time, slip, with_server,
 }
 import ./model { Workshop, designs }
 
@@ -101,8 +101,15 @@ fn Both.take_step(edit self, edit rng: Rng, sewer: Int) {
       agree(judge(ids_of(drawn), verdict), @model.judge(drawn, verdict))
     }
     14 => {
-      (reply, owed) = (pay(person), @model.cents_for(sewer, "accepted"))
-      agree(reply, @model.pay(sewer))
+      owed = @model.cents_for(sewer, "accepted")
+      if rng.below(2) == 0 {
+        wrong = [owed + 1, max(owed - 1, 0), owed / 2, 0][rng.below(4)]
+        agree(pay_exactly(person, reais(wrong)), @model.pay(sewer, wrong))
+      }
+
+      stated: Int? = if rng.below(2) == 0 { owed } else { none }
+      reply = if stated is none { pay(person) } else { pay_exactly(person, reais(owed)) }
+      agree(reply, @model.pay(sewer, stated))
       expect owed == 0 or reply.json_at("amount") == reais(owed)
     }
     15 => {
