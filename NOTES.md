@@ -17,8 +17,6 @@
 - **Is a piece that's beyond repair paid for?** No. Its materials count as used, and not as missing.
 - **How much of today is left?** All of it, at any hour. At 23:00 on the parade's eve, a sewer can still
   be given a full day's work. The alternative is to count from tomorrow, or by the clock.
-- **Should a payment state its amount?** It doesn't, and covers all that's owed at that moment, including
-  a piece that was accepted since the coordinator last looked. So hand over the amount in the reply.
 - **May a sewer see the store's stock?** No, since watching it shows what each of the others is issued.
   Some things about the others still show, as rule 6 is read today. Records are numbered across the
   workshop, so gaps in her own numbers count theirs. And both sewers in a move see what was carried,
@@ -37,6 +35,7 @@
 7. A piece that I've marked finished stays mine, and no move or recall takes the material in it.
 8. A move never takes material that I need for the pieces that stay with me and that I could finish
    with what I hold.
+9. A payment that states its amount is recorded for exactly that amount, or not at all.
 
 ## Other rules
 
@@ -65,6 +64,8 @@
 - A first assignment needs neither materials nor time. The plan shows what it lacks.
 - Of two designs that take equally long, the older has the first call on her time and materials.
 - When the store can't top everyone up, the sewer with the lower id comes first.
+- A payment with no amount covers all that's owed at that moment. A null or negative amount is a bad
+  request, and so is any other field. If no piece is owed for, it's `nothing_owed` whatever the amount.
 - A design can't be changed. For new terms, add another.
 - Other writes may wait for up to 15 s while a large plan's moves are made.
 - A sewer who leaves keeps her records. Set her time to 0, and revoke her token.

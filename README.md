@@ -28,7 +28,7 @@ api POST /sewers/2/assignments '{"design_id": 1, "pieces": 10}'
 api POST /sewers/2/issues '{"materials": [{"material_id": 1, "quantity": 800}]}'
 api POST /sewers/2/hand-ins '{"piece_ids": [1, 2]}'
 api POST /checks '{"piece_ids": [1], "verdict": "accept"}'
-api POST /sewers/2/payments                                   # 12.50
+api POST /sewers/2/payments '{"amount": 12.50}'
 api GET /sewers/2/materials                                   # used 200, waste 20, held 580
 
 api PUT /sewers/2/time '{"minutes_per_day": 0}'               # Ana falls ill.
@@ -63,7 +63,7 @@ so choose a small one. Money is in reais.
 | `POST /checks` | checker | `piece_ids`, a `verdict` of `accept`, `repair` or `scrap`, and maybe a `note`. Scrapping gives her a replacement to sew |
 | `GET /pieces`, `/pieces/:id` | all | Filters by `sewer_id`, `design_id` and `state`. One piece comes with its checks |
 | `GET /sewers/:id/earnings`, `/payments` | that sewer | What she's owed, and has been paid |
-| `POST /sewers/:id/payments` | | Records paying all that she's owed |
+| `POST /sewers/:id/payments` | | Records paying all that she's owed. Send the `amount` that was handed over, and it's refused as `wrong_amount` if that's not what is owed |
 | `GET /plan` | storekeeper | Proposes `moves`, then `top_ups`, then `recalls` of spare material that the store lacks. Lists what's left `to_buy`, and who is `still_overloaded` |
 | `POST /plan/moves` | | Plans afresh, and makes all of the moves. Top-ups and recalls are recorded as issues and returns |
 | `POST /moves` | | Makes one: `from_sewer_id`, `to_sewer_id`, `design_id`, `pieces` |

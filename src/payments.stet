@@ -49,11 +49,28 @@ fn list_payments(by: SewerOrCoordinator, edit tx: Tx, id: Int, paging: Paging) -
   tx.page<Payment>(access.payments(by.user).where("sewer_id = {id}"), "id", paging.page())
 }
 
-// Pays for all of the sewer's accepted pieces that haven't been paid for.
-fn pay(by: Coordinator, edit tx: Tx, id: Int) -> Created<Payment> {
+type HandedOver = Reais where it >= 0
+
+// A null is refused, so that a client that has lost the amount doesn't pay whatever is owed.
+data NewPayment { amount: HandedOver? = none }
+NewPayment is Json { null_is_none = false }
+
+// Pays for all of the sewer's accepted pieces that haven't been paid for. The body may be left out.
+fn pay(
+  by: Coordinator,
+  edit tx: Tx,
+  id: Int,
+  body: http.Body,
+  new: http.Later<NewPayment>,
+) -> Created<Payment> {
+  stated = if body.bytes.trim().is_empty() { none } else { new.read().amount }
   due = earnings(edit tx, by.user, id)
   if due.pieces_owed == 0 {
     fail error.conflict("Nothing is owed.", code: "nothing_owed")
+  }
+
+  if stated is some(amount) and amount != due.owed {
+    fail error.conflict("She is owed {due.owed}.", code: "wrong_amount")
   }
 
   accepted = tx.all<Piece>(

@@ -24,9 +24,9 @@ fn set_up_sewer(name: Str) -> Customer {
   _ = keeper.post("{path}/returns", slip([(material, 1)]))
   _ = keeper.post("{path}/counts", slip([(material, 22)]))
   _ = hand_in(sewer, hats[..4] + hats[7..])
-  for paid in [hats[0], hats[7]] {
+  for (paid, payment) in [(hats[0], ""), (hats[7], `{"amount":12.50}`)] {
     _ = judge([paid], "accept")
-    _ = admin().post("{path}/payments", "")
+    _ = admin().post("{path}/payments", payment)
   }
 
   next = sewer.client.get("{path}/payments?limit=1").text_at("next")

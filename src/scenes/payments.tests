@@ -3,8 +3,8 @@ import tasks
 import server/scenarios
 import server/test_db
 import ./helpers {
-  Person, add_design, add_material, add_sewer, add_staff, assign, database_takes, hand_in, issue,
-  judge, pay, pay_exactly, states, with_server,
+  Person, add_design, add_material, add_sewer, add_staff, admin, assign, database_takes, hand_in,
+  issue, judge, pay, pay_exactly, states, with_server,
 }
 
 with scenarios
@@ -55,6 +55,19 @@ test "a payment that states its amount is recorded only if that's what is owed" 
     paid = pay_exactly(ana, "25.00")
     expect paid.json_at("amount") == "25.00" and paid.int_at("pieces") == 2
     expect pay_exactly(ana, "25.00").text_at("code") == "nothing_owed"
+  })
+}
+
+test "an amount that isn't money is refused, and one that's left out pays what is owed" {
+  with_server(() => {
+    ana = ana_with_hats()
+    path = "/sewers/{ana.id}/payments"
+    for amount in ["25.001", "-25.00", `"all"`, "null", "true", "[25]", "1e99", ""] {
+      expect (amount, pay_exactly(ana, amount).status()) == (amount, 400)
+    }
+
+    expect admin().post(path, `{"amout":12.50}`).status() == 400
+    expect admin().post(path, each("", "\{}", `{"amount":25}`)).json_at("amount") == "25.00"
   })
 }
 
