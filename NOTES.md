@@ -9,18 +9,6 @@
   her other work, and the next plan sends it.
 - **Should a return be refused if it takes what's in her finished pieces?** It isn't, since it records
   what really came back. If it leaves too little, their hand-in is refused until she's issued more.
-- **Does the service move work by itself?** A move means that somebody carries a bag across town, so it
-  only proposes. The coordinator then makes one move, or all the proposed ones in one call.
-- **Is missing material taken out of a sewer's pay?** The spec doesn't say so, and it isn't.
-- **Does a repair take more material?** It's taken to need time alone. Anything extra that it uses has
-  to fit in normal waste, or it shows as missing at the next count.
-- **Is a piece that's beyond repair paid for?** No. Its materials count as used, and not as missing.
-- **How much of today is left?** All of it, at any hour. At 23:00 on the parade's eve, a sewer can still
-  be given a full day's work. The alternative is to count from tomorrow, or by the clock.
-- **May a sewer see the store's stock?** No, since watching it shows what each of the others is issued.
-  Some things about the others still show, as rule 6 is read today. Records are numbered across the
-  workshop, so gaps in her own numbers count theirs. And both sewers in a move see what was carried,
-  which tells each something of what the other could spare or lacked.
 
 ## Rules that must always hold
 
@@ -39,6 +27,14 @@
 
 ## Other rules
 
+- The service only proposes moves. The coordinator makes one, or all the proposed ones in one call.
+- Missing material isn't docked from pay.
+- A repair takes time alone. Anything extra that it uses has to fit in normal waste, or it shows as
+  missing at the next count.
+- A scrapped piece isn't paid for. Its materials count as used, and not as missing.
+- Today counts as a whole sewing day, at any hour.
+- A sewer doesn't see the store's stock. Rule 6 allows two things to show: gaps in her own records'
+  numbers, which count the others', and what was carried in a move, which both of its sewers see.
 - Normal waste adds up over all of a sewer's pieces. What she didn't waste on one can excuse a later loss.
 - If she turns up more than the books expect, that clears what's missing first, and then waste. A
   return, count or hand-in of more than she could have, with no waste at all, is refused.

@@ -128,7 +128,7 @@ The database refuses a change that would break one of these, whichever route or 
   to the unit. The planner is greedy, so a better plan may exist.
 - Who may see what, and the roles of the other routes. Every route is tried in every role, and
   src/scenes/privacy.tests checks that nothing a sewer is sent depends on another's day. It leaves out the
-  two things that NOTES.md's open questions say still show.
+  two things that NOTES.md allows to show.
 - Calls that race or are retried, and that the database's steps for a piece are the proved ones.
 - Size: test/season.py runs 100 sewers and 21,000 pieces through the built program, and test/dropouts.py
   makes a plan of 800 moves while other staff go on working.
