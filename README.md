@@ -83,8 +83,11 @@ SQL statement does, so each stops at the figures that a route loads and the answ
 - Issued equals used, returned, waste, held and missing together. Waste never exceeds the allowance,
   nothing is missing until that's spent, and only a count can add to what's missing. A count that
   names her finished pieces finds the same missing as if she'd handed them in first (src/ledger.stet).
-- Through any series of hand-ins, repairs, verdicts and payments, a piece uses its materials at most
-  once and is paid for at most once, and only if it was accepted (src/progress.stet).
+- Through any series of marks, hand-ins, repairs, verdicts and payments, a piece uses its materials at
+  most once and is paid for at most once, and only if it was accepted. A finished piece's state changes
+  only by a hand-in, or by taking the mark back (src/progress.stet).
+- What a sewer has for her unsewn work is what she holds, less what's set aside for her finished pieces
+  (src/workload.stet). Finding those pieces, and leaving them out of her work, are only tested.
 - What a sewer is told she can finish fits her materials and her time, and is all that fits: taking her
   designs in turn, each is cut short only if one more piece wouldn't fit. With enough of both, she's told
   that she can finish everything. Adding work keeps the longest pieces first (src/workload.stet).
@@ -92,7 +95,7 @@ SQL statement does, so each stops at the figures that a route loads and the answ
   time, and what the receiver lacks can come from the giver's spare material and the store. She then holds
   enough of each of the design's materials for the moved pieces on top of her own. No more is carried than
   she lacks. The giver keeps the materials for the work that she still has time for, taking her longest
-  pieces first, even if she lacks something for those and could sew shorter ones (src/reassign.stet).
+  pieces first, and for the remaining pieces that she could finish with what she holds (src/reassign.stet).
 - One sewer's top-up is just what she lacks for the pieces that she could finish with all that's in the
   store, and never more than it has. What's to buy is just what all the unsewn pieces need, beyond what the
   store and the sewers hold (src/planner.stet). Sharing the store among sewers, and carrying the figures
@@ -102,9 +105,10 @@ This is proved of every route, including any that's added (src/access.stet):
 
 - Only a storekeeper or a coordinator changes the store's stock, or records an issue, a return or a count.
   Only staff take a piece in, only a checker or a coordinator judges it, and only a coordinator cancels it
-  or marks it paid. The proof covers calls of the functions that do those things, and the compiler lets
-  only the functions listed in src/main.stet write. That each of those writes just its own rows is only
-  tested, and so is finding a token's role.
+  or marks it paid. A checker never marks it finished, or takes that back. The proof covers calls of the
+  functions that do those things, and the compiler lets only the functions listed in src/main.stet write.
+  That each of those writes just its own rows is only tested, and so are finding a token's role, and
+  keeping a sewer to her own pieces.
 
 ### Checked at every commit
 
@@ -118,17 +122,21 @@ The database refuses a change that would break one of these, whichever route or 
 - A saved piece changes state only by the steps that are proved above, and is never deleted. It's accepted
   or scrapped only with that verdict. A paid piece is in exactly one payment, whose amount is right.
 - Only an unsewn piece changes hands, and only with a move. A move leaves its receiver with enough of the
-  design's materials, and with time for all of her work and repairs.
+  design's materials, beyond what's set aside for her finished pieces, and with time for all of her work
+  and repairs. Of each material that it lists as the giver's, she still holds what her finished pieces take.
 
 ### Only tested
 
 - Loading, saving and replies. src/scenes/workshop.tests runs drawn days of work on the server and on a
   plain model, which says which calls have to be taken and what they leave.
+- That a payment's stated amount is the one recorded, when a mark is refused, and that a count takes
+  finished pieces as named.
 - The plan's choice of moves, and its recalls. Drawn workshops of four sewers check top-ups and recalls
   to the unit. The planner is greedy, so a better plan may exist.
 - Who may see what, and the roles of the other routes. Every route is tried in every role, and
   src/scenes/privacy.tests checks that nothing a sewer is sent depends on another's day. It leaves out the
   two things that NOTES.md allows to show.
 - Calls that race or are retried, and that the database's steps for a piece are the proved ones.
-- Size: test/season.py runs 100 sewers and 21,000 pieces through the built program, and test/dropouts.py
-  makes a plan of 800 moves while other staff go on working.
+- Size: test/season.py runs 100 sewers and 21,000 pieces through the built program, test/dropouts.py
+  makes a plan of 800 moves while other staff go on working, and test/finished.py plans around 10,000
+  finished pieces.
