@@ -54,7 +54,8 @@
   can't mend it, the checker can scrap it and the replacement can move.
 - A move takes the giver's highest-numbered unsewn pieces. Of each material, she keeps enough for the
   remaining work that she has time for, longest pieces first, or for the remaining pieces that she could
-  finish with what she holds, whichever is more. A recall leaves her the same.
+  finish with what she holds, whichever is more. A recall leaves her the same. Time that a move frees counts
+  toward both, so she may keep some of the moved pieces' material for her other work.
 - A move also makes up whatever the receiver's own work lacks of the moved design's materials.
 - In the books, material that moves is returned by one sewer and issued to the other.
 - A first assignment needs neither materials nor time. The plan shows what it lacks.
@@ -65,5 +66,5 @@
 - A design can't be changed. For new terms, add another.
 - Other writes may wait for up to 15 s while a large plan's moves are made.
 - A sewer who leaves keeps her records. Set her time to 0, and revoke her token.
-- One call assigns, counts, hands in, cancels or checks at most 1,000 pieces. A quantity is at most
-  1,000,000,000, and a request's body at most 64 KiB.
+- One call assigns, marks, counts, hands in, cancels or checks at most 1,000 pieces. A quantity is at
+  most 1,000,000,000, and a request's body at most 64 KiB.
