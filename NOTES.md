@@ -2,13 +2,9 @@
 
 ## Open questions
 
-- **May a move make up what a receiver's finished pieces lack?** It does. Say she holds 200, and has
-  finished two hats that take 220 with their normal waste. Nothing is topped up or bought for those, but
-  the 20 is set aside from the next satin that she gets. So a move of one more hat brings her 130, and not
-  110, or the books would show her short of it, against rule 4. After a top-up, the 20 shows as a lack of
-  her other work, and the next plan sends it.
-- **Should a return be refused if it takes what's in her finished pieces?** It isn't, since it records
-  what really came back. If it leaves too little, their hand-in is refused until she's issued more.
+- **Should a giver keep the material for pieces that she could only sew in the repair days?** She doesn't,
+  until they begin, since what she keeps goes by her `minutes_left`. So a move or a recall may take it
+  from her, and if the pieces are still hers on the first repair day, the plan tops her up again.
 
 ## Rules that must always hold
 
@@ -24,6 +20,11 @@
 8. A move never takes material that I need for the pieces that stay with me and that I could finish
    with what I hold.
 9. A payment that states its amount is recorded for exactly that amount, or not at all.
+10. I'm never given someone else's work unless it fits my calendar on top of my own, leaving the repair
+    days free of new sewing until they begin.
+11. My outlook, a move and the plan all count the same minutes, and each is a minute that my calendar
+    gives between today and the parade's eve.
+12. No other sewer sees my calendar, and only I or a coordinator change it.
 
 ## Other rules
 
@@ -32,7 +33,19 @@
 - A repair takes time alone. Anything extra that it uses has to fit in normal waste, or it shows as
   missing at the next count.
 - A scrapped piece isn't paid for. Its materials count as used, and not as missing.
-- Today counts as a whole sewing day, at any hour.
+- A day's minutes are her own for that date, if set. Otherwise they're 0 on a day off, and otherwise her
+  week's. Days are Rio's, and today counts whole, at any hour.
+- Of two calls that set a date, the later wins. Past dates count for nothing, and dates from the parade
+  on count only if it's postponed. Changing her week keeps her dates, but a week of 0 clears them all.
+- Changing a calendar moves nothing, and isn't refused for overloading her.
+- Repair days are calendar days, just before the parade. Until they begin, her `minutes_left` is her earlier
+  days' minutes, plus as much as her repair days hold of the repairs that don't fit in those. Once today is
+  a repair day, all the remaining days count for all work.
+- `finishes_on` is the first date by which her calendar, repair days included, adds up to her
+  `minutes_needed`. It ignores materials, and is null if she needs no time or wouldn't finish by the
+  parade's eve. So she can be overloaded and still have one.
+- Beside a `week`, a null `minutes_per_day` counts as left out, and the other way round. A null `days_off`
+  or `repair_days` is a bad request. Days off are shown in order, each once, and past ones stay listed.
 - A sewer doesn't see the store's stock. Rule 6 allows two things to show: gaps in her own records'
   numbers, which count the others', and what was carried in a move, which both of its sewers see.
 - Normal waste adds up over all of a sewer's pieces. What she didn't waste on one can excuse a later loss.
@@ -56,7 +69,11 @@
   remaining work that she has time for, longest pieces first, or for the remaining pieces that she could
   finish with what she holds, whichever is more. A recall leaves her the same. Time that a move frees counts
   toward both, so she may keep some of the moved pieces' material for her other work.
-- A move also makes up whatever the receiver's own work lacks of the moved design's materials.
+- A move also makes up whatever the receiver's own work lacks of the moved design's materials, and what
+  her finished pieces lack. If she holds 200 and they take 220, a move of a piece that takes 110 brings her
+  130. A top-up leaves the 20 out, so it then shows as a lack of her other work, and the next plan sends it.
+- A return is recorded even if it takes what's in her finished pieces. If it leaves too little, their
+  hand-in is refused until she's issued more.
 - In the books, material that moves is returned by one sewer and issued to the other.
 - A first assignment needs neither materials nor time. The plan shows what it lacks.
 - Of two designs that take equally long, the older has the first call on her time and materials.
