@@ -173,6 +173,17 @@ pub fn sewers(user: User) -> Writable<Sewers, Everyone> {
   if user.role is :sewer { Sewers.rows().where("id = {user.id}") } else { Sewers.rows() }
 }
 
+pub type SewerDates {}
+
+SewerDates is tables.Shared {
+  name = "sewer_date"
+  fixed = ["sewer_id", "date"]
+}
+
+pub fn sewer_dates(user: User) -> Writable<SewerDates, Everyone> {
+  own_if_sewer(user, SewerDates.rows())
+}
+
 pub type Holdings {}
 
 Holdings is tables.Shared {

@@ -456,5 +456,93 @@ pub Migrations is db.Schema {
         """,
     ),
     db_rules.drop("receiver_has_materials_and_time"),
+    // She has a `week`, Monday first, if its days differ, and otherwise `minutes_per_day`.
+    db.step(
+      "sewer_has_a_week",
+      """
+        alter table sewer alter column minutes_per_day drop not null,
+          add column week bigint[] check (week is null
+            or (array_dims(week) = '[1:7]' and 0 <= all(week) and 1440 >= all(week)) is true),
+          add constraint has_one_week check ((week is null) <> (minutes_per_day is null))
+        """,
+    ),
+    db.step(
+      "create_sewer_date",
+      """
+        create table sewer_date (
+          sewer_id bigint not null references sewer,
+          date date not null,
+          minutes bigint not null check (minutes between 0 and 1440),
+          primary key (sewer_id, date))
+        """,
+    ),
+    // A build from before this step would plan work into days that nobody sews on.
+    db.step(
+      "parade_has_days_off_and_repair_days",
+      """
+        alter table parade add column days_off date[] not null default array[]::date[],
+          add column repair_days int not null default 0 check (repair_days between 0 and 60)
+        """,
+    ).block_rollback(),
+    // This is move_leaves_enough_with_both, by the receiver's calendar. She has something to sew,
+    // so all of her work has to fit before the repair days, unless they've begun. Each weekday
+    // counts as many times as it comes, and a day off or a date of hers replaces one of those.
+    db_rules.on_insert(
+      "move_fits_calendar_and_materials",
+      "move",
+      """
+        not exists (
+          select 1 from (
+            select piece.design_id, count(*) as pieces from piece
+            where piece.sewer_id = new.to_sewer_id and piece.state in ('to_sew', 'finished')
+            group by piece.design_id) at_home
+            join need on need.design_id = at_home.design_id
+            join need moved on moved.material_id = need.material_id
+          where moved.design_id = new.design_id
+          group by need.material_id
+          having sum(at_home.pieces * (need.quantity + need.waste)) > (
+            select coalesce(sum(holding.held), 0) from holding
+            where holding.sewer_id = new.to_sewer_id and holding.material_id = need.material_id))
+        and (
+          select coalesce(
+            sum(case piece.state when 'to_sew' then design.minutes else design.repair_minutes end), 0)
+          from piece join design on design.id = piece.design_id
+          where piece.sewer_id = new.to_sewer_id and piece.state in ('to_sew', 'in_repair'))
+          <= (
+            select sum(line.own + line.times
+              * coalesce(sewer.week[extract(isodow from line.date)::int], sewer.minutes_per_day))
+            from sewer, (
+              select rio.today, parade.days_off, case when rio.today < parade.date - parade.repair_days
+                then parade.date - parade.repair_days else parade.date end as ends
+              from parade, (select (now() at time zone 'America/Sao_Paulo')::date as today) rio) season,
+              lateral (
+                select season.today + ahead.days as date, 0 as own,
+                  (season.ends - season.today + 6 - ahead.days) / 7 as times
+                from (select generate_series(0, 6) as days) ahead
+                union all
+                select unusual.date, max(unusual.minutes), -1 from (
+                  select sewer_date.date, sewer_date.minutes from sewer_date
+                  where sewer_date.sewer_id = new.to_sewer_id
+                  union all
+                  select unnest(season.days_off), 0) unusual
+                where unusual.date >= season.today and unusual.date < season.ends
+                group by unusual.date) line
+            where sewer.id = new.to_sewer_id)
+        and not exists (
+          select 1 from (
+            select piece.design_id, count(*) as pieces from piece
+            where piece.sewer_id = new.from_sewer_id and piece.state = 'finished'
+            group by piece.design_id) finished
+            join need on need.design_id = finished.design_id
+          where need.material_id in (
+            select (line ->> 'material_id')::bigint from jsonb_array_elements(new.materials) line
+            where (line ->> 'from_sewer')::bigint > 0)
+          group by need.material_id
+          having sum(finished.pieces * (need.quantity + need.waste)) > (
+            select coalesce(sum(holding.held), 0) from holding
+            where holding.sewer_id = new.from_sewer_id and holding.material_id = need.material_id))
+        """,
+    ),
+    db_rules.drop("move_leaves_enough_with_both"),
   ]
 }

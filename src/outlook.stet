@@ -5,9 +5,9 @@ import server/db { Tx }
 import server/http
 import server/verbs { Verbs }
 import ./access { User }
+import ./calendars
 import ./designs
 import ./ledger { Amount }
-import ./parade
 import ./progress { State }
 import ./sewers
 import ./workload { Job, Sewer, Stock }
@@ -16,22 +16,22 @@ pub fn add_routes(edit router: http.Router<Text>) {
   router.query("GET /sewers/:id/outlook", show_outlook)
 }
 
-data Time is Row { id: Int, minutes_per_day: Amount, repair_minutes: Amount }
+data Time is Row { id: Int, repair_minutes: Amount }
 data AtHome is Row { sewer_id: Int, design_id: Int, state: State, pieces: Amount }
 data Held is Row { sewer_id: Int, material_id: Int, held: Amount }
 
 // Returns these sewers in order of their ids, and leaves out any that there's no record of.
 pub fn load_sewers(edit tx: Tx, user: User, ids: [Int]) -> List<Sewer> {
-  days_left = parade.current(user, edit tx).days_left
+  calendar_of = calendars.load(edit tx, user, ids)
   times = tx.all<Time>("""
-    select sewer.id, minutes_per_day, (
+    select sewer.id, (
       select coalesce(sum(design.repair_minutes), 0)::bigint
       from {access.pieces(user)} join {access.designs(user)} on design.id = piece.design_id
       where piece.sewer_id = sewer.id and piece.state = 'in_repair') as repair_minutes
     from {access.sewers(user)} where sewer.id = any({ids}) order by sewer.id
     """)
   var loaded = Map.of(times, time => {
-    minutes_left = time.minutes_per_day * days_left
+    minutes_left = calendar_of[time.id].minutes_left(time.repair_minutes)
     (time.id, Sewer { id: time.id, minutes_left, repair_minutes: time.repair_minutes })
   })
 

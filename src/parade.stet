@@ -8,23 +8,40 @@ import server/http
 import server/verbs { Verbs }
 import ./access { Coordinator, User }
 import ./ledger { Amount }
+import ./schedule { Season }
 
 pub fn add_routes(edit router: http.Router<Text>) {
   router.query("GET /parade", current)
   router.change("PUT /parade", set_date)
 }
 
-// Sewing days run from today to the eve of the parade.
-pub data Parade { date: Date, days_left: Amount }
-pub Parade is Json
-Parade is Row
+data Stored is Row { date: Date, today: Date, days_off: List<Date>, repair_days: Amount }
 
-pub fn current(user: User, edit tx: Tx) -> Parade {
-  tx.one<Parade>("""
-    select date, greatest(date - (now() at time zone 'America/Sao_Paulo')::date, 0) as days_left
+fn load(edit tx: Tx, user: User) -> Stored {
+  tx.one<Stored>("""
+    select date, (now() at time zone 'America/Sao_Paulo')::date as today, days_off, repair_days
     from {access.parade(user)}
     """)
     else fail error.conflict("Set the parade's date first.", code: "no_parade")
+}
+
+pub fn load_season(edit tx: Tx, user: User) -> Season {
+  stored = load(edit tx, user)
+  Season {
+    today: stored.today.day_number(),
+    parade: stored.date.day_number(),
+    repair_days: stored.repair_days,
+    days_off: Set.of(stored.days_off.map(date => Int(date.day_number()))),
+  }
+}
+
+// `days_left` counts every day from today to the eve of the parade.
+pub data Parade { date: Date, days_left: Amount }
+pub Parade is Json
+
+pub fn current(user: User, edit tx: Tx) -> Parade {
+  Stored { date, today, .. } = load(edit tx, user)
+  Parade { date, days_left: max(date.day_number() - today.day_number(), 0) }
 }
 
 data NewDate is Json { date: Date }

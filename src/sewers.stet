@@ -8,6 +8,7 @@ import server/verbs { Verbs }
 import ./access { Coordinator, SewerOrCoordinator, User }
 import ./accounts
 import ./api { Added, Name, Paging }
+import ./schedule { Minutes, Week }
 
 pub fn add_routes(edit router: http.Router<Text>) {
   router.read("GET /sewers", list_sewers)
@@ -15,11 +16,13 @@ pub fn add_routes(edit router: http.Router<Text>) {
   router.change("PUT /sewers/:id/time", set_time)
 }
 
-data Listed is Json, Row { id: Int, name: Text, minutes_per_day: Int }
+// `minutes_per_day` is null if the days of her week differ.
+data Listed is Row { id: Int, name: Text, minutes_per_day: Minutes?, week: Week }
+Listed is Json { writes_null = true }
 
 fn list_sewers(user: User, paging: Paging) -> Page<Listed> {
   rows: sql.Rows<Listed> = """
-    select id, name, minutes_per_day
+    select id, name, minutes_per_day, coalesce(week, array_fill(minutes_per_day, array[7])) as week
     from {access.sewers(user)} join {access.accounts(user)} using (id)
     """
   db.page<Listed>(rows, "id", paging.page())

@@ -173,7 +173,7 @@ fn room_for(job: Job, chosen: [Job], minutes: Amount, stock: Stock) -> Amount {
 
 pub data Sewer {
   id: Int,
-  // All the time that she has before the parade.
+  // The time that she's counted on for before the parade, by `Calendar.minutes_left`.
   minutes_left: Amount,
   // Repairs come first, and stay with whoever made the piece.
   repair_minutes: Amount = 0,

@@ -18,6 +18,11 @@ pub fn test_keys() -> FakeKeys {
 
 pub fn with_server(scene: fn()) { test_db.run(main.main, database.Migrations.steps, scene) }
 
+// The database starts with only its first migrations and these rows, and the server runs the rest.
+pub fn with_upgraded_server(migrations: Int, inserts: [Sql], scene: fn()) {
+  test_db.run(main.main, database.Migrations.steps[..migrations], inserts: inserts, scene)
+}
+
 fn with_token(name: Str, token: Str) -> TestClient {
   as_user(name).with_header("authorization", "Bearer {token}")
 }

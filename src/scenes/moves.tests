@@ -3,8 +3,8 @@ import tasks
 import server/scenarios { Reply, kill, start, wait }
 import ./helpers {
   Person, add_design, add_material, add_sewer, admin, assign, balances, batch, database_takes,
-  deliver, hand_in, in_store, issue, judge, mark, move_work, set_parade, set_time, slip, states,
-  with_server,
+  database_takes_all, deliver, hand_in, in_store, issue, judge, mark, move_work, set_parade,
+  set_time, slip, states, with_server,
 }
 
 with scenarios
@@ -85,12 +85,13 @@ test "the database refuses a move without materials, or of a sewn piece" {
   })
 }
 
-// Moves one hat as another program might. `carried` is what the move says went with it.
+// Moves one piece as another program might. `carried` is what the move says went with it.
 fn database_takes_move(from: Person, to: Person, piece: Int, carried: Str = "[]") -> Bool {
   database_takes("""
     with moved as (update piece set sewer_id = {to.id} where id = {piece})
     insert into move (from_sewer_id, to_sewer_id, design_id, piece_ids, materials, recorded_by)
-    values ({from.id}, {to.id}, 1, array[{piece}::bigint], {carried}::text::jsonb, 1)
+    values ({from.id}, {to.id}, (select design_id from piece where id = {piece}),
+      array[{piece}::bigint], {carried}::text::jsonb, 1)
     """)
 }
 
@@ -166,6 +167,39 @@ test "the database counts a receiver's days in Rio's time, as the routes do" {
     wait(1h)
     expect not database_takes_move(ana, bia, 3)
     expect move_hats(ana, bia, 1).contains("before the parade")
+  })
+}
+
+// It's Monday the 1st. Bia's week has 1, 2, 4 … 64 minutes, the 3rd and the 4th are days off, and
+// she has her own minutes on the 4th and the 9th. Her dates on either side of the season don't
+// count.
+test "the database and the outlook both count a receiver's calendar to the minute" {
+  (repair_days, minutes) = each(
+    (0, 1 + 2 + 0 + 100 + 16 + 32 + 64 + 1 + 7 + 4),
+    (2, 1 + 2 + 0 + 100 + 16 + 32 + 64 + 1),
+    (9, 1),
+    (10, 1 + 2 + 0 + 100 + 16 + 32 + 64 + 1 + 7 + 4),
+  )
+  with_server(() => {
+    (ana, bia) = (overloaded_ana(), add_sewer("Bia"))
+    expect database_takes_all([
+      "update sewer set minutes_per_day = null, week = array[1, 2, 4, 8, 16, 32, 64] where id = {bia.id}",
+      """
+        update parade set date = '2027-03-11', repair_days = {repair_days},
+          days_off = array['2027-02-28', '2027-03-03', '2027-03-03', '2027-03-04', '2027-03-11']::date[]
+        """,
+      """
+        insert into sewer_date values ({bia.id}, '2027-02-28', 500), ({bia.id}, '2027-03-04', 100),
+          ({bia.id}, '2027-03-09', 7), ({bia.id}, '2027-03-11', 500), ({ana.id}, '2027-03-01', 500)
+        """,
+    ])
+    expect bia.client.get("/sewers/{bia.id}/outlook").int_at("minutes_left") == minutes
+
+    issue_for_hats(bia, 1)
+    for over in [1, 0] {
+      design = add_design("{over} over", [(satin, 1, 0)], minutes + over)
+      expect database_takes_move(ana, bia, assign(ana, design, 1)[0]) == (over == 0)
+    }
   })
 }
 

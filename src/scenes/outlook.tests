@@ -1,4 +1,5 @@
 import keys { KeyChecks }
+import sql
 import server/scenarios { kill, start, wait }
 import ./helpers {
   add_design, add_material, add_sewer, admin, assign, hand_in, issue, judge, set_parade,
@@ -42,5 +43,18 @@ test "a sewer's outlook counts her repairs, and not the pieces that she has hand
         + `{"design_id":1,"to_sew":5,"has_materials_for":4,"has_time_for":3,"can_finish":3}],`
         + `"materials":[{"material_id":1,"needed":550,"held":480,"short":70}]}`
     expect add_sewer("Bia").client.get("/sewers/{ana.id}/outlook").status() == 404
+  })
+}
+
+test "a workshop from before there were calendars keeps its figures" {
+  old_rows: [Sql; 3] = [
+    "insert into account (name, role) values ('Ana', 'sewer')",
+    "insert into sewer (id, minutes_per_day) values (2, 120)",
+    "insert into parade (date) values ('2027-03-15')",
+  ]
+  helpers.with_upgraded_server(migrations: 44, old_rows, () => {
+    expect admin().get("/sewers/2/outlook").int_at("minutes_left") == 1680 and days_left() == 14
+    expect admin().get("/sewers").json_at("items")
+      == `[{"id":2,"name":"Ana","minutes_per_day":120,"week":[120,120,120,120,120,120,120]}]`
   })
 }

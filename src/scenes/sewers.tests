@@ -15,7 +15,7 @@ test "a sewer sees only herself, and sets only her own time" {
     expect bia.client.put(path, body).status() == 204
 
     expect bia.client.get("/sewers").json_at("items")
-      == `[{"id":3,"name":"Bia","minutes_per_day":90}]`
+      == `[{"id":3,"name":"Bia","minutes_per_day":90,"week":[90,90,90,90,90,90,90]}]`
     expect admin().get("/sewers").int_at("items.size") == 2
   })
 }
