@@ -1,5 +1,6 @@
 // The people who sew at home, and how much time each has.
 import error
+import format { Flat }
 import json { Json }
 import sql { Row }
 import server/db { Page, Tx }
@@ -28,26 +29,41 @@ fn list_sewers(user: User, paging: Paging) -> Page<Listed> {
   db.page<Listed>(rows, "id", paging.page())
 }
 
-// It's 0 for someone who is ill or has dropped out.
-type MinutesPerDay = Int where 0 <= it <= 24 * 60
+// It's 0 on every day for someone who is ill or has dropped out.
+data Time is Json { minutes_per_day: Minutes? = none, week: Week? = none }
 
-data NewSewer is Json { name: Name, minutes_per_day: MinutesPerDay }
+fn Time.as_week(self) -> Week {
+  match (@minutes_per_day, @week) {
+    (some(minutes), none) => [minutes; 7]
+    (none, some(week)) => week
+    else => fail error.bad_request("Send exactly one of minutes_per_day and week.")
+  }
+}
+
+// It's none if the days differ, and only then is the week itself stored.
+fn per_day(week: Week) -> Minutes? {
+  if week.all(day => day == week[0]) { week[0] } else { none }
+}
+
+data NewSewer is Json { name: Name, time: Flat<Time> }
 
 fn add_sewer(by: Coordinator, edit tx: Tx, new: NewSewer) -> Created<Added> {
+  week = new.time.value.as_week()
   added = accounts.add_account(edit tx, by, new.name, :sewer)
   tx.execute("""
-    insert into {access.sewers(by.user)} (id, minutes_per_day)
-    values ({added.id}, {new.minutes_per_day})
+    insert into {access.sewers(by.user)} (id, minutes_per_day, week)
+    values ({added.id}, {per_day(week)}, case when {per_day(week) is none} then {week}::bigint[] end)
     """)
   Created(added)
 }
 
-data Time is Json { minutes_per_day: MinutesPerDay }
-
 fn set_time(by: SewerOrCoordinator, edit tx: Tx, id: Int, time: Time) {
-  tx.must_change(
-    "update {access.sewers(by.user)} set minutes_per_day = {time.minutes_per_day} where id = {id}"
-  )
+  week = time.as_week()
+  tx.must_change("""
+    update {access.sewers(by.user)} set minutes_per_day = {per_day(week)},
+      week = case when {per_day(week) is none} then {week}::bigint[] end
+    where id = {id}
+    """)
 }
 
 // Fails with 404 unless there's such a sewer, and this user may see her.

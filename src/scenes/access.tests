@@ -5,7 +5,7 @@ import server/request_search
 import server/scenarios
 import ./helpers {
   add_design, add_material, add_sewer, add_staff, admin, assign, batch, hand_in, issue, judge, mark,
-  marks, set_parade, slip, with_server,
+  marks, set_parade, set_week, slip, with_server,
 }
 
 with scenarios
@@ -15,6 +15,9 @@ with Keys, KeyChecks = helpers.test_keys()
 fn set_up_sewer(name: Str) -> Customer {
   set_parade("2027-03-05")
   (sewer, helper) = (add_sewer(name), add_sewer("{name}'s neighbor"))
+  week = [480, 480, 480, 480, 480, 120, 0]
+  set_week(sewer, week)
+  _ = admin().post("/sewers", json.object().put("name", "{name}'s aunt").put("week", week).finish())
   (keeper, checker) = (add_staff("storekeeper").client, add_staff("checker").client)
   material = add_material("satin {sewer.id}", 33)
   design = add_design("hat {sewer.id}", [(material, 2, 1)])

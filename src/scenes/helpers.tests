@@ -152,6 +152,11 @@ pub fn set_time(sewer: Person, minutes_per_day: Int) {
   expect admin().put("/sewers/{sewer.id}/time", body).status() == 204
 }
 
+pub fn set_week(sewer: Person, week: [Int; 7]) {
+  body = json.object().put("week", week).finish()
+  expect sewer.client.put("/sewers/{sewer.id}/time", body).status() == 204
+}
+
 pub fn set_parade(date: Str) {
   expect admin().put("/parade", json.object().put("date", date).finish()).status() == 204
 }
