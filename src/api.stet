@@ -9,6 +9,9 @@ pub type Name = Text
 // In a material's own unit, such as centimeters or single sequins.
 pub const max_quantity = 1_000_000_000
 
+// How many dates one call sets or lists.
+pub const max_days = 366
+
 pub type Reais = Decimal(2)
 
 // Reads a list's `after` and `limit` from the query string.

@@ -10,6 +10,7 @@ import server/db { Db, Tx }
 import server/http
 import ./access
 import ./accounts
+import ./calendars
 import ./checks
 import ./counts
 import ./database
@@ -30,6 +31,7 @@ claim never uses Db.write except [
   accounts.add_account,
   accounts.replace_token,
   accounts.revoke_token,
+  calendars.set_dates,
   checks.check_pieces,
   designs.add_design,
   holdings.record,
@@ -67,6 +69,7 @@ fn add_routes(edit router: http.Router<Text>) {
   checks.add_routes(edit router)
   payments.add_routes(edit router)
   parade.add_routes(edit router)
+  calendars.add_routes(edit router)
   outlook.add_routes(edit router)
   moves.add_routes(edit router)
   plans.add_routes(edit router)

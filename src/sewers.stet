@@ -64,6 +64,11 @@ fn set_time(by: SewerOrCoordinator, edit tx: Tx, id: Int, time: Time) {
       week = case when {per_day(week) is none} then {week}::bigint[] end
     where id = {id}
     """)
+
+  // This is how someone leaves, so no date of hers should go on drawing work to her.
+  if per_day(week) == 0 {
+    tx.execute("delete from {access.sewer_dates(by.user)} where sewer_id = {id}")
+  }
 }
 
 // Fails with 404 unless there's such a sewer, and this user may see her.

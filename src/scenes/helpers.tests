@@ -3,6 +3,7 @@
 import json
 import keys { FakeKeys }
 import sql
+import time { Date }
 import server/db { Schema }
 import server/scenarios { Reply, TestClient, as_user }
 import server/test_db
@@ -155,6 +156,30 @@ pub fn set_time(sewer: Person, minutes_per_day: Int) {
 pub fn set_week(sewer: Person, week: [Int; 7]) {
   body = json.object().put("week", week).finish()
   expect sewer.client.put("/sewers/{sewer.id}/time", body).status() == 204
+}
+
+// Day 0 is the one that a scene starts on.
+pub fn date_of(day: Int) -> Text {
+  "{Date.of(2027, 3, 1)?.plus_days(day) else panic("it's a date")}"
+}
+
+// `minutes` is JSON, such as 120 or null.
+pub fn dates(from: Int, to: Int, minutes: Str) -> Text {
+  "\{\"from\":\"{date_of(from)}\",\"to\":\"{date_of(to)}\",\"minutes\":{minutes}}"
+}
+
+// The sewer makes this call herself.
+pub fn set_dates(sewer: Person, from: Int, to: Int, minutes: Int?) -> Reply {
+  reply = sewer.client.put("/sewers/{sewer.id}/calendar", dates(from, to, json.encode(minutes)))
+  expect reply.status() == 204
+  reply
+}
+
+pub fn calendar_of(sewer: Person) -> Reply { sewer.client.get("/sewers/{sewer.id}/calendar") }
+
+// The minutes of each day that her calendar lists.
+pub fn daily_minutes(sewer: Person) -> List<Int> {
+  json.parse(calendar_of(sewer).body).at("items").items().map(day => day.at("minutes").int())
 }
 
 pub fn set_parade(date: Str) {

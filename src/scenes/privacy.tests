@@ -5,7 +5,7 @@ import server/scenarios { Reply, anonymous }
 import server/two_worlds
 import ./helpers {
   Person, add_design, add_material, add_sewer, admin, assign, hand_in, issue, judge, mark, marks,
-  move_work, pay, set_parade, set_time, slip, with_server,
+  move_work, pay, set_dates, set_parade, set_time, set_week, slip, with_server,
 }
 
 with scenarios
@@ -28,8 +28,10 @@ fn sewer_with_hats(name: Str) -> Person {
 fn busy_day(ana: Person, cida: Person) -> Reply {
   path = "/sewers/{ana.id}"
   set_time(ana, 90)
+  set_week(ana, [90, 90, 90, 90, 90, 30, 0])
   more = assign(ana, hat, 2)
   replies = [
+    set_dates(ana, 1, 2, 45),
     issue(ana, [(satin, 80)]),
     admin().post("{path}/returns", slip([(satin, 5)])),
     admin().post("{path}/counts", slip([(satin, 150)])),
@@ -40,10 +42,10 @@ fn busy_day(ana: Person, cida: Person) -> Reply {
     move_work(ana, cida, hat, 1),
   ]
   expect replies.all(reply => reply.status() is 201 | 204)
-  replies[7]
+  replies[8]
 }
 
-test "a sewer can't tell what has happened to another's materials, work or pay" {
+test "a sewer can't tell what has happened to another's materials, work, calendar or pay" {
   set_time_limit(10m)
   two_worlds.run(with_server, worlds => {
     set_parade("2027-03-05")
