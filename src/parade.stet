@@ -1,4 +1,4 @@
-// The date that all the work is for.
+// The date that all the work is for, and the workshop's days off and repair days before it.
 import error
 import json { Json }
 import sql { Row }
@@ -7,6 +7,7 @@ import server/db { Tx }
 import server/http
 import server/verbs { Verbs }
 import ./access { Coordinator, User }
+import ./api { max_days }
 import ./ledger { Amount }
 import ./schedule { Season }
 
@@ -35,20 +36,33 @@ pub fn load_season(edit tx: Tx, user: User) -> Season {
   }
 }
 
-// `days_left` counts every day from today to the eve of the parade.
-pub data Parade { date: Date, days_left: Amount }
+// `days_left` counts every day from today to the eve of the parade, whether or not anyone sews.
+pub data Parade { date: Date, days_left: Amount, days_off: List<Date>, repair_days: Amount }
 pub Parade is Json
 
 pub fn current(user: User, edit tx: Tx) -> Parade {
-  Stored { date, today, .. } = load(edit tx, user)
-  Parade { date, days_left: max(date.day_number() - today.day_number(), 0) }
+  Stored { date, today, days_off, repair_days } = load(edit tx, user)
+  Parade { date, days_left: max(date.day_number() - today.day_number(), 0), days_off, repair_days }
 }
 
-data NewDate is Json { date: Date }
+type DaysOff = List<Date> where it.size <= max_days, "must have at most 366 dates"
+type RepairDays = Int where 0 <= it <= 60
+
+// What's left out keeps its value. A null is refused, since it could as well mean to clear it.
+data NewDate { date: Date, days_off: DaysOff? = none, repair_days: RepairDays? = none }
+NewDate is Json { null_is_none = false }
 
 fn set_date(by: Coordinator, edit tx: Tx, new: NewDate) {
   tx.execute("""
     insert into {access.parade(by.user)} (date) values ({new.date})
     on conflict (id) do update set date = excluded.date
     """)
+  if new.days_off is some(dates) {
+    in_order = Set.of(dates).keys().sorted()
+    tx.must_change("update {access.parade(by.user)} set days_off = {in_order}::date[]")
+  }
+
+  if new.repair_days is some(days) {
+    tx.must_change("update {access.parade(by.user)} set repair_days = {days}")
+  }
 }

@@ -5,7 +5,7 @@ import server/request_search
 import server/scenarios
 import ./helpers {
   add_design, add_material, add_sewer, add_staff, admin, assign, batch, hand_in, issue, judge, mark,
-  marks, set_dates, set_parade, set_time, set_week, slip, with_server,
+  marks, set_dates, set_parade, set_season, set_time, set_week, slip, with_server,
 }
 
 with scenarios
@@ -13,12 +13,12 @@ with Keys, KeyChecks = helpers.test_keys()
 
 // Takes a sewer through each kind of record.
 fn set_up_sewer(name: Str) -> Customer {
-  set_parade("2027-03-05")
+  set_season(parade: 4, days_off: [3], repair_days: 1)
   (sewer, helper) = (add_sewer(name), add_sewer("{name}'s neighbor"))
   week = [480, 480, 480, 480, 480, 120, 0]
   set_time(sewer, 400)
   set_week(sewer, week)
-  _ = (set_dates(sewer, 1, 2, 300), set_dates(sewer, 2, 2, none))
+  _ = (set_dates(sewer, 1, 2, 300 + sewer.id), set_dates(sewer, 2, 2, none))
   _ = admin().post("/sewers", json.object().put("name", "{name}'s aunt").put("week", week).finish())
   (keeper, checker) = (add_staff("storekeeper").client, add_staff("checker").client)
   material = add_material("satin {sewer.id}", 33)

@@ -1,9 +1,11 @@
 // Today is day 0, a Monday, and the parade is on day 14 unless a test moves it.
+import json
 import keys { KeyChecks }
-import server/scenarios { Reply }
+import server/scenarios { Reply, kill, start, wait }
 import ./helpers {
-  Person, add_design, add_material, add_sewer, add_staff, admin, assign, calendar_of, daily_minutes,
-  date_of, dates, issue, move_work, set_dates, set_parade, set_time, set_week, states, with_server,
+  Person, add_design, add_material, add_sewer, add_staff, admin, assign, batch, calendar_of,
+  daily_minutes, date_of, dates, deliver, hand_in, in_store, issue, judge, move_work, set_dates,
+  set_parade, set_season, set_time, set_week, states, with_server,
 }
 
 with scenarios
@@ -153,5 +155,140 @@ test "dates can be set before there's a parade, and are listed only until it com
     expect daily_minutes(ana) == [30]
     set_parade(date_of(each(0, -1)))
     expect daily_minutes(ana) == [] and minutes_left(ana) == 0
+  })
+}
+
+test "a day off counts unless she sets that date, and stays when the parade is put off" {
+  with_server(() => {
+    (ana, bia) = ana_and_bia()
+    set_season(parade: 14, days_off: [3, 4])
+    expect minutes_left(ana) == 1440 and minutes_left(bia) == 1440
+    _ = set_dates(bia, 4, 4, 200)
+    expect minutes_left(bia) == 1640
+    _ = set_dates(bia, 14, 14, 500)
+    expect minutes_left(bia) == 1640
+
+    set_parade(date_of(15))
+    expect minutes_left(ana) == 1560 and minutes_left(bia) == 2140
+  })
+}
+
+test "the workshop's dates start empty, and each keeps its value until it's sent again" {
+  with_server(() => {
+    set_parade("2027-03-15")
+    expect admin().get("/parade").body
+      == `{"date":"2027-03-15","days_left":14,"days_off":[],"repair_days":0}`
+
+    set_season(parade: 14, days_off: [4, 20, -1, 4], repair_days: 60)
+    set_parade("2027-03-16")
+    expect admin().put("/parade", `{"date":"2027-03-16","repair_days":2}`).status() == 204
+    expect admin().get("/parade").body
+      == `{"date":"2027-03-16","days_left":15,`
+        + `"days_off":["2027-02-28","2027-03-05","2027-03-21"],"repair_days":2}`
+
+    expect admin().put("/parade", `{"date":"2027-03-16","days_off":[]}`).status() == 204
+    expect admin().get("/parade").body
+      == `{"date":"2027-03-16","days_left":15,"days_off":[],"repair_days":2}`
+  })
+}
+
+test "bad days off or repair days change nothing" {
+  with_server(() => {
+    set_season(parade: 400, days_off: List.filled_by(366, day => Int(day)), repair_days: 1)
+    before = admin().get("/parade").body
+    for field in [
+      `"repair_days":61`,
+      `"repair_days":-1`,
+      `"repair_days":null`,
+      `"days_off":null`,
+      `"days_off":["2027-02-29"]`,
+      `"days_off":["0000-01-01"]`,
+      `"days_off":` + json.encode(List.filled_by(367, day => date_of(day))),
+    ] {
+      expect admin().put("/parade", "\{\"date\":\"2027-03-15\",{field}}").status() == 400
+    }
+
+    expect admin().put("/parade", `{"repair_days":2}`).status() == 400
+    expect admin().get("/parade").body == before
+  })
+}
+
+test "no sewing is planned or moved into the repair days before they begin" {
+  with_server(() => {
+    (ana, bia) = ana_and_bia()
+    set_season(parade: 14, repair_days: 4)
+    days = calendar_of(ana)
+    for day in 0..14 {
+      expect days.json_at("items.{day}.is_repair_day") == "{day >= 10}"
+    }
+
+    _ = give_hats(ana, 24)
+    expect minutes_left(ana) == 1200 and outlook_of(ana).json_at("is_overloaded") == "true"
+    expect plan_moves(hats: 4)
+
+    _ = give_hats(bia, 19)
+    expect move_work(ana, bia, hat, 2).text_at("code") == "no_time" and plan_moves(hats: 1)
+    expect admin().get("/plan").json_at("still_overloaded") == `[{"sewer_id":2,"minutes_over":180}]`
+    expect admin().post("/plan/moves", "").json_at("items.0.piece_ids") == "[24]"
+  })
+}
+
+test "repairs spill into the repair days, and leave no time there for sewing" {
+  with_server(() => {
+    (ana, _) = ana_and_bia()
+    set_season(parade: 3, repair_days: 2)
+    hats = give_hats(ana, 5)
+    _ = (hand_in(ana, hats[..4]), judge(hats[..4], "repair"), set_dates(ana, 0, 0, 30))
+
+    outlook = outlook_of(ana)
+    expect outlook.int_at("minutes_left") == 80 and outlook.int_at("minutes_needed") == 140
+    expect outlook.int_at("work.0.has_time_for") == 0
+    expect plan_moves(hats: 1) and admin().get("/plan").json_at("still_overloaded") == "[]"
+  })
+}
+
+test "once the repair days have begun, they count for all work" {
+  with_server(() => {
+    (ana, bia) = ana_and_bia()
+    set_season(parade: 2, repair_days: 2)
+    expect minutes_left(ana) == 240 and minutes_left(bia) == 240
+    _ = give_hats(ana, 3)
+    set_time(ana, 0)
+    expect plan_moves(hats: 3)
+    expect admin().post("/plan/moves", "").json_at("items.0.piece_ids") == "[1,2,3]"
+  })
+}
+
+test "the repair days begin at midnight in Rio" {
+  with_server(() => {
+    (ana, bia) = ana_and_bia()
+    set_season(parade: 3, repair_days: 2)
+    _ = give_hats(ana, 3)
+    kill()
+    wait(17h)  // It's 23:00 on day 0 in Rio, and the next day in UTC.
+    start([])
+    expect minutes_left(bia) == 120 and daily_minutes(bia).size == 3
+    expect move_work(ana, bia, hat, 3).text_at("code") == "no_time"
+
+    wait(1h)
+    expect minutes_left(bia) == 240 and daily_minutes(bia).size == 2
+    expect move_work(ana, bia, hat, 3).status() == 201
+  })
+}
+
+test "top-ups and recalls leave out what she has no time for before the repair days" {
+  with_server(() => {
+    (ana, bia) = ana_and_bia()
+    set_season(parade: 2, repair_days: 1)
+    _ = (give_hats(ana, 4), assign(bia, hat, 4))
+    expect admin().get("/plan").json_at("top_ups")
+      == `[{"sewer_id":3,"materials":[{"material_id":1,"quantity":220}]}]`
+
+    _ = (
+      deliver(satin, -in_store(satin)),
+      admin().post("/sewers/{bia.id}/cancellations", batch([7, 8])),
+    )
+    expect admin().get("/plan").json_at("recalls")
+      == `[{"sewer_id":2,"materials":[{"material_id":1,"quantity":220}]}]`
   })
 }

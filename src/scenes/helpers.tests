@@ -186,6 +186,12 @@ pub fn set_parade(date: Str) {
   expect admin().put("/parade", json.object().put("date", date).finish()).status() == 204
 }
 
+// Days are numbered as for `date_of`.
+pub fn set_season(parade: Int, days_off: [Int] = [], repair_days: Int = 0) {
+  body = json.object().put("date", date_of(parade)).put("days_off", days_off.map(date_of))
+  expect admin().put("/parade", body.put("repair_days", repair_days).finish()).status() == 204
+}
+
 // The states of the pieces that the sewer sees, in order of their numbers.
 pub fn states(sewer: Person) -> Text {
   reply = sewer.client.get("/pieces")
