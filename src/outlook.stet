@@ -1,6 +1,7 @@
 // Loads sewers' workloads, and shows what each can finish before the parade.
 import json { Json }
 import sql { Row }
+import time { Date }
 import server/db { Tx }
 import server/http
 import server/verbs { Verbs }
@@ -9,6 +10,7 @@ import ./calendars
 import ./designs
 import ./ledger { Amount }
 import ./progress { State }
+import ./schedule { Calendar }
 import ./sewers
 import ./workload { Job, Sewer, Stock }
 
@@ -22,7 +24,12 @@ data Held is Row { sewer_id: Int, material_id: Int, held: Amount }
 
 // Returns these sewers in order of their ids, and leaves out any that there's no record of.
 pub fn load_sewers(edit tx: Tx, user: User, ids: [Int]) -> List<Sewer> {
-  calendar_of = calendars.load(edit tx, user, ids)
+  load_workloads(edit tx, user, calendars.load(edit tx, user, ids))
+}
+
+// The outlook, a move and the plan all get their minutes here.
+fn load_workloads(edit tx: Tx, user: User, calendar_of: Map<Int, Calendar>) -> List<Sewer> {
+  ids = calendar_of.keys()
   times = tx.all<Time>("""
     select sewer.id, (
       select coalesce(sum(design.repair_minutes), 0)::bigint
@@ -78,22 +85,28 @@ data Work is Json {
 
 data Supply is Json { material_id: Int, needed: Int, held: Int, short: Int }
 
-data Outlook is Json {
+data Outlook {
   minutes_left: Int,
   minutes_needed: Int,
   is_overloaded: Bool,
+  finishes_on: Date?,
   work: List<Work>,
   materials: List<Supply>,
 }
 
+Outlook is Json { writes_null = true }
+
 fn show_outlook(user: User, edit tx: Tx, id: Int) -> Outlook {
-  sewer = load_sewer(edit tx, user, id)
+  calendar = calendars.load_one(edit tx, user, id)
+  sewer = load_workloads(edit tx, user, Map.of_pairs([(id, calendar)]))[0]
+  minutes_needed = sewer.minutes_left - sewer.free_minutes()
   (supplied, in_time, both) = (sewer.has_materials_for(), sewer.has_time_for(), sewer.can_finish())
   needs = workload.needs_of(sewer.jobs)
   Outlook {
     minutes_left: sewer.minutes_left,
-    minutes_needed: sewer.minutes_left - sewer.free_minutes(),
+    minutes_needed,
     is_overloaded: sewer.free_minutes() < 0,
+    finishes_on: calendar.finishes_on(minutes_needed).map(day => Date.from_day_number(day)),
     work: List.filled_by(sewer.jobs.size, at => Work {
       design_id: sewer.jobs[at].design.id,
       to_sew: sewer.jobs[at].pieces,

@@ -108,3 +108,26 @@ pub fn Calendar.minutes_left(self, repair_minutes: Amount) -> Amount {
   for_any_work = @minutes_until(@season.sewing_ends())
   max(for_any_work, min(repair_minutes, @minutes_until(@season.parade)))
 }
+
+// The first day by which her calendar, repair days included, adds up to these minutes.
+pub fn Calendar.finishes_on(self, minutes: Amount) -> DayNumber? {
+  spec today = @season.today
+  claim (result is none) == (minutes == 0 or exact_days(self, today, @season.parade) < minutes)
+  claim if result is some(day) {
+    today <= day < @season.parade
+      and exact_days(self, today, day) < minutes <= exact_days(self, today, day + 1)
+  }
+
+  if minutes == 0 or @minutes_until(@season.parade) < minutes { return none }
+
+  var first: Int = @season.today, last: Int = @season.parade - 1
+  while first < last {
+    invariant today <= first <= last < @season.parade
+    invariant exact_days(self, today, first) < minutes <= exact_days(self, today, last + 1)
+
+    middle = first + (last - first) / 2
+    if @minutes_until(middle + 1) < minutes { first = middle + 1 } else { last = middle }
+  }
+
+  first
+}

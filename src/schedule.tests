@@ -29,7 +29,7 @@ test "a parade that's far off counts every day, and one that has come counts non
 
 type Near = Int where -5 <= it <= 30
 type Start = Int where -40 <= it <= 40
-type Repairs = Int where 0 <= it <= 20_000
+type Needed = Int where 0 <= it <= 20_000
 
 // Its days are counted from today, which is on either side of day 0.
 data Drawn {
@@ -63,10 +63,7 @@ fn Drawn.days(self) -> List<Int> {
   })
 }
 
-test "her time is what going through the days one at a time gives" (
-  drawn: Drawn,
-  repairs: Repairs,
-) {
+test "her time is what going through the days one at a time gives" (drawn: Drawn, repairs: Needed) {
   (days, calendar) = (drawn.days(), drawn.calendar())
   for day, minutes in days { expect calendar.minutes_on(drawn.today + day) == minutes }
 
@@ -75,4 +72,23 @@ test "her time is what going through the days one at a time gives" (
   spill = max(repairs - earlier.sum(), 0)
   expect calendar.minutes_left(repairs)
     == if earlier.is_empty() { days.sum() } else { earlier.sum() + min(spill, kept.sum()) }
+}
+
+test "she finishes on the day that going through them one at a time reaches" (
+  drawn: Drawn,
+  minutes: Needed,
+) {
+  var left = Int(minutes), expected: Int? = none
+  for day, hers in drawn.days() {
+    if 0 < left <= hers { expected = drawn.today + day }
+    left -= hers
+  }
+
+  expect drawn.calendar().finishes_on(minutes).map(day => Int(day)) == expected
+}
+
+test "a finish that's centuries off is found, and the parade's own day is too late" {
+  ana = every_day(1, days_left: 2_900_000)
+  expect ana.finishes_on(2_900_000) == today + 2_899_999 and ana.finishes_on(2_900_001) is none
+  expect ana.finishes_on(1) == today and ana.finishes_on(0) is none
 }

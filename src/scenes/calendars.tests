@@ -25,6 +25,10 @@ fn outlook_of(sewer: Person) -> Reply { sewer.client.get("/sewers/{sewer.id}/out
 
 fn minutes_left(sewer: Person) -> Int { outlook_of(sewer).int_at("minutes_left") }
 
+fn finishes_on(sewer: Person, day: Int?) -> Bool {
+  outlook_of(sewer).json_at("finishes_on") == json.encode(day.map(date_of))
+}
+
 // Returns the hats' numbers.
 fn give_hats(sewer: Person, hats: Int) -> List<Int> {
   expect issue(sewer, [(satin, hats * 110)]).status() == 201
@@ -63,9 +67,11 @@ test "days that she takes off move nothing, but the plan proposes what no longer
   with_server(() => {
     (ana, bia) = ana_and_bia()
     _ = give_hats(ana, 20)
+    expect finishes_on(ana, 9) and finishes_on(bia, none)
+
     _ = set_dates(ana, 2, 8, 0)
     expect minutes_left(ana) == 840 and outlook_of(ana).json_at("is_overloaded") == "true"
-    expect plan_moves(hats: 6) and states(bia) == ""
+    expect finishes_on(ana, none) and plan_moves(hats: 6) and states(bia) == ""
 
     _ = set_dates(ana, 7, 8, none)
     expect minutes_left(ana) == 1080 and plan_moves(hats: 2)
@@ -224,7 +230,7 @@ test "no sewing is planned or moved into the repair days before they begin" {
 
     _ = give_hats(ana, 24)
     expect minutes_left(ana) == 1200 and outlook_of(ana).json_at("is_overloaded") == "true"
-    expect plan_moves(hats: 4)
+    expect finishes_on(ana, 11) and plan_moves(hats: 4)
 
     _ = give_hats(bia, 19)
     expect move_work(ana, bia, hat, 2).text_at("code") == "no_time" and plan_moves(hats: 1)
@@ -242,7 +248,7 @@ test "repairs spill into the repair days, and leave no time there for sewing" {
 
     outlook = outlook_of(ana)
     expect outlook.int_at("minutes_left") == 80 and outlook.int_at("minutes_needed") == 140
-    expect outlook.int_at("work.0.has_time_for") == 0
+    expect outlook.int_at("work.0.has_time_for") == 0 and finishes_on(ana, 1)
     expect plan_moves(hats: 1) and admin().get("/plan").json_at("still_overloaded") == "[]"
   })
 }

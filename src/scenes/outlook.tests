@@ -39,7 +39,7 @@ test "a sewer's outlook counts her repairs, and not the pieces that she has hand
     _ = judge(hats[..1], "repair")
 
     expect ana.client.get("/sewers/{ana.id}/outlook").body
-      == `{"minutes_left":240,"minutes_needed":320,"is_overloaded":true,"work":[`
+      == `{"minutes_left":240,"minutes_needed":320,"is_overloaded":true,"finishes_on":null,"work":[`
         + `{"design_id":1,"to_sew":5,"has_materials_for":4,"has_time_for":3,"can_finish":3}],`
         + `"materials":[{"material_id":1,"needed":550,"held":480,"short":70}]}`
     expect add_sewer("Bia").client.get("/sewers/{ana.id}/outlook").status() == 404
