@@ -52,11 +52,20 @@ fn Piles.lose(edit self, units: Int) {
   @waste += excused
 }
 
-pub data Home { minutes_per_day: Int = 0, piles: [Piles; 2] = [Piles {}, Piles {}] }
+pub data Home {
+  week: [Int; 7] = [0; 7],
+  dates: Map<Int, Int> = Map(),
+  piles: [Piles; 2] = [Piles {}, Piles {}],
+}
+
 pub data Piece { sewer: Int, design: Int, state: Text = "to_sew" }
 
+// Day 0 is a Monday.
 pub data Workshop {
-  days_left: Int = 0,
+  today: Int = 0,
+  parade: Int = 0,
+  days_off: List<Int> = [],
+  repair_days: Int = 0,
   store: [Int; 2] = [0, 0],
   homes: [Home; 3] = [Home {}, Home {}, Home {}],
   pieces: List<Piece> = [],
@@ -177,13 +186,62 @@ pub fn Workshop.pay(edit self, sewer: Int, stated_cents: Int?) -> Bool {
   not owed.is_empty() and @change_state(owed, ["accepted"], "paid")
 }
 
+// ## Time
+
+pub fn Workshop.set_week(edit self, sewer: Int, week: [Int; 7]) {
+  @homes[sewer].week = week
+  if week.sum() == 0 { @homes[sewer].dates.clear() }
+}
+
+pub fn Workshop.set_dates(edit self, sewer: Int, from: Int, to: Int, minutes: Int?) {
+  edit dates = @homes[sewer].dates
+  for day in from..=to {
+    if minutes is some(own) { dates[day] = own } else { _ = dates.swap_remove(day) }
+  }
+}
+
+pub data Day { number: Int, minutes: Int, is_repair_day: Bool }
+
+pub fn Workshop.calendar(self, sewer: Int) -> List<Day> {
+  var days = List<Day>()
+  for number in @today..@parade {
+    var minutes = @homes[sewer].week[number % 7]
+    if @days_off.has(number) { minutes = 0 }
+    if @homes[sewer].dates.get(number) is some(own) { minutes = own }
+    days.push(Day { number, minutes, is_repair_day: @parade - number <= @repair_days })
+  }
+
+  days
+}
+
+// Does her repairs a day at a time. A repair day gives only what those use, until today is one.
+pub fn Workshop.minutes_left(self, sewer: Int) -> Int {
+  days = @calendar(sewer)
+  var left = 0, to_repair = @repair_minutes(sewer)
+  for day in days {
+    repaired = min(to_repair, day.minutes)
+    to_repair -= repaired
+    left += if day.is_repair_day and not days[0].is_repair_day { repaired } else { day.minutes }
+  }
+
+  left
+}
+
+pub fn Workshop.finishes_on(self, sewer: Int) -> Int? {
+  var to_do = @minutes_needed(sewer)
+  for day in @calendar(sewer) {
+    if 0 < to_do <= day.minutes { return day.number }
+    to_do -= day.minutes
+  }
+
+  none
+}
+
 // ## Work and moves
 
 pub fn Workshop.to_sew(self, sewer: Int, design: Int) -> List<Int> {
   @pieces_in(sewer, "to_sew").filter(at => @pieces[at].design == design)
 }
-
-pub fn Workshop.minutes_left(self, sewer: Int) -> Int { @homes[sewer].minutes_per_day * @days_left }
 
 fn Workshop.repair_minutes(self, sewer: Int) -> Int {
   @pieces_in(sewer, "in_repair").sum(at => designs[@pieces[at].design].repair_minutes)

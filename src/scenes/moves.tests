@@ -170,17 +170,23 @@ test "the database counts a receiver's days in Rio's time, as the routes do" {
   })
 }
 
-// It's Monday the 1st. Bia's week has 1, 2, 4 … 64 minutes, the 3rd and the 4th are days off, and
+// Monday is the 1st. Bia's week has 1, 2, 4 … 64 minutes, the 3rd and the 4th are days off, and
 // she has her own minutes on the 4th and the 9th. Her dates on either side of the season don't
 // count.
 test "the database and the outlook both count a receiver's calendar to the minute" {
-  (repair_days, minutes) = each(
-    (0, 1 + 2 + 0 + 100 + 16 + 32 + 64 + 1 + 7 + 4),
-    (2, 1 + 2 + 0 + 100 + 16 + 32 + 64 + 1),
-    (9, 1),
-    (10, 1 + 2 + 0 + 100 + 16 + 32 + 64 + 1 + 7 + 4),
+  (days_passed, repair_days, minutes) = each(
+    (0, 0, 1 + 2 + 0 + 100 + 16 + 32 + 64 + 1 + 7 + 4),
+    (0, 2, 1 + 2 + 0 + 100 + 16 + 32 + 64 + 1),
+    (0, 9, 1),
+    (0, 10, 1 + 2 + 0 + 100 + 16 + 32 + 64 + 1 + 7 + 4),
+    (2, 1, 0 + 100 + 16 + 32 + 64 + 1 + 7),
+    (6, 3, 64),
+    (7, 3, 1 + 7 + 4),
   )
   with_server(() => {
+    kill()
+    wait(24h * days_passed)
+    start([])
     (ana, bia) = (overloaded_ana(), add_sewer("Bia"))
     expect database_takes_all([
       "update sewer set minutes_per_day = null, week = array[1, 2, 4, 8, 16, 32, 64] where id = {bia.id}",

@@ -4,8 +4,9 @@ import keys { KeyChecks }
 import tasks
 import server/scenarios { Reply }
 import ./helpers {
-  Person, add_design, add_material, add_sewer, admin, assign, balances, hand_in, in_store, issue,
-  judge, mark, move_work, pay, pay_exactly, set_parade, slip, states, with_server,
+  Person, add_design, add_material, add_sewer, admin, assign, balances, daily_minutes, date_of,
+  hand_in, in_store, issue, judge, mark, move_work, pay, pay_exactly, set_dates, set_parade, slip,
+  states, with_server,
 }
 
 with scenarios
@@ -139,5 +140,43 @@ test "a stated payment never covers a piece that's accepted while it's made" {
     outcome = (statuses, paid, states(ana))
     expect outcome == ([201, 201], "12.50", "paid accepted")
       or outcome == ([201, 409], "0.00", "accepted accepted")
+  })
+}
+
+test "a move that races the receiver's day off is made first, or is refused" {
+  set_time_limit(5m)
+  with_server(() => {
+    (ana, bia) = ana_and_bia()
+    statuses =
+      at_once(i => if i == 0 { set_dates(bia, 0, 0, 0) } else { move_work(ana, bia, hat, 1) })
+    outcome = (statuses, states(bia), balances(ana, "held"))
+    expect outcome == ([204, 201], "to_sew", [0]) or outcome == ([204, 409], "", [110])
+    expect daily_minutes(bia) == [0]
+  })
+}
+
+test "two calls that set the same dates at once leave all of the later one's" {
+  set_time_limit(5m)
+  with_server(() => {
+    (_, bia) = ana_and_bia()
+    set_parade(date_of(4))
+    expect at_once(i => set_dates(bia, i, i + 2, i + 1)) == [204, 204]
+    expect daily_minutes(bia) == [1, 2, 2, 2] or daily_minutes(bia) == [1, 1, 1, 2]
+  })
+}
+
+test "dates that are set as she leaves are either all cleared or all kept" {
+  set_time_limit(5m)
+  with_server(() => {
+    (_, bia) = ana_and_bia()
+    set_parade(date_of(3))
+    _ = set_dates(bia, 0, 1, 5)
+    statuses = at_once(i => {
+      if i == 0 { return set_dates(bia, 1, 2, 9) }
+      admin().put("/sewers/{bia.id}/time", `{"minutes_per_day":0}`)
+    })
+
+    expect statuses == [204, 204]
+    expect daily_minutes(bia) == [0, 0, 0] or daily_minutes(bia) == [0, 9, 9]
   })
 }

@@ -1,12 +1,13 @@
 // Runs drawn days of work on both the server and the model. Each call has to be taken or refused
-// just as the model says, and to leave the same books, pieces, pay and outlook.
+// just as the model says, and to leave the same books, pieces, pay, outlook and calendar.
 import json
 import keys { KeyChecks }
 import random { Rng }
-import server/scenarios { Reply }
+import server/scenarios { Reply, kill, start, wait }
 import ./helpers {
-  Person, add_material, add_sewer, admin, assign, batch, count, deliver, hand_in, in_store, ints_at,
-  issue, judge, marks, move_work, pay, pay_exactly, set_parade, set_time, slip, with_server,
+  Person, add_material, add_sewer, admin, assign, batch, calendar_of, count, date_of, deliver,
+  hand_in, in_store, ints_at, issue, judge, marks, move_work, pay, pay_exactly, set_dates,
+  set_parade, set_season, set_time, set_week, slip, with_server,
 }
 import ./model { Workshop, designs }
 
@@ -22,7 +23,7 @@ fn reais(cents: Int) -> Text { "{cents / 100}.{(cents % 100).zero_pad(2)}" }
 
 fn open_workshop() -> Both {
   set_parade("2027-03-04")
-  var both = Both { model: Workshop { days_left: 3, store: [90, 30] }, people: [] }
+  var both = Both { model: Workshop { parade: 3, store: [90, 30] }, people: [] }
   _ = (add_material("satin", 90), add_material("plumes", 30))
   for design, terms in designs {
     lines = [0, 1].filter(material => terms.quantity[material] > 0).map(material => {
@@ -38,7 +39,7 @@ fn open_workshop() -> Both {
   }
 
   for sewer, name in ["Ana", "Bia", "Cida"] {
-    both.model.homes[sewer].minutes_per_day = 100 + sewer * 100
+    both.model.homes[sewer].week = [100 + sewer * 100; 7]
     both.people.push(add_sewer(name, 100 + sewer * 100))
   }
 
@@ -71,7 +72,7 @@ fn Both.assign(edit self, sewer: Int, design: Int, pieces: Int) {
 fn Both.take_step(edit self, edit rng: Rng, sewer: Int) {
   (person, material, design, units) = (@people[sewer], rng.below(2), rng.below(2), rng.below(25))
   (path, lines) = ("/sewers/{person.id}", slip([(material + 1, units)]))
-  match rng.below(24) {
+  match rng.below(28) {
     0 => agree(deliver(material + 1, units * 3 - 15), @model.deliver(material, units * 3 - 15))
     1..=2 => agree(admin().post("{path}/issues", lines), @model.issue(sewer, material, units))
     3 => agree(admin().post("{path}/returns", lines), @model.take_back(sewer, material, units))
@@ -114,7 +115,7 @@ fn Both.take_step(edit self, edit rng: Rng, sewer: Int) {
     }
     15 => {
       set_time(person, units * 20)
-      @model.homes[sewer].minutes_per_day = units * 20
+      @model.set_week(sewer, [units * 20; 7])
     }
     16..=18 => {
       (to, pieces) = ((sewer + 1 + rng.below(2)) % 3, 1 + rng.below(2))
@@ -126,7 +127,46 @@ fn Both.take_step(edit self, edit rng: Rng, sewer: Int) {
       reply = admin().post("{path}/progress", marks(ids_of(drawn), finished))
       agree(reply, @model.mark(sewer, drawn, finished))
     }
+    23..=26 => @change_calendar(edit rng, sewer)
     else => @follow_plan()
+  }
+}
+
+fn Both.change_calendar(edit self, edit rng: Rng, sewer: Int) {
+  (person, today) = (@people[sewer], @model.today)
+  match rng.below(8) {
+    0..=1 => {
+      var week = [0; 7]
+      if rng.below(5) > 0 {
+        for edit minutes in week { minutes = rng.below(6) * 70 }
+      }
+
+      set_week(person, week)
+      @model.set_week(sewer, week)
+    }
+    2..=4 => {
+      from = today - 1 + rng.below(5)
+      to = from + rng.below(4)
+      minutes: Int? = if rng.below(4) == 0 { none } else { rng.below(6) * 65 }
+      _ = set_dates(person, from, to, minutes)
+      @model.set_dates(sewer, from, to, minutes)
+    }
+    5..=6 => {
+      @model.parade = today + 2 + rng.below(8)
+      @model.days_off = List.filled_by(rng.below(4), _ => today - 1 + rng.below(9))
+      @model.repair_days = rng.below(@model.parade - today + 2)
+      set_season(@model.parade, @model.days_off, @model.repair_days)
+    }
+    else => {
+      kill()
+      wait(24h)
+      start([])
+      @model.today += 1
+
+      // The rest of the run needs days to plan in.
+      @model.parade = max(@model.parade, @model.today + 1)
+      set_parade(date_of(@model.parade))
+    }
   }
 }
 
@@ -212,6 +252,7 @@ fn Both.compare_outlook(self, sewer: Int) {
   outlook = @people[sewer].client.get("/sewers/{sewer + 2}/outlook")
   expect outlook.int_at("minutes_left") == @model.minutes_left(sewer)
   expect outlook.int_at("minutes_needed") == @model.minutes_needed(sewer)
+  expect outlook.json_at("finishes_on") == json.encode(@model.finishes_on(sewer).map(date_of))
 
   work = model.longest_first
     .filter(design => not @model.to_sew(sewer, design).is_empty())
@@ -228,10 +269,23 @@ fn Both.compare_outlook(self, sewer: Int) {
   expect outlook.json_at("work") == "[{work.join(",")}]"
 }
 
+fn Both.compare_calendar(self, sewer: Int) {
+  days = @model.calendar(sewer).map(day => {
+    json.object()
+      .put("date", date_of(day.number))
+      .put("minutes", day.minutes)
+      .put("is_repair_day", day.is_repair_day)
+      .finish()
+  })
+
+  expect calendar_of(@people[sewer]).json_at("items") == "[{days.join(",")}]"
+}
+
 fn Both.compare(self, sewer: Int) {
   @compare_books(sewer)
   @compare_pieces_and_pay(sewer)
   @compare_outlook(sewer)
+  @compare_calendar(sewer)
 }
 
 // A run takes seconds, so there are few. Raise this to search further.
@@ -244,7 +298,7 @@ test "the server agrees with a plain model of the workshop" (seed: Seed) {
     for sewer in 0..3 { both.assign(sewer, sewer % 2, 3) }
     both.follow_plan()
 
-    for _ in 0..144 {
+    for _ in 0..168 {
       sewer = rng.below(3)
       both.take_step(edit rng, sewer)
       both.compare(sewer)
