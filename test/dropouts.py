@@ -28,6 +28,7 @@ def staff_at_work(material):
             call("POST", f"{path}/hand-ins", batch)
             call("POST", f"/materials/{material}/deliveries", {"quantity": 1000})
             call("POST", f"{path}/issues", slip)
+            call("PUT", f"{path}/calendar", {"from": "2000-01-01", "to": "2000-12-31", "minutes": 0})
             call("PUT", f"{path}/time", {"minutes_per_day": 0})
 
     with ThreadPoolExecutor(1) as pool:
