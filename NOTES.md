@@ -46,6 +46,7 @@
   parade's eve. So she can be overloaded and still have one.
 - Beside a `week`, a null `minutes_per_day` counts as left out, and the other way round. A null `days_off`
   or `repair_days` is a bad request. Days off are shown in order, each once, and past ones stay listed.
+  The plan's `parade` shows both too.
 - A sewer doesn't see the store's stock. Rule 6 allows two things to show: gaps in her own records'
   numbers, which count the others', and what was carried in a move, which both of its sewers see.
 - Normal waste adds up over all of a sewer's pieces. What she didn't waste on one can excuse a later loss.

@@ -16,13 +16,14 @@ same ADMIN_TOKEN:
 ```sh
 api() { curl -s -X "$1" "127.0.0.1:8080$2" -H "Authorization: Bearer $ADMIN_TOKEN" ${3:+--json "$3"}; echo; }
 
-api PUT /parade '{"date": "2030-03-02"}'
+api PUT /parade '{"date": "2030-03-02", "days_off": ["2030-02-17"], "repair_days": 2}'
 api POST /materials '{"name": "gold satin", "unit": "cm"}'
 api POST /materials/1/deliveries '{"quantity": 5000}'
 api POST /designs '{"name": "headdress", "pay": 12.50, "minutes": 90, "repair_minutes": 20,
   "materials": [{"material_id": 1, "quantity": 100, "waste": 10}]}'
 api POST /sewers '{"name": "Ana", "minutes_per_day": 240}'    # {"id":2}
-api POST /sewers '{"name": "Bia", "minutes_per_day": 360}'    # {"id":3}
+api POST /sewers '{"name": "Bia", "week": [360, 360, 360, 360, 360, 120, 0]}'
+api PUT /sewers/3/calendar '{"from": "2030-02-04", "to": "2030-02-08", "minutes": 0}'
 
 api POST /sewers/2/assignments '{"design_id": 1, "pieces": 10}'
 api POST /sewers/2/issues '{"materials": [{"material_id": 1, "quantity": 800}]}'
@@ -46,16 +47,18 @@ so choose a small one. Money is in reais.
 |-|-|-|
 | `GET`, `POST /accounts` | | Adds staff: `name`, and a `role` of `storekeeper`, `checker` or `coordinator` |
 | `POST`, `DELETE /accounts/:id/token` | | Replaces or revokes a token. A sewer's id is her account's. Account 1's token is ADMIN_TOKEN, so change that setting instead |
-| `PUT /parade` | | Sets the `date`. Sewing days run from today, in Rio, to the day before it |
+| `PUT /parade` | | Sets the `date`. Sewing days run from today, in Rio, to the day before it. It may also set up to 366 `days_off`, and 0 to 60 `repair_days`, which are kept free of new sewing until they begin. Either keeps its value if it's left out |
 | `POST /materials` | storekeeper | `name`, `unit` |
 | `POST /materials/:id/deliveries` | storekeeper | Stocks the store. A negative `quantity` corrects it |
 | `POST /designs` | | A piece's pay, time and materials, as above |
 | `GET /parade`, `/materials`, `/designs`, `/designs/:id`, `/sewers` | all | Only staff see a material's `in_store` |
-| `POST /sewers` | | `name`, `minutes_per_day` |
-| `PUT /sewers/:id/time` | that sewer | `minutes_per_day` |
+| `POST /sewers` | | `name`, and her time as below |
+| `PUT /sewers/:id/time` | that sewer | Either `minutes_per_day`, or a `week` of seven, Monday first. A day has 0 to 1,440. `GET /sewers` shows both, with `minutes_per_day` null if her days differ. A week of 0 also clears her dates |
+| `PUT /sewers/:id/calendar` | that sewer | Sets her own `minutes` for up to 366 dates, `from` one `to` another, even on days off. Null clears them |
+| `GET /sewers/:id/calendar` | all | Each day's `date`, `minutes` and `is_repair_day`, from today to the parade's eve, for the first 366 days |
 | `POST /sewers/:id/issues`, `/returns`, `/counts` | storekeeper | Each takes `materials`, as above. A count says what was found at her home, and lists any pieces that she has begun, and not marked finished, as `begun_piece_ids` |
 | `GET /sewers/:id/materials`, `/entries` | all | Her balance of each material, and the journal behind it |
-| `GET /sewers/:id/outlook` | all | What she can finish with her materials and time, and what she's short of |
+| `GET /sewers/:id/outlook` | all | What she can finish with her materials and time, what she's short of, and the date that she `finishes_on` |
 | `POST /sewers/:id/assignments` | | Gives her new numbered pieces: `design_id`, `pieces` |
 | `POST /sewers/:id/cancellations` | | Takes back unsewn `piece_ids` |
 | `POST /sewers/:id/progress` | that sewer, storekeeper | Marks `piece_ids` as `finished` (true), so that they and their materials stay with her, or as still to sew (false) |
@@ -88,6 +91,12 @@ SQL statement does, so each stops at the figures that a route loads and the answ
   only by a hand-in, or by taking the mark back (src/progress.stet).
 - What a sewer has for her unsewn work is what she holds, less what's set aside for her finished pieces
   (src/workload.stet). Finding those pieces, and leaving them out of her work, are only tested.
+- A sewer's time is her calendar's minutes from today to the parade's eve, and never more. Until the repair
+  days begin, they count only for repairs that the earlier days can't hold, and never for sewing. If all
+  of her days are alike and none is kept for repairs, it's her minutes a day times the days left. She
+  finishes on the first day that her calendar adds up to what she needs, and has no such date only if she
+  needs nothing or it never does (src/schedule.stet). Saving and finding her dates, and that the outlook, a
+  move and the plan all use this time, are only tested.
 - What a sewer is told she can finish fits her materials and her time, and is all that fits: taking her
   designs in turn, each is cut short only if one more piece wouldn't fit. With enough of both, she's told
   that she can finish everything. Adding work keeps the longest pieces first (src/workload.stet).
@@ -122,8 +131,9 @@ The database refuses a change that would break one of these, whichever route or 
 - A saved piece changes state only by the steps that are proved above, and is never deleted. It's accepted
   or scrapped only with that verdict. A paid piece is in exactly one payment, whose amount is right.
 - Only an unsewn piece changes hands, and only with a move. A move leaves its receiver with enough of the
-  design's materials, beyond what's set aside for her finished pieces, and with time for all of her work
-  and repairs. Of each material that it lists as the giver's, she still holds what her finished pieces take.
+  design's materials, beyond what's set aside for her finished pieces, and with time in her calendar for all
+  of her work and repairs, before the repair days unless they've begun. Of each material that it lists as
+  the giver's, she still holds what her finished pieces take.
 
 ### Only tested
 
@@ -136,7 +146,11 @@ The database refuses a change that would break one of these, whichever route or 
 - Who may see what, and the roles of the other routes. Every route is tried in every role, and
   src/scenes/privacy.tests checks that nothing a sewer is sent depends on another's day. It leaves out the
   two things that NOTES.md allows to show.
-- Calls that race or are retried, and that the database's steps for a piece are the proved ones.
+- That only a sewer or a coordinator changes her calendar, and that no other sewer sees it.
+- Calls that race or are retried, and that the database's steps for a piece, and its count of a calendar's
+  minutes, are the proved ones.
 - Size: test/season.py runs 100 sewers and 21,000 pieces through the built program, test/dropouts.py
-  makes a plan of 800 moves while other staff go on working, and test/finished.py plans around 10,000
-  finished pieces.
+  makes a plan of 800 moves while other staff go on working, test/finished.py plans around 10,000
+  finished pieces, and test/calendars.py around 100 calendars of 366 dates. A request loads all of its
+  sewers' own dates before the parade. By hand, 366,000 took under half a second, and 2.9 million, which
+  takes a parade that's millennia off, ran out of memory.
