@@ -104,7 +104,6 @@ pub fn Calendar.minutes_left(self, repair_minutes: Amount) -> Amount {
     days_alike(self, today, parade, @week[0])
   }
 
-  proof days_split(self, today, @season.sewing_ends(), parade)
   for_any_work = @minutes_until(@season.sewing_ends())
   max(for_any_work, min(repair_minutes, @minutes_until(@season.parade)))
 }
@@ -123,6 +122,8 @@ pub fn Calendar.finishes_on(self, minutes: Amount) -> DayNumber? {
   var first: Int = @season.today, last: Int = @season.parade - 1
   while first < last {
     invariant today <= first <= last < @season.parade
+
+    // The days before `first` are too few, and those through `last` are enough.
     invariant exact_days(self, today, first) < minutes <= exact_days(self, today, last + 1)
 
     middle = first + (last - first) / 2

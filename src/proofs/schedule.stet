@@ -8,10 +8,7 @@ spec fn exact_usual_until(week: Week, day: Int) -> Int {
 spec fn exact_usual(week: Week, day: Int) -> Int { week[(day + 3).floor_mod(7)] }
 
 proof fn week_goes_on(week: Week, day: Int) {
-  claim exact_usual_until(week, day + 1)
-      == exact_usual_until(week, day) + exact_usual(week, day) by {
-    cases (day + 3).floor_mod(7)
-  }
+  claim exact_usual_until(week, day + 1) == exact_usual_until(week, day) + exact_usual(week, day)
 }
 
 // How much more these days have than her week gives them, for those from `start` until `end`.
@@ -66,23 +63,10 @@ proof fn only_these_differ(calendar: Calendar, days: [Int], start: Int, end: Int
   }
 }
 
-proof fn days_split(calendar: Calendar, start: Int, middle: Int, end: Int) {
-  decreases end - middle
-  claim if start <= middle <= end {
-    exact_days(calendar, start, end)
-      == exact_days(calendar, start, middle) + exact_days(calendar, middle, end)
-  }
-
-  if middle < end { days_split(calendar, start, middle, end - 1) }
-}
-
 proof fn days_alike(calendar: Calendar, start: Int, end: Int, minutes: Int) {
   require every day: Int { exact_day(calendar, day) == minutes }
   decreases end - start
   claim exact_days(calendar, start, end) == minutes * max(end - start, 0)
 
-  if start < end {
-    days_alike(calendar, start, end - 1, minutes)
-    prove exact_days(calendar, start, end) == exact_days(calendar, start, end - 1) + minutes
-  }
+  if start < end { days_alike(calendar, start, end - 1, minutes) }
 }
