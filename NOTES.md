@@ -2,9 +2,10 @@
 
 ## Open questions
 
-- **Should a giver keep the material for pieces that she could only sew in the repair days?** She doesn't,
-  until they begin, since what she keeps goes by her `minutes_left`. So a move or a recall may take it
-  from her, and if the pieces are still hers on the first repair day, the plan tops her up again.
+- **Should staff be able to give a repair to a sewer who has no time for it?** The ticket for repairs names
+  no such refusal, but rules 4 and 10 forbid it, so it's refused as `no_time`. They go by her outlook, which
+  puts repairs first. So until the repair days begin, a sewer whose sewing fills her earlier days is refused,
+  though her repair days are free. To get round it, add to her calendar or move some of her sewing.
 
 ## Rules that must always hold
 
@@ -15,7 +16,8 @@
 4. I'm only given someone else's work with enough of every material to finish it, and the time to.
 5. Each piece of mine that's accepted is paid for once, even if it was first sent back for repair, and
    no other piece is paid for.
-6. No other sewer sees my materials, work or pay, and only the right staff change them.
+6. No other sewer sees my materials, work or pay, and only the right staff change them. The one who
+   has a repair of mine sees that piece and its checks, while she has it.
 7. A piece that I've marked finished stays mine, and no move or recall takes the material in it.
 8. A move never takes material that I need for the pieces that stay with me and that I could finish
    with what I hold.
@@ -25,6 +27,8 @@
 11. My outlook, a move and the plan all count the same minutes, and each is a minute that my calendar
     gives between today and the parade's eve.
 12. No other sewer sees my calendar, and only I or a coordinator change it.
+13. A piece that's out for repair takes the time of exactly one sewer, the one who has it.
+14. Passing a repair on changes nobody's materials or pay.
 
 ## Other rules
 
@@ -47,8 +51,9 @@
 - Beside a `week`, a null `minutes_per_day` counts as left out, and the other way round. A null `days_off`
   or `repair_days` is a bad request. Days off are shown in order, each once, and past ones stay listed.
   The plan's `parade` shows both too.
-- A sewer doesn't see the store's stock. Rule 6 allows two things to show: gaps in her own records'
-  numbers, which count the others', and what was carried in a move, which both of its sewers see.
+- A sewer doesn't see the store's stock. Rule 6 allows three more things to show: gaps in her own records'
+  numbers, which count the others', what was carried in a move, which both of its sewers see, and who has
+  a repair of hers.
 - Normal waste adds up over all of a sewer's pieces. What she didn't waste on one can excuse a later loss.
 - If she turns up more than the books expect, that clears what's missing first, and then waste. A
   return, count or hand-in of more than she could have, with no waste at all, is refused.
@@ -64,12 +69,20 @@
 - A finished piece can't be cancelled, and takes no more time. Its materials and normal waste are set
   aside first from what she holds, and never count toward another piece. Nothing is topped up or bought
   for it. Her balance's `held` includes what's set aside, and her outlook's leaves it out.
-- A piece that's out for repair takes its design's `repair_minutes`, and never moves. If its sewer
-  can't mend it, the checker can scrap it and the replacement can move.
+- A piece that's out for repair takes its design's `repair_minutes`. No move or plan takes it, but a
+  coordinator or a checker can pass it on, again, or back to its maker. It stays the maker's piece, and
+  she's paid for it. Naming one that the sewer already has changes nothing.
+- A repair is handed in under the name of whoever has it. That or scrapping it ends the mender's part. If
+  it's sent back again it goes to its maker, and so does its replacement, even if she has left.
+- A call that gives a sewer someone else's repair is refused whole if her outlook would then show her as
+  overloaded, or if no parade is set. Getting her own back, like a verdict of `repair`, needs no time.
+- Marks, counts and cancellations go by a piece's maker, so under its mender's name it's `other_sewer`.
 - A move takes the giver's highest-numbered unsewn pieces. Of each material, she keeps enough for the
   remaining work that she has time for, longest pieces first, or for the remaining pieces that she could
   finish with what she holds, whichever is more. A recall leaves her the same. Time that a move frees counts
   toward both, so she may keep some of the moved pieces' material for her other work.
+- Until the repair days begin, a giver keeps no material for pieces that she could only sew in them. If
+  they're still hers on the first repair day, the plan tops her up again.
 - A move also makes up whatever the receiver's own work lacks of the moved design's materials, and what
   her finished pieces lack. If she holds 200 and they take 220, a move of a piece that takes 110 brings her
   130. A top-up leaves the 20 out, so it then shows as a lack of her other work, and the next plan sends it.
@@ -84,5 +97,5 @@
 - A design can't be changed. For new terms, add another.
 - Other writes may wait for up to 15 s while a large plan's moves are made.
 - A sewer who leaves keeps her records. Set her time to 0, and revoke her token.
-- One call assigns, marks, counts, hands in, cancels or checks at most 1,000 pieces. A quantity is at
-  most 1,000,000,000, and a request's body at most 64 KiB.
+- One call assigns, marks, counts, hands in, cancels, checks or passes on at most 1,000 pieces. A quantity
+  is at most 1,000,000,000, and a request's body at most 64 KiB.
