@@ -544,5 +544,31 @@ pub Migrations is db.Schema {
         """,
     ),
     db_rules.drop("move_leaves_enough_with_both"),
+    // A build from before this step would count a mender's repairs as their makers'.
+    db.step(
+      "piece_can_have_a_mender",
+      """
+        alter table piece add column mender_id bigint references sewer,
+          add constraint mender_has_anothers_repair
+            check (mender_id is null or (state = 'in_repair' and mender_id <> sewer_id));
+        create index on piece (mender_id, id) where mender_id is not null
+        """,
+    ).block_rollback(),
+    // This is piece_takes_a_proved_step, where a repair may also change hands. No step of
+    // `progress.next` leaves a piece with a mender, so one that's sent back goes to its maker.
+    db_rules.on_update(
+      "piece_takes_a_step_or_is_passed_on",
+      "piece",
+      """
+        (new.mender_id is null and (old.state, new.state) in (
+          ('to_sew', 'to_sew'), ('to_sew', 'finished'), ('to_sew', 'handed_in'),
+          ('to_sew', 'cancelled'), ('finished', 'to_sew'), ('finished', 'handed_in'),
+          ('handed_in', 'accepted'), ('handed_in', 'in_repair'), ('handed_in', 'scrapped'),
+          ('in_repair', 'handed_in'), ('in_repair', 'scrapped'), ('accepted', 'paid')))
+        or (old.state = 'in_repair' and new.state = 'in_repair'
+          and new.mender_id is distinct from old.mender_id)
+        """,
+    ),
+    db_rules.drop("piece_takes_a_proved_step"),
   ]
 }

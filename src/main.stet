@@ -23,6 +23,7 @@ import ./parade
 import ./payments
 import ./pieces
 import ./plans
+import ./repairs
 import ./sewers
 
 // Only these write to the database. Each takes a caller whose role is proved, or has a
@@ -43,6 +44,7 @@ claim never uses Db.write except [
   payments.pay,
   pieces.add,
   pieces.advance,
+  repairs.pass_on,
   sewers.add_sewer,
   sewers.set_time,
 ]
@@ -67,6 +69,7 @@ fn add_routes(edit router: http.Router<Text>) {
   designs.add_routes(edit router)
   pieces.add_routes(edit router)
   checks.add_routes(edit router)
+  repairs.add_routes(edit router)
   payments.add_routes(edit router)
   parade.add_routes(edit router)
   calendars.add_routes(edit router)

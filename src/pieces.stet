@@ -21,9 +21,12 @@ pub fn add_routes(edit router: http.Router<Text>) {
   router.change("POST /sewers/:id/hand-ins", hand_in)
 }
 
-pub data Piece { id: Int, design_id: Int, sewer_id: Int, state: State }
-pub Piece is Json
+// `sewer_id` is its maker. It has a `mender_id` only while someone else has it to repair.
+pub data Piece { id: Int, design_id: Int, sewer_id: Int, mender_id: Int? = none, state: State }
+pub Piece is Json { writes_null = true }
 pub Piece is Row
+
+pub fn Piece.holder_id(self) -> Int { @mender_id else @sewer_id }
 
 data Filter is http.Query { sewer_id: Int? = none, design_id: Int? = none, state: State? = none }
 
@@ -46,7 +49,8 @@ pub type AnyPieceIds = List<Int>
   where it.size <= max_batch and api.are_distinct(it), "must list up to 1000 pieces, each once"
 
 data Assignment is Json { design_id: Int, pieces: BatchSize }
-data Batch is Json { piece_ids: PieceIds }
+pub data Batch { piece_ids: PieceIds }
+pub Batch is Json
 data Assigned is Json { piece_ids: List<Int> }
 
 fn assign(by: Coordinator, edit tx: Tx, id: Int, new: Assignment) -> Created<Assigned> {
@@ -91,7 +95,7 @@ fn mark(by: SewerOrStorekeeper, edit tx: Tx, id: Int, marks: Marks) {
 // This names the sewer, so that she can't be credited with a piece that was moved to someone else,
 // nor they with hers.
 fn hand_in(by: Receiver, edit tx: Tx, id: Int, batch: Batch) {
-  pieces = find_hers(edit tx, by.user, id, batch.piece_ids)
+  pieces = find_under(edit tx, by.user, id, batch.piece_ids, piece => piece.holder_id())
   advance(edit tx, by.user, pieces, :hand_in)
 
   sewn = pieces.filter(piece => progress.uses_materials(piece.state, :hand_in))
@@ -132,10 +136,21 @@ pub fn find_all(edit tx: Tx, user: User, ids: [Int]) -> List<Piece> {
 }
 
 pub fn find_hers(edit tx: Tx, user: User, sewer_id: Int, ids: [Int]) -> List<Piece> {
+  find_under(edit tx, user, sewer_id, ids, piece => piece.sewer_id)
+}
+
+// Fails with 409 unless `sewer_of` gives this sewer for each piece.
+fn find_under(
+  edit tx: Tx,
+  user: User,
+  sewer_id: Int,
+  ids: [Int],
+  sewer_of: fn(Piece) -> Int,
+) -> List<Piece> {
   sewers.check_exists(edit tx, user, sewer_id)
   pieces = find_all(edit tx, user, ids)
-  if pieces.first_where(piece => piece.sewer_id != sewer_id) is some(other) {
-    fail error.conflict("Piece {other.id} is with sewer {other.sewer_id}.", code: "other_sewer")
+  if pieces.first_where(piece => sewer_of(piece) != sewer_id) is some(other) {
+    fail error.conflict("Piece {other.id} is with sewer {sewer_of(other)}.", code: "other_sewer")
   }
 
   pieces
@@ -152,6 +167,7 @@ pub fn wrong_state(piece: Piece) -> error.Error {
 }
 
 // Has all of these pieces take a step, or fails with 409. Nothing else changes a piece's state.
+// Any step that a repair can take ends its mender's part.
 pub fn advance(edit tx: Tx, user: User, pieces: [Piece], step: Step) {
   proved require user.may_take(step)
 
@@ -162,6 +178,8 @@ pub fn advance(edit tx: Tx, user: User, pieces: [Piece], step: Step) {
   }
 
   for state, ids in by_next {
-    tx.must_change("update {access.pieces(user)} set state = {state} where id = any({ids})")
+    tx.must_change(
+      "update {access.pieces(user)} set state = {state}, mender_id = null where id = any({ids})"
+    )
   }
 }

@@ -5,7 +5,7 @@ import server/request_search
 import server/scenarios
 import ./helpers {
   add_design, add_material, add_sewer, add_staff, admin, assign, batch, hand_in, issue, judge, mark,
-  marks, set_dates, set_parade, set_season, set_time, set_week, slip, with_server,
+  marks, pass_on, set_dates, set_parade, set_season, set_time, set_week, slip, with_server,
 }
 
 with scenarios
@@ -39,6 +39,7 @@ fn set_up_sewer(name: Str) -> Customer {
   _ = judge(hats[1..2], "accept")
   repair = json.object().put("piece_ids", copy hats[2..4]).put("verdict", "repair")
   _ = checker.post("/checks", repair.put("note", "{name}'s hem is loose").finish())
+  expect pass_on(helper, hats[2..4]).status() == 204 and pass_on(sewer, hats[3..4]).status() == 204
   _ = hand_in(sewer, hats[3..4])
   done = hats[6..7] + assign(sewer, design, 1)
   expect mark(sewer, done, finished: true).status() == 204
@@ -67,7 +68,7 @@ fn set_up_sewer(name: Str) -> Customer {
         keeper,
         "POST PUT DELETE /* except /materials/* /sewers/:id/issues /sewers/:id/returns /sewers/:id/counts /sewers/:id/progress /sewers/:id/hand-ins",
       ),
-      (checker, "POST PUT DELETE /* except /checks /sewers/:id/hand-ins"),
+      (checker, "POST PUT DELETE /* except /checks /sewers/:id/hand-ins /sewers/:id/repairs"),
       (checker, "GET /plan"),
       (keeper, "GET /accounts"),
       (checker, "GET /accounts"),

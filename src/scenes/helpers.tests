@@ -136,6 +136,10 @@ pub fn judge(pieces: [Int], verdict: Str) -> Reply {
     .post("/checks", json.object().put("piece_ids", copy pieces).put("verdict", verdict).finish())
 }
 
+pub fn pass_on(to: Person, pieces: [Int]) -> Reply {
+  admin().post("/sewers/{to.id}/repairs", batch(pieces))
+}
+
 pub fn pay(sewer: Person) -> Reply { admin().post("/sewers/{sewer.id}/payments", "") }
 
 // `amount` is JSON, such as 12.50.

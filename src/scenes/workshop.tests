@@ -237,7 +237,9 @@ fn Both.compare_pieces_and_pay(self, sewer: Int) {
   for at, piece in @model.pieces {
     if piece.sewer != sewer { continue }
     ids = json.object().put("id", at + 1).put("design_id", piece.design + 1)
-    listed.push(ids.put("sewer_id", sewer + 2).put("state", piece.state).finish())
+    mender: Int? = none
+    sewers = ids.put("sewer_id", sewer + 2).put("mender_id", mender)
+    listed.push(sewers.put("state", piece.state).finish())
   }
 
   client = @people[sewer].client

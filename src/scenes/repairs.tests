@@ -1,0 +1,103 @@
+// Repairs that are given to someone other than the piece's maker.
+import keys { KeyChecks }
+import server/scenarios
+import ./helpers {
+  Person, add_design, add_material, add_sewer, add_staff, admin, assign, balances, batch, count,
+  database_takes, hand_in, issue, judge, mark, pass_on, set_season, states, with_server,
+}
+
+with scenarios
+with Keys, KeyChecks = helpers.test_keys()
+
+const satin = 1
+const hat = 1
+
+// The parade is on day 14. Ana has handed in hats 1 to 3, and 1 and 2 were sent back to her.
+fn ana_bia_and_cris() -> (Person, Person, Person) {
+  set_season(parade: 14)
+  (ana, bia, cris) = (add_sewer("Ana", 120), add_sewer("Bia", 120), add_sewer("Cris", 120))
+  _ = assign(ana, add_design("hat", [(add_material("satin", 10_000), 100, 10)]), 3)
+  _ = (issue(ana, [(satin, 330)]), hand_in(ana, [1, 2, 3]))
+  sent_back = `{"piece_ids":[1,2],"verdict":"repair","note":"loose sequins"}`
+  expect admin().post("/checks", sent_back).status() == 201
+  (ana, bia, cris)
+}
+
+// The same, once hat 1 has been given to Bia.
+fn with_hat_at_bias() -> (Person, Person, Person) {
+  (ana, bia, cris) = ana_bia_and_cris()
+  expect pass_on(bia, [1]).status() == 204
+  (ana, bia, cris)
+}
+
+// It's JSON, such as 3 or null.
+fn mender_of(piece: Int) -> Text { admin().get("/pieces/{piece}").json_at("mender_id") }
+
+fn owed(sewer: Person) -> Text {
+  sewer.client.get("/sewers/{sewer.id}/earnings").json_at("owed")
+}
+
+test "a mender hands a repair in beside her own work, and its maker is paid for it" {
+  with_server(() => {
+    (ana, bia, cris) = with_hat_at_bias()
+    _ = (assign(bia, hat, 1), issue(bia, [(satin, 110)]))
+    for other in [ana, cris] { expect hand_in(other, [1]).text_at("code") == "other_sewer" }
+
+    expect hand_in(bia, [1, 4]).status() == 204
+    expect balances(bia, "used") == [100] and balances(ana, "used") == [300]
+    expect mender_of(1) == "null"
+    expect judge([1, 4], "accept").status() == 201
+    expect owed(ana) == "12.50" and owed(bia) == "12.50"
+  })
+}
+
+test "only a coordinator or a checker passes repairs on, and a call is taken whole or not at all" {
+  with_server(() => {
+    (_, bia, _) = ana_bia_and_cris()
+    path = "/sewers/{bia.id}/repairs"
+    expect pass_on(bia, [1, 3]).text_at("code") == "wrong_state"
+    expect pass_on(bia, []).status() == 400 and pass_on(bia, [1, 1]).status() == 400
+    expect pass_on(bia, [1, 99]).status() == 404
+    for nobody in [1, 99] {
+      expect admin().post("/sewers/{nobody}/repairs", batch([1])).status() == 404
+    }
+
+    for caller in [add_staff("storekeeper"), bia] {
+      expect caller.client.post(path, batch([1])).status() == 403
+    }
+
+    expect mender_of(1) == "null"
+    expect add_staff("checker").client.post(path, batch([1])).status() == 204
+    expect mender_of(1) == "{bia.id}"
+  })
+}
+
+test "a repair can't be marked, counted or cancelled under either sewer's name" {
+  with_server(() => {
+    (ana, bia, _) = with_hat_at_bias()
+    for (sewer, code) in [(ana, "wrong_state"), (bia, "other_sewer")] {
+      expect count(sewer, [(satin, 0)], [1]).text_at("code") == code
+      expect admin().post("/sewers/{sewer.id}/cancellations", batch([1])).text_at("code") == code
+    }
+
+    expect mark(ana, [1], each(true, false)).text_at("code") == "wrong_state"
+    expect states(ana) == "in_repair in_repair handed_in" and mender_of(1) == "{bia.id}"
+  })
+}
+
+test "the database gives a mender only someone else's piece, while it's out for repair" {
+  with_server(() => {
+    (ana, bia, _) = with_hat_at_bias()
+    expect not database_takes("update piece set mender_id = {ana.id} where id = 1")
+    expect not database_takes("update piece set mender_id = 1 where id = 1")
+    expect not database_takes("update piece set sewer_id = {bia.id}, mender_id = null where id = 1")
+    expect not database_takes("update piece set state = 'handed_in' where id = 1")
+    expect not database_takes(
+      "update piece set state = 'in_repair', mender_id = {bia.id} where id = 3"
+    )
+    expect not database_takes(
+      "update piece set mender_id = {bia.id} where id = {assign(ana, hat, 1)[0]}"
+    )
+    expect database_takes("update piece set mender_id = {bia.id} where id = 2")
+  })
+}
