@@ -223,7 +223,12 @@ Pieces is tables.Shared {
   fixed = ["design_id"]
 }
 
-pub fn pieces(user: User) -> Writable<Pieces, Everyone> { own_if_sewer(user, Pieces.rows()) }
+// A sewer also reaches the repairs that she has been given, so a statement that's about her own
+// pieces has to name their `sewer_id`.
+pub fn pieces(user: User) -> Writable<Pieces, Everyone> {
+  if user.role is not :sewer { return Pieces.rows() }
+  Pieces.rows().where_any(["sewer_id = {user.id}", "mender_id = {user.id}"])
+}
 
 pub type Checks {}
 Checks is tables.Shared { name = "piece_check" }

@@ -28,11 +28,17 @@ pub Piece is Row
 
 pub fn Piece.holder_id(self) -> Int { @mender_id else @sewer_id }
 
-data Filter is http.Query { sewer_id: Int? = none, design_id: Int? = none, state: State? = none }
+data Filter is http.Query {
+  sewer_id: Int? = none,
+  mender_id: Int? = none,
+  design_id: Int? = none,
+  state: State? = none,
+}
 
 fn list_pieces(user: User, filter: Filter, paging: Paging) -> Page<Piece> {
   var rows = access.pieces(user)
   if filter.sewer_id is some(id) { rows = rows.where("sewer_id = {id}") }
+  if filter.mender_id is some(id) { rows = rows.where("mender_id = {id}") }
   if filter.design_id is some(id) { rows = rows.where("design_id = {id}") }
   if filter.state is some(state) { rows = rows.where("state = {state}") }
   db.page<Piece>(rows, "id", paging.page())

@@ -1,6 +1,7 @@
 // Repairs that are given to someone other than the piece's maker.
+import json
 import keys { KeyChecks }
-import server/scenarios
+import server/scenarios { TestClient }
 import ./helpers {
   Person, add_design, add_material, add_sewer, add_staff, admin, assign, balances, batch, count,
   database_takes, hand_in, issue, judge, mark, pass_on, set_season, states, with_server,
@@ -35,6 +36,50 @@ fn mender_of(piece: Int) -> Text { admin().get("/pieces/{piece}").json_at("mende
 
 fn owed(sewer: Person) -> Text {
   sewer.client.get("/sewers/{sewer.id}/earnings").json_at("owed")
+}
+
+// The numbers of the pieces that this call lists.
+fn listed(client: TestClient, query: Str = "") -> List<Int> {
+  json.parse(client.get("/pieces{query}").body).at("items").items().map(item => item.at("id").int())
+}
+
+test "a mender sees just the repair that she has, with its notes" {
+  with_server(() => {
+    (ana, bia, cris) = with_hat_at_bias()
+    expect listed(bia.client) == [1] and listed(bia.client, "?sewer_id={ana.id}") == [1]
+    expect bia.client.get("/pieces/1").text_at("checks.0.note") == "loose sequins"
+    expect bia.client.get("/pieces/2").status() == 404
+    expect cris.client.get("/pieces/1").status() == 404
+    expect listed(ana.client) == [1, 2, 3]
+    expect listed(admin(), "?mender_id={bia.id}") == [1]
+    expect listed(cris.client, "?mender_id={bia.id}") == []
+    expect listed(admin(), "?mender_id={ana.id}") == []
+  })
+}
+
+test "a mender stops seeing a repair once it has left her" {
+  with_server(() => {
+    (ana, bia, cris) = with_hat_at_bias()
+    reply = match each(0..4) {
+      0 => hand_in(bia, [1])
+      1 => judge([1], "scrap")
+      2 => pass_on(cris, [1])
+      else => pass_on(ana, [1])
+    }
+
+    expect reply.status() is 201 | 204
+    expect listed(bia.client) == [] and bia.client.get("/pieces/1").status() == 404
+  })
+}
+
+test "a sewer's pages list her own pieces and her repairs in one order" {
+  with_server(() => {
+    (_, bia, _) = ana_bia_and_cris()
+    _ = (assign(bia, hat, 2), pass_on(bia, [1, 2]))
+    next = bia.client.get("/pieces?limit=3").text_at("next")
+    expect listed(bia.client, "?limit=3") == [1, 2, 4]
+      and listed(bia.client, "?after={next}") == [5]
+  })
 }
 
 test "a mender hands a repair in beside her own work, and its maker is paid for it" {
@@ -78,9 +123,9 @@ test "a repair can't be marked, counted or cancelled under either sewer's name" 
     for (sewer, code) in [(ana, "wrong_state"), (bia, "other_sewer")] {
       expect count(sewer, [(satin, 0)], [1]).text_at("code") == code
       expect admin().post("/sewers/{sewer.id}/cancellations", batch([1])).text_at("code") == code
+      for finished in [true, false] { expect mark(sewer, [1], finished).text_at("code") == code }
     }
 
-    expect mark(ana, [1], each(true, false)).text_at("code") == "wrong_state"
     expect states(ana) == "in_repair in_repair handed_in" and mender_of(1) == "{bia.id}"
   })
 }
