@@ -570,5 +570,69 @@ pub Migrations is db.Schema {
         """,
     ),
     db_rules.drop("piece_takes_a_proved_step"),
+    // This is move_fits_calendar_and_materials, where a repair takes the time of whoever has it.
+    // Hers and other sewers' are summed apart, so that each subquery is tied to the move by `=`.
+    db_rules.on_insert(
+      "move_fits_beside_repairs_in_hand",
+      "move",
+      """
+        not exists (
+          select 1 from (
+            select piece.design_id, count(*) as pieces from piece
+            where piece.sewer_id = new.to_sewer_id and piece.state in ('to_sew', 'finished')
+            group by piece.design_id) at_home
+            join need on need.design_id = at_home.design_id
+            join need moved on moved.material_id = need.material_id
+          where moved.design_id = new.design_id
+          group by need.material_id
+          having sum(at_home.pieces * (need.quantity + need.waste)) > (
+            select coalesce(sum(holding.held), 0) from holding
+            where holding.sewer_id = new.to_sewer_id and holding.material_id = need.material_id))
+        and (
+          select coalesce(
+            sum(case piece.state when 'to_sew' then design.minutes else design.repair_minutes end), 0)
+          from piece join design on design.id = piece.design_id
+          where piece.sewer_id = new.to_sewer_id and piece.state in ('to_sew', 'in_repair')
+            and piece.mender_id is null)
+          + (
+            select coalesce(sum(design.repair_minutes), 0)
+            from piece join design on design.id = piece.design_id
+            where piece.mender_id = new.to_sewer_id)
+          <= (
+            select sum(line.own + line.times
+              * coalesce(sewer.week[extract(isodow from line.date)::int], sewer.minutes_per_day))
+            from sewer, (
+              select rio.today, parade.days_off, case when rio.today < parade.date - parade.repair_days
+                then parade.date - parade.repair_days else parade.date end as ends
+              from parade, (select (now() at time zone 'America/Sao_Paulo')::date as today) rio) season,
+              lateral (
+                select season.today + ahead.days as date, 0 as own,
+                  (season.ends - season.today + 6 - ahead.days) / 7 as times
+                from (select generate_series(0, 6) as days) ahead
+                union all
+                select unusual.date, max(unusual.minutes), -1 from (
+                  select sewer_date.date, sewer_date.minutes from sewer_date
+                  where sewer_date.sewer_id = new.to_sewer_id
+                  union all
+                  select unnest(season.days_off), 0) unusual
+                where unusual.date >= season.today and unusual.date < season.ends
+                group by unusual.date) line
+            where sewer.id = new.to_sewer_id)
+        and not exists (
+          select 1 from (
+            select piece.design_id, count(*) as pieces from piece
+            where piece.sewer_id = new.from_sewer_id and piece.state = 'finished'
+            group by piece.design_id) finished
+            join need on need.design_id = finished.design_id
+          where need.material_id in (
+            select (line ->> 'material_id')::bigint from jsonb_array_elements(new.materials) line
+            where (line ->> 'from_sewer')::bigint > 0)
+          group by need.material_id
+          having sum(finished.pieces * (need.quantity + need.waste)) > (
+            select coalesce(sum(holding.held), 0) from holding
+            where holding.sewer_id = new.from_sewer_id and holding.material_id = need.material_id))
+        """,
+    ),
+    db_rules.drop("move_fits_calendar_and_materials"),
   ]
 }

@@ -34,7 +34,8 @@ fn load_workloads(edit tx: Tx, user: User, calendar_of: Map<Int, Calendar>) -> L
     select sewer.id, (
       select coalesce(sum(design.repair_minutes), 0)::bigint
       from {access.pieces(user)} join {access.designs(user)} on design.id = piece.design_id
-      where piece.sewer_id = sewer.id and piece.state = 'in_repair') as repair_minutes
+      where piece.state = 'in_repair' and (piece.mender_id = sewer.id
+        or (piece.mender_id is null and piece.sewer_id = sewer.id))) as repair_minutes
     from {access.sewers(user)} where sewer.id = any({ids}) order by sewer.id
     """)
   var loaded = Map.of(times, time => {

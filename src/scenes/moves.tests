@@ -3,8 +3,8 @@ import tasks
 import server/scenarios { Reply, kill, start, wait }
 import ./helpers {
   Person, add_design, add_material, add_sewer, admin, assign, balances, batch, database_takes,
-  database_takes_all, deliver, hand_in, in_store, issue, judge, mark, move_work, set_parade,
-  set_time, slip, states, with_server,
+  database_takes_all, deliver, hand_in, in_store, issue, judge, mark, move_work, pass_on,
+  set_parade, set_time, slip, states, with_server,
 }
 
 with scenarios
@@ -112,6 +112,22 @@ test "the database refuses a move to someone whose own work and repairs leave no
     expect not database_takes_move(ana, bia, 5)
     set_time(bia, 60 + 20 + 60)
     expect database_takes_move(ana, bia, 5)
+  })
+}
+
+test "a move and the database count the repairs that a receiver has, and not those she passed on" {
+  with_server(() => {
+    (ana, bia, cris) = (overloaded_ana(), add_sewer("Bia"), add_sewer("Cris"))
+    hats = assign(bia, 1, 2)
+    issue_for_hats(bia, 4)
+    _ = (hand_in(bia, hats), hand_in(ana, [1]), judge(hats + [1], "repair"))
+    expect pass_on(cris, hats).status() == 204 and pass_on(bia, [1]).status() == 204
+
+    set_time(bia, 20 + 60 - 1)
+    expect not database_takes_move(ana, bia, 5)
+    expect move_hats(ana, bia, 1).text_at("code") == "no_time"
+    set_time(bia, 20 + 60)
+    expect move_hats(ana, bia, 1).status() == 201
   })
 }
 

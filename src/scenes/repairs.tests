@@ -1,10 +1,12 @@
 // Repairs that are given to someone other than the piece's maker.
 import json
 import keys { KeyChecks }
-import server/scenarios { TestClient }
+import sql
+import server/scenarios { Reply, TestClient }
 import ./helpers {
   Person, add_design, add_material, add_sewer, add_staff, admin, assign, balances, batch, count,
-  database_takes, hand_in, issue, judge, mark, pass_on, set_season, states, with_server,
+  database_takes, date_of, hand_in, issue, judge, mark, pass_on, set_season, set_time, states,
+  with_server,
 }
 
 with scenarios
@@ -36,6 +38,75 @@ fn mender_of(piece: Int) -> Text { admin().get("/pieces/{piece}").json_at("mende
 
 fn owed(sewer: Person) -> Text {
   sewer.client.get("/sewers/{sewer.id}/earnings").json_at("owed")
+}
+
+fn outlook_of(sewer: Person) -> Reply { sewer.client.get("/sewers/{sewer.id}/outlook") }
+
+fn minutes_needed(sewers: [Person]) -> List<Int> {
+  sewers.map(sewer => outlook_of(sewer).int_at("minutes_needed"))
+}
+
+test "the repairs of a sewer who has left take a mender's time, and nobody's materials" {
+  with_server(() => {
+    (ana, bia, _) = ana_bia_and_cris()
+    set_time(ana, 0)
+    plan = admin().get("/plan")
+    expect plan.json_at("still_overloaded") == `[{"sewer_id":2,"minutes_over":40}]`
+    expect plan.json_at("moves") == "[]"
+
+    expect pass_on(bia, [1, 2]).status() == 204
+    expect minutes_needed([ana, bia]) == [0, 40]
+    expect outlook_of(bia).text_at("finishes_on") == date_of(0)
+    expect admin().get("/plan").json_at("still_overloaded") == "[]"
+    expect admin().get("/pieces").json_at("items")
+      == `[{"id":1,"design_id":1,"sewer_id":2,"mender_id":3,"state":"in_repair"},`
+        + `{"id":2,"design_id":1,"sewer_id":2,"mender_id":3,"state":"in_repair"},`
+        + `{"id":3,"design_id":1,"sewer_id":2,"mender_id":null,"state":"handed_in"}]`
+    expect ["issued", "used", "waste"].map(column => balances(ana, column)[0]) == [330, 300, 30]
+    expect balances(bia, "issued") == []
+  })
+}
+
+test "a repair's minutes follow it from one sewer to the next, and back to its maker" {
+  with_server(() => {
+    (ana, bia, cris) = with_hat_at_bias()
+    for _ in 0..2 {
+      expect pass_on(cris, [1]).status() == 204
+      expect minutes_needed([ana, bia, cris]) == [20, 0, 20] and mender_of(1) == "{cris.id}"
+    }
+
+    expect pass_on(ana, [1]).status() == 204
+    expect minutes_needed([ana, bia, cris]) == [40, 0, 0] and mender_of(1) == "null"
+  })
+}
+
+test "a piece that's sent back again goes to its maker, and so does a scrapped one's replacement" {
+  with_server(() => {
+    (ana, bia, _) = with_hat_at_bias()
+    _ = (hand_in(bia, [1]), judge([1], "repair"))
+    expect minutes_needed([ana, bia]) == [40, 0]
+
+    expect pass_on(bia, [2]).status() == 204
+    expect judge([2], "scrap").json_at("replacement_ids") == "[4]" and mender_of(2) == "null"
+    expect admin().get("/pieces/4").int_at("sewer_id") == ana.id
+    expect minutes_needed([ana, bia]) == [80, 0]
+  })
+}
+
+test "a repair from before there were menders stays with its maker, until it's passed on" {
+  old_rows: [Sql; 5] = [
+    "insert into account (name, role) values ('Ana', 'sewer')",
+    "insert into sewer (id, minutes_per_day) values (2, 120)",
+    "insert into parade (date) values ('2027-03-15')",
+    "insert into design (name, pay, minutes, repair_minutes) values ('air', 5, 60, 20)",
+    "insert into piece (design_id, sewer_id, state) values (1, 2, 'in_repair')",
+  ]
+  helpers.with_upgraded_server(migrations: 49, old_rows, () => {
+    expect mender_of(1) == "null"
+      and admin().get("/sewers/2/outlook").int_at("minutes_needed") == 20
+    expect pass_on(add_sewer("Bia"), [1]).status() == 204
+    expect admin().get("/sewers/2/outlook").int_at("minutes_needed") == 0
+  })
 }
 
 // The numbers of the pieces that this call lists.
