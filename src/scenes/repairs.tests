@@ -5,8 +5,8 @@ import sql
 import server/scenarios { Reply, TestClient }
 import ./helpers {
   Person, add_design, add_material, add_sewer, add_staff, admin, assign, balances, batch, count,
-  database_takes, date_of, hand_in, issue, judge, mark, pass_on, set_season, set_time, states,
-  with_server,
+  database_takes, date_of, hand_in, issue, judge, mark, pass_on, set_dates, set_season, set_time,
+  states, with_server,
 }
 
 with scenarios
@@ -90,6 +90,56 @@ test "a piece that's sent back again goes to its maker, and so does a scrapped o
     expect judge([2], "scrap").json_at("replacement_ids") == "[4]" and mender_of(2) == "null"
     expect admin().get("/pieces/4").int_at("sewer_id") == ana.id
     expect minutes_needed([ana, bia]) == [80, 0]
+  })
+}
+
+test "a sewer is given someone else's repairs only if all of them fit on top of her other work" {
+  with_server(() => {
+    (ana, bia, _) = with_hat_at_bias()
+    _ = (assign(bia, hat, 1), judge([3], "repair"))
+    set_time(bia, 0)
+    _ = set_dates(bia, 13, 13, 60 + 3 * 20 - 1)
+    expect pass_on(bia, [2, 3]).text_at("code") == "no_time"
+    expect minutes_needed([ana, bia]) == [40, 80]
+
+    _ = set_dates(bia, 13, 13, 60 + 3 * 20)
+    expect pass_on(bia, [1, 2, 3]).status() == 204
+    expect minutes_needed([ana, bia]) == [0, 120]
+  })
+}
+
+test "a mender's repair days take repairs, but none that would push her sewing into them" {
+  with_server(() => {
+    (_, bia, cris) = ana_bia_and_cris()
+    set_season(parade: 3, repair_days: 2)
+    _ = (set_dates(bia, 0, 0, 0), assign(cris, hat, 2))
+    expect pass_on(bia, [1]).status() == 204
+    expect pass_on(cris, [2]).text_at("code") == "no_time"
+
+    set_season(parade: 3, repair_days: 3)
+    expect pass_on(cris, [2]).status() == 204
+  })
+}
+
+test "a sewer needs no time to get her own repair back, or to keep one that she has" {
+  with_server(() => {
+    (ana, bia, _) = with_hat_at_bias()
+    for sewer in [ana, bia] { set_time(sewer, 0) }
+
+    expect pass_on(bia, [1]).status() == 204 and pass_on(bia, [1, 2]).text_at("code") == "no_time"
+    expect minutes_needed([ana, bia]) == [20, 20]
+    expect pass_on(ana, [1, 2]).status() == 204
+    expect minutes_needed([ana, bia]) == [40, 0]
+  })
+}
+
+test "nobody is given someone else's repair until there's a parade to count her time to" {
+  with_server(() => {
+    (ana, bia) = (add_sewer("Ana"), add_sewer("Bia"))
+    _ = assign(ana, add_design("hat", [(add_material("satin", 110), 100, 10)]), 1)
+    _ = (issue(ana, [(satin, 110)]), hand_in(ana, [1]), judge([1], "repair"))
+    expect pass_on(bia, [1]).text_at("code") == "no_parade" and mender_of(1) == "null"
+    expect pass_on(ana, [1]).status() == 204
   })
 }
 
