@@ -58,7 +58,12 @@ pub data Home {
   piles: [Piles; 2] = [Piles {}, Piles {}],
 }
 
-pub data Piece { sewer: Int, design: Int, state: Text = "to_sew" }
+// `sewer` is its maker, and `home` is whoever has it, or had it last.
+pub data Piece { sewer: Int, home: Int, design: Int, state: Text = "to_sew" }
+
+pub fn Piece.mender(self) -> Int? {
+  if @state == "in_repair" and @home != @sewer { @home } else { none }
+}
 
 // Day 0 is a Monday.
 pub data Workshop {
@@ -118,8 +123,15 @@ pub fn Workshop.pieces_in(self, sewer: Int, state: Str) -> List<Int> {
     .filter(at => @pieces[at].sewer == sewer and @pieces[at].state == state)
 }
 
+// The positions of the repairs that she has, whoever made them.
+pub fn Workshop.repairs_at(self, sewer: Int) -> List<Int> {
+  List
+    .filled_by(@pieces.size, at => Int(at))
+    .filter(at => @pieces[at].home == sewer and @pieces[at].state == "in_repair")
+}
+
 pub fn Workshop.assign(edit self, sewer: Int, design: Int, pieces: Int) {
-  for _ in 0..pieces { @pieces.push(Piece { sewer, design }) }
+  for _ in 0..pieces { @pieces.push(Piece { sewer, home: sewer, design }) }
 }
 
 fn Workshop.change_state(edit self, batch: [Int], from: [Str], to: Str) -> Bool {
@@ -135,7 +147,7 @@ pub fn Workshop.cancel(edit self, sewer: Int, batch: [Int]) -> Bool {
 pub fn Workshop.hand_in(edit self, sewer: Int, batch: [Int]) -> Bool {
   sewn = batch.filter(at => @pieces[at].state != "in_repair").map(at => designs[@pieces[at].design])
   used = [0, 1].map(material => sewn.sum(terms => terms.quantity[material]))
-  if batch.any(at => @pieces[at].sewer != sewer)
+  if batch.any(at => @pieces[at].home != sewer)
       or [0, 1].any(material => not @homes[sewer].piles[material].can_find(used[material]))
       or not @change_state(batch, ["to_sew", "finished", "in_repair"], "handed_in") {
     return false
@@ -169,9 +181,28 @@ pub fn Workshop.mark(edit self, sewer: Int, batch: [Int], finished: Bool) -> Boo
 
 pub fn Workshop.judge(edit self, batch: [Int], verdict: Str) -> Bool {
   if verdict == "accept" { return @change_state(batch, ["handed_in"], "accepted") }
-  if verdict == "repair" { return @change_state(batch, ["handed_in"], "in_repair") }
+  if verdict == "repair" {
+    if not @change_state(batch, ["handed_in"], "in_repair") { return false }
+    for at in batch { @pieces[at].home = @pieces[at].sewer }
+    return true
+  }
+
   if not @change_state(batch, ["handed_in", "in_repair"], "scrapped") { return false }
   for at in batch.sorted() { @assign(@pieces[at].sewer, @pieces[at].design, 1) }
+  true
+}
+
+// Tries it on a copy, and keeps that unless it leaves her late with more of other sewers' work.
+pub fn Workshop.pass_on(edit self, to: Int, batch: [Int]) -> Bool {
+  if batch.any(at => @pieces[at].state != "in_repair") { return false }
+
+  var after = copy self
+  for at in batch { after.pieces[at].home = to }
+
+  has_more =
+    after.pieces.count(piece => piece.mender() == to) > @pieces.count(piece => piece.mender() == to)
+  if has_more and after.minutes_needed(to) > after.minutes_left(to) { return false }
+  self = after
   true
 }
 
@@ -244,7 +275,7 @@ pub fn Workshop.to_sew(self, sewer: Int, design: Int) -> List<Int> {
 }
 
 fn Workshop.repair_minutes(self, sewer: Int) -> Int {
-  @pieces_in(sewer, "in_repair").sum(at => designs[@pieces[at].design].repair_minutes)
+  @repairs_at(sewer).sum(at => designs[@pieces[at].design].repair_minutes)
 }
 
 pub fn Workshop.minutes_needed(self, sewer: Int) -> Int {
@@ -291,7 +322,7 @@ pub fn Workshop.move(edit self, from: Int, to: Int, design: Int, pieces: Int) ->
   if unsewn.size < pieces { return false }
 
   var after = copy self
-  for at in unsewn.last_items(pieces) { after.pieces[at].sewer = to }
+  for at in unsewn.last_items(pieces) { after.pieces[at] = Piece { sewer: to, home: to, design } }
   if after.minutes_needed(to) > after.minutes_left(to) { return false }
 
   in_time = after.gets_done(from, minds_time: true, minds_materials: false)

@@ -5,7 +5,7 @@ import server/scenarios { Reply, anonymous }
 import server/two_worlds
 import ./helpers {
   Person, add_design, add_material, add_sewer, admin, assign, hand_in, issue, judge, mark, marks,
-  move_work, pay, set_dates, set_parade, set_time, set_week, slip, with_server,
+  move_work, pass_on, pay, set_dates, set_parade, set_time, set_week, slip, with_server,
 }
 
 with scenarios
@@ -37,12 +37,13 @@ fn busy_day(ana: Person, cida: Person) -> Reply {
     admin().post("{path}/counts", slip([(satin, 150)])),
     hand_in(ana, [3]),
     admin().post("/checks", `{"piece_ids":[2],"verdict":"repair","note":"loose hem"}`),
+    pass_on(cida, [2]),
     pay(ana),
     mark(ana, more[..1], finished: true),
     move_work(ana, cida, hat, 1),
   ]
   expect replies.all(reply => reply.status() is 201 | 204)
-  replies[8]
+  replies[9]
 }
 
 test "a sewer can't tell what has happened to another's materials, work, calendar or pay" {
@@ -66,6 +67,7 @@ test "a sewer can't tell what has happened to another's materials, work, calenda
 
     worlds.also_get([
       "/pieces?sewer_id={ana.id}",
+      "/pieces?mender_id={cida.id}",
       "/pieces?limit=3",
       "/pieces?state=to_sew&limit=1",
     ])

@@ -5,8 +5,8 @@ import tasks
 import server/scenarios { Reply }
 import ./helpers {
   Person, add_design, add_material, add_sewer, admin, assign, balances, daily_minutes, date_of,
-  hand_in, in_store, issue, judge, mark, move_work, pay, pay_exactly, set_dates, set_parade, slip,
-  states, with_server,
+  deliver, hand_in, in_store, issue, judge, mark, move_work, pass_on, pay, pay_exactly, set_dates,
+  set_parade, set_time, slip, states, with_server,
 }
 
 with scenarios
@@ -178,5 +178,55 @@ test "dates that are set as she leaves are either all cleared or all kept" {
 
     expect statuses == [204, 204]
     expect daily_minutes(bia) == [0, 0, 0] or daily_minutes(bia) == [0, 9, 9]
+  })
+}
+
+// Ana's pieces 1 and 2 are out for repair.
+fn with_two_repairs() -> (Person, Person) {
+  (ana, bia) = ana_and_bia()
+  _ = (assign(ana, hat, 1), deliver(satin, 110), issue(ana, [(satin, 110)]), hand_in(ana, [1, 2]))
+  expect judge([1, 2], "repair").status() == 201
+  (ana, bia)
+}
+
+test "a repair that's handed in as it's passed on is either in the workshop or with its mender" {
+  set_time_limit(5m)
+  with_server(() => {
+    (ana, bia) = with_two_repairs()
+    statuses = at_once(i => if i == 0 { hand_in(ana, [1]) } else { pass_on(bia, [1]) })
+    outcome = (statuses, states(ana), states(bia))
+    expect outcome == ([204, 409], "handed_in in_repair", "")
+      or outcome == ([409, 204], "in_repair in_repair", "in_repair")
+  })
+}
+
+test "repairs that are given to two sewers at once all end up with one of them" {
+  set_time_limit(5m)
+  with_server(() => {
+    (_, bia) = with_two_repairs()
+    menders = [bia, add_sewer("Cida")]
+    expect at_once(i => pass_on(menders[i], [1, 2])) == [204, 204]
+    expect menders.map(states).sorted() == ["", "in_repair in_repair"]
+  })
+}
+
+test "two repairs can't both be given to someone who has time for one" {
+  set_time_limit(5m)
+  with_server(() => {
+    (_, bia) = with_two_repairs()
+    set_time(bia, 39)
+    expect at_once(i => pass_on(bia, [i + 1])).sorted() == [204, 409]
+    expect states(bia) == "in_repair"
+  })
+}
+
+test "a repair and a move can't both count on the same minutes" {
+  set_time_limit(5m)
+  with_server(() => {
+    (ana, bia) = with_two_repairs()
+    _ = assign(ana, hat, 1)
+    statuses = at_once(i => if i == 0 { pass_on(bia, [1]) } else { move_work(ana, bia, hat, 1) })
+    outcome = (statuses, states(bia))
+    expect outcome == ([204, 409], "in_repair") or outcome == ([409, 201], "to_sew")
   })
 }

@@ -6,7 +6,7 @@ import random { Rng }
 import server/scenarios { Reply, kill, start, wait }
 import ./helpers {
   Person, add_material, add_sewer, admin, assign, batch, calendar_of, count, date_of, deliver,
-  hand_in, in_store, ints_at, issue, judge, marks, move_work, pay, pay_exactly, set_dates,
+  hand_in, in_store, ints_at, issue, judge, marks, move_work, pass_on, pay, pay_exactly, set_dates,
   set_parade, set_season, set_time, set_week, slip, with_server,
 }
 import ./model { Workshop, designs }
@@ -50,9 +50,14 @@ fn agree(reply: Reply, is_allowed: Bool) {
   if is_allowed { expect reply.status() is 201 | 204 } else { expect reply.status() == 409 }
 }
 
-// It's usually some of her pieces that are in this state, and otherwise any piece at all.
+// It's usually some of her pieces that are in this state, and otherwise any piece at all. Her
+// repairs are those that she made and those that she has.
 fn Both.draw_batch(self, edit rng: Rng, sewer: Int, state: Str) -> List<Int> {
   var pool = @model.pieces_in(sewer, state)
+  if state == "in_repair" {
+    for at in @model.repairs_at(sewer) { pool.push_unique(at) }
+  }
+
   if pool.is_empty() or rng.below(6) == 0 { pool.push_unique(rng.below(@model.pieces.size)) }
   rng.shuffle(edit pool)
   copy pool.first_items(1 + rng.below(3))
@@ -72,7 +77,7 @@ fn Both.assign(edit self, sewer: Int, design: Int, pieces: Int) {
 fn Both.take_step(edit self, edit rng: Rng, sewer: Int) {
   (person, material, design, units) = (@people[sewer], rng.below(2), rng.below(2), rng.below(25))
   (path, lines) = ("/sewers/{person.id}", slip([(material + 1, units)]))
-  match rng.below(28) {
+  match rng.below(32) {
     0 => agree(deliver(material + 1, units * 3 - 15), @model.deliver(material, units * 3 - 15))
     1..=2 => agree(admin().post("{path}/issues", lines), @model.issue(sewer, material, units))
     3 => agree(admin().post("{path}/returns", lines), @model.take_back(sewer, material, units))
@@ -87,7 +92,7 @@ fn Both.take_step(edit self, edit rng: Rng, sewer: Int) {
       agree(admin().post("{path}/cancellations", batch(ids_of(drawn))), @model.cancel(sewer, drawn))
     }
     8..=10 => {
-      is_repair = rng.below(2) == 0 and not @model.pieces_in(sewer, "in_repair").is_empty()
+      is_repair = rng.below(2) == 0 and not @model.repairs_at(sewer).is_empty()
       drawn = if is_repair {
         @draw_batch(edit rng, sewer, "in_repair")
       } else {
@@ -128,8 +133,26 @@ fn Both.take_step(edit self, edit rng: Rng, sewer: Int) {
       agree(reply, @model.mark(sewer, drawn, finished))
     }
     23..=26 => @change_calendar(edit rng, sewer)
+    27..=30 => @pass_repairs(edit rng, sewer)
     else => @follow_plan()
   }
+}
+
+// Repairs are rare, so this first tries to make one if she has none.
+fn Both.pass_repairs(edit self, edit rng: Rng, sewer: Int) {
+  if @model.repairs_at(sewer).is_empty() {
+    sewn = @draw_at_home(edit rng, sewer)
+    agree(hand_in(@people[sewer], ids_of(sewn)), @model.hand_in(sewer, sewn))
+    agree(judge(ids_of(sewn), "repair"), @model.judge(sewn, "repair"))
+  }
+
+  (drawn, to) = (@draw_batch(edit rng, sewer, "in_repair"), rng.below(3))
+  agree(pass_on(@people[to], ids_of(drawn)), @model.pass_on(to, drawn))
+  if rng.below(8) == 0 {
+    agree(judge(ids_of(drawn), "scrap"), @model.judge(drawn, "scrap"))
+  }
+
+  if to != sewer { @compare(to) }
 }
 
 fn Both.change_calendar(edit self, edit rng: Rng, sewer: Int) {
@@ -235,10 +258,9 @@ fn Both.compare_books(self, sewer: Int) {
 fn Both.compare_pieces_and_pay(self, sewer: Int) {
   var listed = List<Text>()
   for at, piece in @model.pieces {
-    if piece.sewer != sewer { continue }
+    if piece.sewer != sewer and piece.mender() != sewer { continue }
     ids = json.object().put("id", at + 1).put("design_id", piece.design + 1)
-    mender: Int? = none
-    sewers = ids.put("sewer_id", sewer + 2).put("mender_id", mender)
+    sewers = ids.put("sewer_id", piece.sewer + 2).put("mender_id", piece.mender().map(to => to + 2))
     listed.push(sewers.put("state", piece.state).finish())
   }
 
@@ -300,7 +322,7 @@ test "the server agrees with a plain model of the workshop" (seed: Seed) {
     for sewer in 0..3 { both.assign(sewer, sewer % 2, 3) }
     both.follow_plan()
 
-    for _ in 0..168 {
+    for _ in 0..192 {
       sewer = rng.below(3)
       both.take_step(edit rng, sewer)
       both.compare(sewer)
