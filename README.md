@@ -40,8 +40,8 @@ api POST /plan/moves
 ## Routes
 
 Every call needs `Authorization: Bearer TOKEN`, apart from `GET /healthz`. A coordinator may use every
-route, and a sewer sees only her own records. Quantities are whole numbers of a material's own unit,
-so choose a small one. Money is in reais.
+route, and a sewer sees only her own records and the repairs that she has. Quantities are whole numbers of
+a material's own unit, so choose a small one. Money is in reais.
 
 | Route | Who else | What it does |
 |-|-|-|
@@ -62,9 +62,10 @@ so choose a small one. Money is in reais.
 | `POST /sewers/:id/assignments` | | Gives her new numbered pieces: `design_id`, `pieces` |
 | `POST /sewers/:id/cancellations` | | Takes back unsewn `piece_ids` |
 | `POST /sewers/:id/progress` | that sewer, storekeeper | Marks `piece_ids` as `finished` (true), so that they and their materials stay with her, or as still to sew (false) |
-| `POST /sewers/:id/hand-ins` | storekeeper, checker | Takes in sewn or repaired `piece_ids` |
-| `POST /checks` | checker | `piece_ids`, a `verdict` of `accept`, `repair` or `scrap`, and maybe a `note`. Scrapping gives her a replacement to sew |
-| `GET /pieces`, `/pieces/:id` | all | Filters by `sewer_id`, `design_id` and `state`. One piece comes with its checks |
+| `POST /sewers/:id/hand-ins` | storekeeper, checker | Takes in sewn or repaired `piece_ids`, under the name of whoever has them |
+| `POST /checks` | checker | `piece_ids`, a `verdict` of `accept`, `repair` or `scrap`, and maybe a `note`. Scrapping gives its maker a replacement to sew |
+| `POST /sewers/:id/repairs` | checker | Gives her `piece_ids` that are out for repair, to mend. They take her time, and their makers are still paid for them. Someone else's are refused as `no_time` if she'd be overloaded. The plan never proposes this |
+| `GET /pieces`, `/pieces/:id` | all | Filters by `sewer_id`, `mender_id`, `design_id` and `state`. `sewer_id` is the maker, and `mender_id` is null unless someone else has the repair. One piece comes with its checks |
 | `GET /sewers/:id/earnings`, `/payments` | that sewer | What she's owed, and has been paid |
 | `POST /sewers/:id/payments` | | Records paying all that she's owed. Send the `amount` that was handed over, and it's refused as `wrong_amount` if that's not what is owed |
 | `GET /plan` | storekeeper | Proposes `moves`, then `top_ups`, then `recalls` of spare material that the store lacks. Lists what's left `to_buy`, and who is `still_overloaded` |
@@ -113,11 +114,11 @@ SQL statement does, so each stops at the figures that a route loads and the answ
 This is proved of every route, including any that's added (src/access.stet):
 
 - Only a storekeeper or a coordinator changes the store's stock, or records an issue, a return or a count.
-  Only staff take a piece in, only a checker or a coordinator judges it, and only a coordinator cancels it
-  or marks it paid. A checker never marks it finished, or takes that back. The proof covers calls of the
-  functions that do those things, and the compiler lets only the functions listed in src/main.stet write.
-  That each of those writes just its own rows is only tested, and so are finding a token's role, and
-  keeping a sewer to her own pieces.
+  Only staff take a piece in, only a checker or a coordinator judges it or passes its repair on, and only a
+  coordinator cancels it or marks it paid. A checker never marks it finished, or takes that back. The proof
+  covers calls of the functions that do those things, and the compiler lets only the functions listed in
+  src/main.stet write. That each of those writes just its own rows is only tested, and so are finding a
+  token's role, and keeping a sewer to her own pieces.
 
 ### Checked at every commit
 
@@ -130,10 +131,12 @@ The database refuses a change that would break one of these, whichever route or 
 - The store holds what was delivered less what's out, and never less than nothing.
 - A saved piece changes state only by the steps that are proved above, and is never deleted. It's accepted
   or scrapped only with that verdict. A paid piece is in exactly one payment, whose amount is right.
-- Only an unsewn piece changes hands, and only with a move. A move leaves its receiver with enough of the
+- Only an unsewn piece changes its maker, and only with a move. A move leaves its receiver with enough of the
   design's materials, beyond what's set aside for her finished pieces, and with time in her calendar for all
-  of her work and repairs, before the repair days unless they've begun. Of each material that it lists as
-  the giver's, she still holds what her finished pieces take.
+  of her work and the repairs that she has, before the repair days unless they've begun. Of each material
+  that it lists as the giver's, she still holds what her finished pieces take.
+- A piece has a mender only while it's out for repair, and she's never its maker. One that's sent back has
+  none. Whoever mends it, its materials stay in its maker's books, and only her payment can cover it.
 
 ### Only tested
 
@@ -141,16 +144,18 @@ The database refuses a change that would break one of these, whichever route or 
   plain model, which says which calls have to be taken and what they leave.
 - That a payment's stated amount is the one recorded, when a mark is refused, and that a count takes
   finished pieces as named.
+- That a repair takes the time of just the sewer who has it, that a mender has time for what she's given,
+  and that passing it on changes nobody's materials or pay.
 - The plan's choice of moves, and its recalls. Drawn workshops of four sewers check top-ups and recalls
   to the unit. The planner is greedy, so a better plan may exist.
 - Who may see what, and the roles of the other routes. Every route is tried in every role, and
   src/scenes/privacy.tests checks that nothing a sewer is sent depends on another's day. It leaves out the
-  two things that NOTES.md allows to show.
+  things that NOTES.md allows to show, and src/scenes/repairs.tests checks what a mender sees.
 - That only a sewer or a coordinator changes her calendar, and that no other sewer sees it.
 - Calls that race or are retried, and that the database's steps for a piece, and its count of a calendar's
   minutes, are the proved ones.
 - Size: test/season.py runs 100 sewers and 21,000 pieces through the built program, test/dropouts.py
   makes a plan of 800 moves while other staff go on working, test/finished.py plans around 10,000
-  finished pieces, and test/calendars.py around 100 calendars of 366 dates. A request loads all of its
-  sewers' own dates before the parade. By hand, 366,000 took under half a second, and 2.9 million, which
-  takes a parade that's millennia off, ran out of memory.
+  finished pieces, and test/calendars.py around 100 calendars of 366 dates. test/repairs.py passes on 8,000
+  repairs. A request loads all of its sewers' own dates before the parade. By hand, 366,000 took under half
+  a second, and 2.9 million, which takes a parade that's millennia off, ran out of memory.
