@@ -92,33 +92,39 @@ SQL statement does, so each stops at the figures that a route loads and the answ
   only by a hand-in, or by taking the mark back (src/progress.stet).
 - What a sewer has for her unsewn work is what she holds, less what's set aside for her finished pieces
   (src/workload.stet). Finding those pieces, and leaving them out of her work, are only tested.
-- A sewer's time is her calendar's minutes from today to the parade's eve, and never more. Until the repair
-  days begin, they count only for repairs that the earlier days can't hold, and never for sewing. If all
-  of her days are alike and none is kept for repairs, it's her minutes a day times the days left. She
-  finishes on the first day that her calendar adds up to what she needs, and has no such date only if she
-  needs nothing or it never does (src/schedule.stet). Saving and finding her dates, and that the outlook, a
-  move and the plan all use this time, are only tested.
-- What a sewer is told she can finish fits her materials and her time, and is all that fits: taking her
-  designs in turn, each is cut short only if one more piece wouldn't fit. With enough of both, she's told
-  that she can finish everything. Adding work keeps the longest pieces first (src/workload.stet).
+- A sewer is never counted on for more minutes than her calendar gives from today to the parade's eve. She's
+  counted on for all of them, except that until the repair days begin, those days count only for repairs
+  that the earlier days can't hold. Her `finishes_on` is the first day by which her calendar adds up to what
+  she needs, and is null only if she needs nothing or it never does (src/schedule.stet). Saving and finding
+  her dates, and that the outlook, a move and the plan all use this time, are only tested.
+- What a sewer is told she can finish fits her materials and her time. Her designs are taken in turn, and
+  each is cut short only if one more piece wouldn't fit. With enough of both, she's told that she can finish
+  everything. Adding work puts the longest pieces first (src/workload.stet). That they stay in that order,
+  for her outlook and for what a giver keeps, is only tested.
 - A move is allowed exactly when it's to another sewer, the giver has the pieces, the receiver has the
-  time, and what the receiver lacks can come from the giver's spare material and the store. She then holds
-  enough of each of the design's materials for the moved pieces on top of her own. No more is carried than
-  she lacks. The giver keeps the materials for the work that she still has time for, taking her longest
-  pieces first, and for the remaining pieces that she could finish with what she holds (src/reassign.stet).
+  time, and what the receiver lacks can come from the giver's spare material and the store. The receiver then
+  holds enough of each of the design's materials for the moved pieces on top of her own work, and no more is
+  carried than she lacks (src/reassign.stet).
+- One move takes nothing that the giver needs for the remaining work that she has time for, or for the
+  remaining pieces that she could finish with what she holds (src/reassign.stet). That doesn't always hold of
+  a plan's moves taken together: one can take material that a later one would have freed her to use.
+  REVIEWS.md has a case.
 - One sewer's top-up is just what she lacks for the pieces that she could finish with all that's in the
   store, and never more than it has. What's to buy is just what all the unsewn pieces need, beyond what the
-  store and the sewers hold (src/planner.stet). Sharing the store among sewers, and carrying the figures
-  from one part of the plan to the next, are only tested.
+  store and the sewers have for them (src/planner.stet). Neither covers what her finished pieces take beyond
+  all that she holds, so she can still be short by that much after a top-up. Sharing the store among sewers,
+  and carrying the figures from one move or part of the plan to the next, are only tested.
 
 This is proved of every route, including any that's added (src/access.stet):
 
 - Only a storekeeper or a coordinator changes the store's stock, or records an issue, a return or a count.
-  Only staff take a piece in, only a checker or a coordinator judges it or passes its repair on, and only a
-  coordinator cancels it or marks it paid. A checker never marks it finished, or takes that back. The proof
-  covers calls of the functions that do those things, and the compiler lets only the functions listed in
-  src/main.stet write. That each of those writes just its own rows is only tested, and so are finding a
-  token's role, and keeping a sewer to her own pieces.
+- Only staff take a piece in, and only a checker or a coordinator judges it or passes its repair on.
+- Only a coordinator cancels a piece or marks it paid.
+- A checker never marks a piece finished, or takes that mark back.
+
+The proof covers calls of the functions that do those things, and the compiler lets only the functions listed
+in src/main.stet write. Three things are only tested: that each of those writes just its own rows, finding a
+token's role, and keeping a sewer to her own pieces.
 
 ### Checked at every commit
 
