@@ -71,3 +71,60 @@ Unless it says otherwise, a hat takes 60 minutes, or 20 to repair, and 100 of sa
 - Batches of 1,000 pieces, and 60 sewers with 100 designs each, whose 1,200 moves took 4 s.
 
 I didn't try a call that runs across midnight in Rio, or upgrading an older build's data.
+
+## 2027-01-07, at 670997c
+
+A second review of the same code, looking where the first didn't. I read the code and ran the built program
+on Postgres. I found no new bug. The code hasn't changed, so the bug above is still open.
+
+### For the owner to decide
+
+These follow from rules that README.md or NOTES.md name, or an owner could fairly want them. I ran each. The
+hat is as above, and unless it says otherwise, the parade is on day 14 and a sewer has 120 minutes a day.
+
+1. **Falling ill wipes the days that she'll be away.** Bia sets days 7 to 13 to 0, and the plan offers her 14
+   of a leaver's 28 hats. She falls ill, so her time is set to 0, as in README.md's example, and then back to
+   120. A week of 0 clears her dates, so the plan now offers her all 28, and shows nobody overloaded.
+2. **Today counts whole, even at five to midnight.** At 23:55 on the parade's eve, `POST /plan/moves` gave
+   eight hats to a sewer with 480 minutes a day, and her outlook said that she'd finish that day. Any plan
+   that's made in the evening counts on a day that has gone.
+3. **A mender is blamed for what a repair uses.** Bia mends Ana's hat, and is issued 5 of satin for it. She uses
+   it, and the next count shows 5 missing. A repair's extras have to fit in normal waste, but the hat's
+   allowance is Ana's, and Bia has none unless she has sewn with satin herself.
+4. **`POST /plan/moves` ignores a body.** The plan proposed two moves. I sent back just the first, as
+   `{"moves": [...]}`, and it made both. Likewise `POST /sewers/2/payments?amount=5` recorded the 12.50 that
+   was owed. Neither is a documented way to call, but an unknown field in other bodies is refused.
+5. **A piece that was sewn but not marked can't be handed in by its maker once it's moved.** Ana's time is set
+   to 0, and the plan moves her hat to Bia. Ana's hand-in is then `other_sewer`, and moving it back is
+   `no_time`. Unless staff first give Ana time again, only Bia can be paid for it.
+6. **Cancelling a begun piece makes its normal waste missing.** Ana was issued 110, and a count finds 100 and
+   names the hat as begun, so nothing is missing. The hat is cancelled, and she returns all 100. The books say
+   that she holds 10, and the next count shows it missing. Only a hand-in earns an allowance.
+7. **The plan doesn't bring two materials together.** A collar takes a velvet and a plume, and the store has
+   neither. Ana and Bia each have ten collars. Ana holds ten velvets, and Bia ten plumes. The plan only says to
+   buy ten of each, and nobody can finish any, though one recall would let ten be made.
+8. **An old copy that's left running after an upgrade gives old answers.** Bia's calendar was set to 0 on every
+   day. A copy from before calendars still showed her 1,680 minutes, and proposed five hats for her. The database
+   refused that move, with a 500. README.md doesn't say to stop the old copies.
+9. **Very many designs per sewer stop the plan.** With 20 leavers who each have 200 designs, and 60 others,
+   `GET /plan` and `POST /plan/moves` answer 500 at their 5 s limit. So does `GET /plan` if one overloaded sewer
+   has 800. With 100 designs for each of the 20, it takes under a second.
+
+### Tried, with no fault found
+
+- Upgrading from four older builds, back to the first, each after 700 random calls. Balances, journals, pieces,
+  moves, pay and outlooks were the same, a token and an idempotency key still worked, and 400 more calls gave
+  no 500. Each older build then refused to start. A dump and restore also kept everything.
+- Midnight in Rio, by shifting the database's clock: either side of it, into the repair days and the parade's
+  day, and with a move that began before midnight and was saved after.
+- Cutting the database's connections at random, 444 times, while six callers made 2,520 writes and retried
+  with keys. Each was recorded once. Without keys, a call that might have been saved said so.
+- Following the plan until it proposed nothing, in 520 random workshops with scarce materials. It always
+  settled, and no round lowered the minutes of work that could be finished. Once `to_buy` was delivered,
+  nobody lacked material for work that she had time for, and no extra piece stayed that another had time for.
+- One payment, and one move, of 40,000 pieces, each in under 5 s. A design and an issue of 1,000 materials.
+- A sewer's own view of her records against the coordinator's, with repairs passed on. A revoked token with a
+  used key, a changed ADMIN_TOKEN, and a database with day-first dates in another time zone.
+- Malformed amounts, misspelt fields, and README.md's example as it's written.
+
+I didn't try a connection pooler, a failover, or any Postgres but 15.
