@@ -2,10 +2,7 @@
 
 ## Open questions
 
-- **Should staff be able to give a repair to a sewer who has no time for it?** The ticket for repairs names
-  no such refusal, but rules 4 and 10 forbid it, so it's refused as `no_time`. They go by her outlook, which
-  puts repairs first. So until the repair days begin, a sewer whose sewing fills her earlier days is refused,
-  though her repair days are free. To get round it, add to her calendar or move some of her sewing.
+None.
 
 ## Rules that must always hold
 
@@ -75,7 +72,8 @@
 - A repair is handed in under the name of whoever has it. That or scrapping it ends the mender's part. If
   it's sent back again it goes to its maker, and so does its replacement, even if she has left.
 - A call that gives a sewer someone else's repair is refused whole if her outlook would then show her as
-  overloaded, or if no parade is set. Getting her own back, like a verdict of `repair`, needs no time.
+  overloaded, even if her repair days are free, or if no parade is set. To get round it, add to her calendar
+  or move some of her sewing. Getting her own back, like a verdict of `repair`, needs no time.
 - Marks, counts and cancellations go by a piece's maker, so under its mender's name it's `other_sewer`.
 - A move takes the giver's highest-numbered unsewn pieces. Of each material, she keeps enough for the
   remaining work that she has time for, longest pieces first, or for the remaining pieces that she could
