@@ -98,6 +98,23 @@ test "a new week keeps her dates, unless it's 0 on every day" {
   })
 }
 
+test "falling ill doesn't wipe the days that she'll be away" {
+  with_server(() => {
+    (ana, bia) = ana_and_bia()
+    set_time(ana, 0)
+    _ = (give_hats(ana, 28), set_dates(bia, 7, 13, 0), set_dates(bia, 2, 2, 60))
+    expect minutes_left(bia) == 780
+
+    set_time(bia, 0)
+    expect minutes_left(bia) == 0
+    set_time(bia, 120)
+    expect minutes_left(bia) == 720 and plan_moves(hats: 12)
+
+    _ = set_dates(bia, 2, 2, none)
+    expect minutes_left(bia) == 840
+  })
+}
+
 test "the latest call wins, and past dates count for nothing" {
   with_server(() => {
     (ana, bia) = ana_and_bia()
