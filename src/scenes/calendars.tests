@@ -1,7 +1,9 @@
 // Today is day 0, a Monday, and the parade is on day 14 unless a test moves it.
+import arrays
 import json
 import keys { KeyChecks }
 import server/scenarios { Reply, kill, start, wait }
+import /src/schedule { Minutes }
 import ./helpers {
   Person, add_design, add_material, add_sewer, add_staff, admin, assign, batch, calendar_of,
   daily_minutes, date_of, dates, deliver, hand_in, in_store, issue, judge, move_work, set_dates,
@@ -112,6 +114,35 @@ test "falling ill doesn't wipe the days that she'll be away" {
 
     _ = set_dates(bia, 2, 2, none)
     expect minutes_left(bia) == 840
+  })
+}
+
+type Day = Int where 0 <= it < 14
+data Range { from: Day, to: Day, minutes: Minutes? }
+
+test "time that's set to 0 and back is never more on any day than it was" (
+  week: [Minutes; 7],
+  ranges: [Range; 3],
+  day_off: Day,
+  parade_while_ill: Day,
+) {
+  set_time_limit(5m)
+  with_server(() => {
+    bia = add_sewer("Bia")
+    set_season(parade: 14, days_off: [day_off])
+    set_week(bia, arrays.map(week, minutes => Int(minutes)))
+    for range in ranges {
+      _ = set_dates(bia, min(range.from, range.to), max(range.from, range.to), range.minutes)
+    }
+
+    before = daily_minutes(bia)
+    set_parade(date_of(parade_while_ill))
+    set_time(bia, 0)
+    set_parade(date_of(14))
+    expect daily_minutes(bia) == [0; 14]
+
+    set_week(bia, arrays.map(week, minutes => Int(minutes)))
+    for day, minutes in daily_minutes(bia) { expect minutes <= before[day] }
   })
 }
 
