@@ -26,6 +26,7 @@ None.
 12. No other sewer sees my calendar, and only I or a coordinator change it.
 13. A piece that's out for repair takes the time of exactly one sewer, the one who has it.
 14. Passing a repair on changes nobody's materials or pay.
+15. Setting my time to 0 and back never gives me more time on any day than I had.
 
 ## Other rules
 
@@ -37,7 +38,8 @@ None.
 - A day's minutes are her own for that date, if set. Otherwise they're 0 on a day off, and otherwise her
   week's. Days are Rio's, and today counts whole, at any hour.
 - Of two calls that set a date, the later wins. Past dates count for nothing, and dates from the parade
-  on count only if it's postponed. Changing her week keeps her dates, but a week of 0 clears them all.
+  on count only if it's postponed. Changing her week keeps her dates, but a week of 0 sets each of them
+  to 0, where it stays until it's set again or cleared.
 - Changing a calendar moves nothing, and isn't refused for overloading her.
 - Repair days are calendar days, just before the parade. Until they begin, her `minutes_left` is her earlier
   days' minutes, plus as much as her repair days hold of the repairs that don't fit in those. Once today is

@@ -53,7 +53,7 @@ a material's own unit, so choose a small one. Money is in reais.
 | `POST /designs` | | A piece's pay, time and materials, as above |
 | `GET /parade`, `/materials`, `/designs`, `/designs/:id`, `/sewers` | all | Only staff see a material's `in_store` |
 | `POST /sewers` | | `name`, and her time as below |
-| `PUT /sewers/:id/time` | that sewer | Either `minutes_per_day`, or a `week` of seven, Monday first. A day has 0 to 1,440. `GET /sewers` shows both, with `minutes_per_day` null if her days differ. A week of 0 also clears her dates |
+| `PUT /sewers/:id/time` | that sewer | Either `minutes_per_day`, or a `week` of seven, Monday first. A day has 0 to 1,440. `GET /sewers` shows both, with `minutes_per_day` null if her days differ. A week of 0 also sets each of her own dates to 0 |
 | `PUT /sewers/:id/calendar` | that sewer | Sets her own `minutes` for up to 366 dates, `from` one `to` another, even on days off. Null clears them |
 | `GET /sewers/:id/calendar` | all | Each day's `date`, `minutes` and `is_repair_day`, from today to the parade's eve, for the first 366 days |
 | `POST /sewers/:id/issues`, `/returns`, `/counts` | storekeeper | Each takes `materials`, as above. A count says what was found at her home, and lists any pieces that she has begun, and not marked finished, as `begun_piece_ids` |
@@ -158,6 +158,7 @@ The database refuses a change that would break one of these, whichever route or 
   src/scenes/privacy.tests checks that nothing a sewer is sent depends on another's day. It leaves out the
   things that NOTES.md allows to show, and src/scenes/repairs.tests checks what a mender sees.
 - That only a sewer or a coordinator changes her calendar, and that no other sewer sees it.
+- That setting her time to 0 and back gives her no more on any day, on drawn calendars.
 - Calls that race or are retried, and that the database's steps for a piece, and its count of a calendar's
   minutes, are the proved ones.
 - Size: test/season.py runs 100 sewers and 21,000 pieces through the built program, test/dropouts.py

@@ -65,9 +65,10 @@ fn set_time(by: SewerOrCoordinator, edit tx: Tx, id: Int, time: Time) {
     where id = {id}
     """)
 
-  // This is how someone leaves, so no date of hers should go on drawing work to her.
+  // This is how someone leaves, so no date of hers should go on drawing work to her. They stay set,
+  // so that if she comes back, her week doesn't fill the days that she'll be away.
   if per_day(week) == 0 {
-    tx.execute("delete from {access.sewer_dates(by.user)} where sewer_id = {id}")
+    tx.execute("update {access.sewer_dates(by.user)} set minutes = 0 where sewer_id = {id}")
   }
 }
 

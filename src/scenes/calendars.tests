@@ -80,7 +80,7 @@ test "days that she takes off move nothing, but the plan proposes what no longer
   })
 }
 
-test "a new week keeps her dates, unless it's 0 on every day" {
+test "a new week keeps her dates, and sets them to 0 if it's 0 on every day" {
   with_server(() => {
     (ana, bia) = ana_and_bia()
     _ = (assign(ana, hat, 1), set_dates(bia, 5, 5, 600), set_dates(ana, 5, 5, 0))
@@ -94,9 +94,11 @@ test "a new week keeps her dates, unless it's 0 on every day" {
     if each(true, false) { set_time(bia, 0) } else { set_week(bia, [0; 7]) }
     expect minutes_left(bia) == 0 and move_work(ana, bia, hat, 1).text_at("code") == "no_time"
     set_time(bia, 120)
-    expect minutes_left(bia) == 1680 and minutes_left(ana) == 1560
+    expect minutes_left(bia) == 1560 and minutes_left(ana) == 1560
     set_parade(date_of(15))
-    expect minutes_left(bia) == 1800
+    expect minutes_left(bia) == 1560
+    _ = set_dates(bia, 14, 14, 30)
+    expect minutes_left(bia) == 1590
   })
 }
 

@@ -221,7 +221,9 @@ pub fn Workshop.pay(edit self, sewer: Int, stated_cents: Int?) -> Bool {
 
 pub fn Workshop.set_week(edit self, sewer: Int, week: [Int; 7]) {
   @homes[sewer].week = week
-  if week.sum() == 0 { @homes[sewer].dates.clear() }
+  if week.sum() == 0 {
+    for day in @homes[sewer].dates.keys() { @homes[sewer].dates[day] = 0 }
+  }
 }
 
 pub fn Workshop.set_dates(edit self, sewer: Int, from: Int, to: Int, minutes: Int?) {

@@ -165,7 +165,7 @@ test "two calls that set the same dates at once leave all of the later one's" {
   })
 }
 
-test "dates that are set as she leaves are either all cleared or all kept" {
+test "dates that are set as she leaves are either all 0 or all kept" {
   set_time_limit(5m)
   with_server(() => {
     (_, bia) = ana_and_bia()
