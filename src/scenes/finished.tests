@@ -166,3 +166,56 @@ test "a receiver gets enough for the moved work, even if her finished hats take 
     expect hand_in(bia, hers).status() == 204 and balances(bia, "held") == [110]
   })
 }
+
+// Ana has hats 1 and 2, is issued this much satin, and marks hat 1 finished.
+fn with_one_of_two_finished(issued: Int) -> Person {
+  set_parade("2027-03-15")
+  ana = add_sewer("Ana", minutes_per_day: 120)
+  _ = assign(ana, add_design("hat", [(add_material("satin", 10_000), 100, 10)]), 2)
+  _ = issue(ana, [(satin, issued)])
+  expect mark(ana, [1], finished: true).status() == 204
+  ana
+}
+
+test "one hat's satin doesn't make two hats" {
+  with_server(() => {
+    ana = with_one_of_two_finished(issued: 110)
+    refused = hand_in(ana, [2])
+    expect refused.status() == 409 and refused.text_at("code") == "more_than_issued"
+    expect states(ana) == "finished to_sew" and balances(ana, "held") == [110]
+
+    expect mark(ana, [1], finished: false).status() == 204 and hand_in(ana, [2]).status() == 204
+    expect admin().get("/plan").json_at("top_ups")
+      == `[{"sewer_id":2,"materials":[{"material_id":1,"quantity":110}]}]`
+  })
+}
+
+test "an unmarked hat is taken if, with no waste, there's satin for the finished one too" {
+  with_server(() => {
+    ana = with_one_of_two_finished(issued: 199)
+    expect hand_in(ana, [2]).status() == 409
+    _ = issue(ana, [(satin, 1)])
+    expect hand_in(ana, [2]).status() == 204 and hand_in(ana, [1]).status() == 204
+
+    bia = add_sewer("Bia", minutes_per_day: 120)
+    _ = (assign(bia, hat, 2), issue(bia, [(satin, 220)]))
+    expect mark(bia, [3, 4], finished: true).status() == 204
+    expect admin().post("/sewers/{bia.id}/returns", slip([(satin, 110)])).status() == 201
+    expect hand_in(bia, [3]).status() == 204
+  })
+}
+
+test "a finished hat is taken though it leaves too little for another, unless an unmarked one comes too" {
+  with_server(() => {
+    (ana, _) = with_three_finished()
+    beads = add_material("beads", 1)
+    belt = assign(ana, add_design("belt", [(beads, 1, 0)]), 1)
+    _ = (issue(ana, [(beads, 1)]), admin().post("/sewers/{ana.id}/returns", slip([(satin, 330)])))
+    expect hand_in(ana, [1, 3]).status() == 409
+    expect hand_in(ana, [3]).status() == 204 and judge([3], "repair").status() == 201
+
+    // The belt takes no satin, so it doesn't matter that hat 5 is left short.
+    expect hand_in(ana, belt + [3, 4]).status() == 204
+    expect hand_in(ana, [5]).text_at("code") == "more_than_issued"
+  })
+}
