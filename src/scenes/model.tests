@@ -173,10 +173,14 @@ pub fn Workshop.mark(edit self, sewer: Int, batch: [Int], finished: Bool) -> Boo
     return false
   }
 
-  var trial = copy after
-  if finished and not trial.hand_in(sewer, after.pieces_in(sewer, "finished")) { return false }
+  if finished and not after.can_hand_in_finished(sewer) { return false }
   self = after
   true
+}
+
+pub fn Workshop.can_hand_in_finished(self, sewer: Int) -> Bool {
+  var trial = copy self
+  trial.hand_in(sewer, @pieces_in(sewer, "finished"))
 }
 
 pub fn Workshop.judge(edit self, batch: [Int], verdict: Str) -> Bool {

@@ -77,7 +77,9 @@ fn Both.assign(edit self, sewer: Int, design: Int, pieces: Int) {
 fn Both.take_step(edit self, edit rng: Rng, sewer: Int) {
   (person, material, design, units) = (@people[sewer], rng.below(2), rng.below(2), rng.below(25))
   (path, lines) = ("/sewers/{person.id}", slip([(material + 1, units)]))
-  match rng.below(32) {
+  step = rng.below(32)
+  covered = [0, 1, 2].filter(each_sewer => @model.can_hand_in_finished(each_sewer))
+  match step {
     0 => agree(deliver(material + 1, units * 3 - 15), @model.deliver(material, units * 3 - 15))
     1..=2 => agree(admin().post("{path}/issues", lines), @model.issue(sewer, material, units))
     3 => agree(admin().post("{path}/returns", lines), @model.take_back(sewer, material, units))
@@ -136,6 +138,9 @@ fn Both.take_step(edit self, edit rng: Rng, sewer: Int) {
     27..=30 => @pass_repairs(edit rng, sewer)
     else => @follow_plan()
   }
+
+  // Only a return can leave too little for finished pieces that could have been handed in.
+  expect step == 3 or covered.all(each_sewer => @model.can_hand_in_finished(each_sewer))
 }
 
 // Repairs are rare, so this first tries to make one if she has none.
