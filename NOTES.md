@@ -15,7 +15,8 @@ None.
    no other piece is paid for.
 6. No other sewer sees my materials, work or pay, and only the right staff change them. The one who
    has a repair of mine sees that piece and its checks, while she has it.
-7. A piece that I've marked finished stays mine, and no move or recall takes the material in it.
+7. A piece that I've marked finished stays mine, and no move, recall or hand-in of an unmarked piece takes
+   the material in it.
 8. A move never takes material that I need for the pieces that stay with me and that I could finish
    with what I hold.
 9. A payment that states its amount is recorded for exactly that amount, or not at all.
@@ -68,6 +69,8 @@ None.
 - A finished piece can't be cancelled, and takes no more time. Its materials and normal waste are set
   aside first from what she holds, and never count toward another piece. Nothing is topped up or bought
   for it. Her balance's `held` includes what's set aside, and her outlook's leaves it out.
+- A hand-in is refused as `more_than_issued` if its unmarked pieces, even with no waste, would leave too little
+  of one of their materials for her finished pieces. If the mark was a mistake, take it back first.
 - A piece that's out for repair takes its design's `repair_minutes`. No move or plan takes it, but a
   coordinator or a checker can pass it on, again, or back to its maker. It stays the maker's piece, and
   she's paid for it. Naming one that the sewer already has changes nothing.

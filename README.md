@@ -148,8 +148,8 @@ The database refuses a change that would break one of these, whichever route or 
 
 - Loading, saving and replies. src/scenes/workshop.tests runs drawn days of work on the server and on a
   plain model, which says which calls have to be taken and what they leave.
-- That a payment's stated amount is the one recorded, when a mark is refused, and that a count takes
-  finished pieces as named.
+- That a payment's stated amount is the one recorded, when a mark is refused, that a count takes
+  finished pieces as named, and that an unmarked piece's hand-in leaves enough for them.
 - That a repair takes the time of just the sewer who has it, that a mender has time for what she's given,
   and that passing it on changes nobody's materials or pay.
 - The plan's choice of moves, and its recalls. Drawn workshops of four sewers check top-ups and recalls

@@ -105,7 +105,22 @@ fn hand_in(by: Receiver, edit tx: Tx, id: Int, batch: Batch) {
   advance(edit tx, by.user, pieces, :hand_in)
 
   sewn = pieces.filter(piece => progress.uses_materials(piece.state, :hand_in))
+  check_finished_keep_enough(edit tx, by.user, id, sewn)
   _ = holdings.record(edit tx, by.user, changes_for(id, usage_of(edit tx, by.user, sewn)))
+}
+
+// Fails with 409 if, of an unmarked piece's materials, she can't have had enough for all that's
+// being handed in and for the finished pieces that are still at her home.
+fn check_finished_keep_enough(edit tx: Tx, user: User, sewer_id: Int, sewn: [Piece]) {
+  unmarked = sewn.filter(piece => piece.state is :to_sew)
+  if unmarked.is_empty() { return }
+
+  at_home = find_finished(edit tx, user, sewer_id)
+  if at_home.is_empty() { return }
+
+  at_risk = Set.of(usage_of(edit tx, user, unmarked).map(line => line.material_id))
+  usage = usage_of(edit tx, user, at_home + sewn).filter(line => at_risk.has(line.material_id))
+  holdings.try_out(edit tx, user, changes_for(sewer_id, usage))
 }
 
 // What a hand-in does to her holdings.

@@ -144,11 +144,24 @@ pub fn Workshop.cancel(edit self, sewer: Int, batch: [Int]) -> Bool {
   batch.all(at => @pieces[at].sewer == sewer) and @change_state(batch, ["to_sew"], "cancelled")
 }
 
+// What a hand-in has to leave for her other finished pieces. It's 0 unless an unmarked piece in the
+// batch takes this material.
+fn Workshop.kept_for_finished(self, sewer: Int, batch: [Int], material: Int) -> Int {
+  unmarked = batch.filter(at => @pieces[at].state == "to_sew")
+  if unmarked.all(at => takes(@pieces[at].design, material) == 0) { return 0 }
+
+  at_home = @pieces_in(sewer, "finished").filter(at => not batch.has(at))
+  at_home.sum(at => designs[@pieces[at].design].quantity[material])
+}
+
 pub fn Workshop.hand_in(edit self, sewer: Int, batch: [Int]) -> Bool {
   sewn = batch.filter(at => @pieces[at].state != "in_repair").map(at => designs[@pieces[at].design])
   used = [0, 1].map(material => sewn.sum(terms => terms.quantity[material]))
+  kept = [0, 1].map(material => @kept_for_finished(sewer, batch, material))
   if batch.any(at => @pieces[at].home != sewer)
-      or [0, 1].any(material => not @homes[sewer].piles[material].can_find(used[material]))
+      or [0, 1].any(
+        material => not @homes[sewer].piles[material].can_find(used[material] + kept[material])
+      )
       or not @change_state(batch, ["to_sew", "finished", "in_repair"], "handed_in") {
     return false
   }

@@ -63,6 +63,17 @@ test "two marks at once can't both count on the same satin" {
   })
 }
 
+test "a mark and another piece's hand-in can't both count on the same satin" {
+  set_time_limit(5m)
+  with_server(() => {
+    (ana, _) = ana_and_bia()
+    _ = assign(ana, hat, 1)
+    statuses = at_once(i => if i == 0 { mark(ana, [1], true) } else { hand_in(ana, [2]) })
+    outcome = (statuses, states(ana))
+    expect outcome == ([204, 409], "finished to_sew") or outcome == ([409, 204], "to_sew handed_in")
+  })
+}
+
 test "two sewers can't both hand work to someone who has time for one" {
   set_time_limit(5m)
   with_server(() => {
