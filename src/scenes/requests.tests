@@ -1,6 +1,6 @@
 // A write does just what it was sent, so it refuses anything that it would otherwise ignore.
 import keys { KeyChecks }
-import server/scenarios
+import server/scenarios { anonymous, served_routes }
 import ./helpers {
   Person, add_design, add_material, add_sewer, admin, assign, hand_in, issue, judge, set_parade,
   set_time, with_server,
@@ -47,5 +47,42 @@ test "a token isn't replaced or revoked by a call that has a body" {
 
     expect admin().call(method, "/accounts/2/token", "\{}").status() == status
     expect ana.client.get("/sewers").status() == 401
+  })
+}
+
+// The method and a path of each route that writes, including any that's added later.
+fn writes() -> List<(Text, Text)> {
+  found = served_routes().filter(((method, _)) => method is not "GET" | "HEAD")
+  expect found.size >= 21
+  found.map(((method, pattern)) => (method, pattern.replace(":id", "2")))
+}
+
+// The code shows that it's the query that was refused, and not the body.
+test "every write refuses a query parameter" {
+  with_server(() => {
+    _ = ana_has_left()
+    for (method, path) in writes() {
+      for query in ["amount=5", "dry_run", "limit=", "=1", "&a=%ZZ"] {
+        reply = admin().call(method, "{path}?{query}", "\{}")
+        expect (method, path, reply.status(), reply.contains("unexpected_query"))
+          == (method, path, 400, true)
+      }
+
+      expect anonymous().call(method, "{path}?amount=5", "\{}").status() == 401
+    }
+
+    expect admin().post("/sewers/2/payments?", "").status() == 201
+  })
+}
+
+test "every write refuses a body that it has no use for" {
+  with_server(() => {
+    _ = ana_has_left()
+    for (method, path) in writes() {
+      for body in [`{"unknown":1}`, `{"unknown":null}`, "[]", "null", `""`, "0", "a=5", "\{}\{}"] {
+        expect (method, path, body, admin().call(method, path, body).status())
+          == (method, path, body, 400)
+      }
+    }
   })
 }
