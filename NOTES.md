@@ -97,6 +97,8 @@ None.
 - When the store can't top everyone up, the sewer with the lower id comes first.
 - A payment with no amount covers all that's owed at that moment. A null or negative amount is a bad
   request, and so is any other field. If no piece is owed for, it's `nothing_owed` whatever the amount.
+- A write's query is refused as `unexpected_query` once the caller is known, and before her role is checked. A
+  bare `?` is no query. A body that isn't wanted is `unexpected_body`, unless it's blank or `{}`.
 - A design can't be changed. For new terms, add another.
 - Other writes may wait for up to 15 s while a large plan's moves are made.
 - A sewer who leaves keeps her records. Set her time to 0, and revoke her token.

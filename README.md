@@ -75,7 +75,8 @@ a material's own unit, so choose a small one. Money is in reais.
 
 A long list comes in pages: pass its `next` as `?after=`. A refusal is `{"error": "...", "code": "..."}`
 and changes nothing, though not all have a code. Send an `Idempotency-Key` header with a write, so that
-a retry isn't recorded twice. NOTES.md has the finer rules.
+a retry isn't recorded twice. A write with a query parameter is a bad request. So is a body other than `{}`
+on `POST /plan/moves` or a token's routes, which take none. NOTES.md has the finer rules.
 
 ## What's proved, and what's tested
 
@@ -159,6 +160,7 @@ The database refuses a change that would break one of these, whichever route or 
   things that NOTES.md allows to show, and src/scenes/repairs.tests checks what a mender sees.
 - That only a sewer or a coordinator changes her calendar, and that no other sewer sees it.
 - That setting her time to 0 and back gives her no more on any day, on drawn calendars.
+- That a write refuses a query, and a body that it has no use for. Every route that writes is tried.
 - Calls that race or are retried, and that the database's steps for a piece, and its count of a calendar's
   minutes, are the proved ones.
 - Size: test/season.py runs 100 sewers and 21,000 pieces through the built program, test/dropouts.py

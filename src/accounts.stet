@@ -41,14 +41,16 @@ pub fn add_account(edit tx: Tx, by: Coordinator, name: Name, role: Role) -> Adde
 }
 
 // The account's last token stops working.
-fn replace_token(by: Coordinator, edit tx: Tx, id: Int) -> http.Response {
+fn replace_token(by: Coordinator, edit tx: Tx, id: Int, body: http.Body) -> http.Response {
+  api.check_no_body(body)
   check_token_is_stored(id)
   token = auth.new_token()
   tx.must_change("update {access.accounts(by.user)} set token_hash = {token.hash} where id = {id}")
   http.json_with_token(201, "token", token)
 }
 
-fn revoke_token(by: Coordinator, edit tx: Tx, id: Int) {
+fn revoke_token(by: Coordinator, edit tx: Tx, id: Int, body: http.Body) {
+  api.check_no_body(body)
   check_token_is_stored(id)
   tx.must_change("update {access.accounts(by.user)} set token_hash = null where id = {id}")
 }

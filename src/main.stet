@@ -10,6 +10,7 @@ import server/db { Db, Tx }
 import server/http
 import ./access
 import ./accounts
+import ./api
 import ./calendars
 import ./checks
 import ./counts
@@ -114,6 +115,7 @@ pub fn main() {
         request => access.sign_in(request, admin_token),
         http.json_errors,
         add_routes,
+        order: api.NoQueryOnWrites {},
       )
     }
   })

@@ -69,7 +69,8 @@ fn show_plan(by: Storekeeper, edit tx: Tx) -> PlanView {
 }
 
 // This plans afresh, so it never acts on figures that have changed since a plan was shown.
-fn make_moves(by: Coordinator, edit tx: Tx) -> Items<Made> {
+fn make_moves(by: Coordinator, edit tx: Tx, body: http.Body) -> Items<Made> {
+  api.check_no_body(body)
   var workshop = load_workshop(edit tx, by.user)
   Items { items: moves.make(edit tx, by, workshop.rebalance()) }
 }

@@ -49,6 +49,10 @@ fn set_up_sewer(name: Str) -> Customer {
   expect admin().post("/moves", sewers.put("design_id", design).put("pieces", 1).finish()).status()
     == 201
 
+  // These take no body, so they refuse any that the tests make up.
+  expect admin().post("/plan/moves", "").status() == 200
+  expect admin().delete("/accounts/{helper.id}/token").status() == 204
+
   Customer {
     people: [sewer.client],
     staff: [admin(), keeper, checker],
