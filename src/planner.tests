@@ -265,3 +265,78 @@ test "whatever the designs, no move costs its giver a piece that she could finis
     }
   }
 }
+
+// Two busy sewers and two with time share five designs. Each holds a few or none of a material, so
+// what one of her pieces waits for is often what another could use.
+fn draw_scarce_workshop(edit rng: Rng) -> Workshop {
+  var designs = List<Design>(), sewers = List<Sewer>(), store = Stock {}
+  for id in 0..5 {
+    var takes = Map<Int, workload.Positive>()
+    for _ in 0..=rng.below(2) { takes[rng.below(5)] = 1 + rng.below(2) }
+    designs.push(Design { id, minutes: 1 + rng.below(6), takes })
+  }
+
+  for id in 0..4 {
+    is_busy = id % 2 == 0
+    minutes_left = rng.below(if is_busy { 14 } else { 50 })
+    var drawn = Sewer { id, minutes_left, repair_minutes: rng.below(2) }
+    for design in designs {
+      if is_busy or rng.below(4) == 0 { drawn.add_pieces(design, 1 + rng.below(3)) }
+    }
+
+    for material in 0..5 {
+      if rng.below(4) < (if is_busy { 3 } else { 1 }) {
+        drawn.held.add(material, 1 + rng.below(4))
+      } else if rng.below(4) == 0 {
+        drawn.overdrawn.add(material, 1)
+      }
+    }
+
+    sewers.push(drawn)
+  }
+
+  for material in 0..5 { store.add(material, rng.below(2) * rng.below(8)) }
+  workshop_of(sewers, store)
+}
+
+// Sews one piece at a time, longest first, from this stock. Returns the pieces that get done.
+fn sew(sewer: Sewer, take stock: Stock) -> List<Design> {
+  var minutes = sewer.minutes_left - sewer.repair_minutes, done = List<Design>()
+  for Job { design, pieces } in sewer.jobs.sorted_by(job => (-job.design.minutes, job.design.id)) {
+    for _ in 0..pieces {
+      if minutes < design.minutes or design.takes.any((m, takes) => stock.of(m) < takes) { break }
+      minutes -= design.minutes
+      for material, takes in design.takes { stock.add(material, -takes) }
+      done.push(design)
+    }
+  }
+
+  done
+}
+
+// What she holds in the end has to cover the pieces that stay with her, as far as what she held at
+// first would have.
+fn expect_givers_keep_enough(workshop: Workshop, moves: [Move]) {
+  var after = copy workshop
+  for move in moves { after.carry_out(move) }
+  for id, at_first in workshop.sewers {
+    var staying = copy at_first
+    for move in moves {
+      if move.giver_id == id { staying.add_pieces(move.design, -move.pieces) }
+    }
+
+    could_finish = sew(staying, at_first.held)
+    for material, _ in at_first.held.amounts {
+      expect after.sewers[id].held.of(material)
+        >= could_finish.sum(design => design.takes_of(material))
+    }
+  }
+}
+
+test "a plan's moves together leave each giver the material for what she could finish" (seed: u64) {
+  var rng = random.new(seed)
+  for _ in 0..100 {
+    workshop = draw_scarce_workshop(edit rng)
+    expect_givers_keep_enough(workshop, plan(workshop).moves)
+  }
+}
