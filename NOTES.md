@@ -17,8 +17,8 @@ None.
    has a repair of mine sees that piece and its checks, while she has it.
 7. A piece that I've marked finished stays mine, and no move, recall or hand-in of an unmarked piece takes
    the material in it.
-8. A move never takes material that I need for the pieces that stay with me and that I could finish
-   with what I hold.
+8. Neither a move nor a whole plan's moves take material that I need for the pieces that stay with me,
+   and that I could have finished with what I held before the first.
 9. A payment that states its amount is recorded for exactly that amount, or not at all.
 10. I'm never given someone else's work unless it fits my calendar on top of my own, leaving the repair
     days free of new sewing until they begin.
@@ -84,6 +84,8 @@ None.
   remaining work that she has time for, longest pieces first, or for the remaining pieces that she could
   finish with what she holds, whichever is more. A recall leaves her the same. Time that a move frees counts
   toward both, so she may keep some of the moved pieces' material for her other work.
+- The plan leaves pieces with a giver if their going would free her for work whose material one of its
+  earlier moves has taken. Once its moves are made, the next plan starts from what she then holds.
 - Until the repair days begin, a giver keeps no material for pieces that she could only sew in them. If
   they're still hers on the first repair day, the plan tops her up again.
 - A move also makes up whatever the receiver's own work lacks of the moved design's materials, and what

@@ -107,9 +107,8 @@ SQL statement does, so each stops at the figures that a route loads and the answ
   holds enough of each of the design's materials for the moved pieces on top of her own work, and no more is
   carried than she lacks (src/reassign.stet).
 - One move takes nothing that the giver needs for the remaining work that she has time for, or for the
-  remaining pieces that she could finish with what she holds (src/reassign.stet). That doesn't always hold of
-  a plan's moves taken together: one can take material that a later one would have freed her to use.
-  REVIEWS.md has a case.
+  remaining pieces that she could finish with what she holds (src/reassign.stet). That a plan's moves, taken
+  together, leave her the material for those pieces is only tested.
 - One sewer's top-up is just what she lacks for the pieces that she could finish with all that's in the
   store, and never more than it has. What's to buy is just what all the unsewn pieces need, beyond what the
   store and the sewers have for them (src/planner.stet). Neither covers what her finished pieces take beyond

@@ -1,7 +1,7 @@
 // Proposes how to get the most done before the parade. It's greedy, so a better plan may exist, but
 // each of its moves is one that `reassign.decide` has allowed.
 import ./reassign { Move }
-import ./workload { Design, Job, Sewer, Stock, exact_minutes, exact_need }
+import ./workload { Design, Job, Positive, Sewer, Stock, exact_minutes, exact_need }
 
 // The sewers are listed by id.
 pub data Workshop { sewers: Map<Int, Sewer>, store: Stock }
@@ -35,53 +35,64 @@ pub fn plan(take workshop: Workshop) -> Plan {
 
 // ## Moves
 
+// Makes the moves, and returns them.
+pub fn Workshop.rebalance(edit self) -> List<Move> {
+  var draft = Draft(self)
+  draft.go_round()
+  self = draft.workshop
+  draft.moves
+}
+
+// The moves so far, and the workshop as they leave it.
+type Draft { workshop: Workshop, held_at_first: Map<Int, Stock>, moves: List<Move> = [] }
+
+fn Draft.new(take workshop: Workshop) -> Draft {
+  held_at_first = Map.of(workshop.sewers.values(), sewer => (sewer.id, sewer.held))
+  Draft { workshop, held_at_first }
+}
+
 // Handing over a long piece can leave a sewer with time for someone else's short ones, so this goes
 // round until nothing moves. No move overloads its receiver, so no piece moves twice.
-pub fn Workshop.rebalance(edit self) -> List<Move> {
-  var moves = List<Move>()
+fn Draft.go_round(edit self) {
   loop {
-    before = moves.size
-    for giver in @by_free_time() {
-      if @sewers[giver].free_minutes() < 0 { @relieve(giver, edit moves) }
+    before = @moves.size
+    for giver in @workshop.by_free_time() {
+      if @workshop.sewers[giver].free_minutes() < 0 { @relieve(giver) }
     }
 
-    if moves.size == before { return moves }
+    if @moves.size == before { return }
   }
 }
 
-// The most overloaded comes first.
-fn Workshop.by_free_time(self) -> List<Int> {
-  @sewers.map((id, sewer) => (sewer.free_minutes(), id)).sorted().map(((_, id)) => id)
-}
-
 // Offers each piece that she has no time for to the others, starting with whoever has most time.
-fn Workshop.relieve(edit self, giver: Int, edit moves: List<Move>) {
-  for kept in @sewers[giver].has_time_for() {
-    var extra = @sewers[giver].pieces_of(kept.design) - kept.pieces
+fn Draft.relieve(edit self, giver: Int) {
+  for kept in @workshop.sewers[giver].has_time_for() {
+    var extra = @workshop.sewers[giver].pieces_of(kept.design) - kept.pieces
     if extra == 0 { continue }
 
-    var freed_by_one = reassign.freed_stock(@sewers[giver], kept.design, 1)
-    for receiver in @by_free_time().reversed() {
-      if @most_movable(kept.design, freed_by_one, @sewers[receiver]) <= 0 { continue }
+    var freed_by_one = @freed_stock(giver, kept.design, 1) else continue
+    for receiver in @workshop.by_free_time().reversed() {
+      if @workshop.most_movable(kept.design, freed_by_one, receiver) <= 0 { continue }
 
-      move = @largest_move(@sewers[giver], @sewers[receiver], kept.design, extra)
-      @carry_out(move)
-      moves.push(move)
+      move = @largest_move(giver, receiver, kept.design, extra)
+      @workshop.carry_out(move)
+      @moves.push(move)
       extra -= move.pieces
       if extra == 0 { break }
 
-      freed_by_one = reassign.freed_stock(@sewers[giver], kept.design, 1)
+      freed_by_one = @freed_stock(giver, kept.design, 1) else break
     }
   }
 }
 
 // The receiver has to be able to take one piece. What the giver can spare depends on how many leave
 // her, so this tries all that there's time for, and then halves the range.
-fn Workshop.largest_move(self, giver: Sewer, receiver: Sewer, design: Design, extra: Int) -> Move {
-  var low = 1, high = min(extra, receiver.free_minutes() / design.minutes)
+fn Draft.largest_move(self, giver: Int, receiver: Int, design: Design, extra: Int) -> Move {
+  var low = 1, high = min(extra, @workshop.sewers[receiver].free_minutes() / design.minutes)
   var pieces = high
   while low < high {
-    if @most_movable(design, reassign.freed_stock(giver, design, pieces), receiver) >= pieces {
+    if @freed_stock(giver, design, pieces) is some(freed)
+        and @workshop.most_movable(design, freed, receiver) >= pieces {
       low = pieces
     } else {
       high = pieces - 1
@@ -90,13 +101,29 @@ fn Workshop.largest_move(self, giver: Sewer, receiver: Sewer, design: Design, ex
     pieces = (low + high).ceil_div(2)
   }
 
-  reassign.decide(giver, receiver, @store, design, low) catch _ {
+  Workshop { sewers, store } = @workshop
+  reassign.decide(sewers[giver], sewers[receiver], store, design, low) catch _ {
     panic("most_movable allows only what decide does")
   }
 }
 
+// What she can spare once these pieces have gone. It's none if they have to stay, because she would
+// then need what the earlier moves took from her.
+fn Draft.freed_stock(self, giver: Int, design: Design, pieces: Positive) -> Stock? {
+  sewer = @workshop.sewers[giver]
+  if not reassign.misses_nothing(sewer, @held_at_first[giver], design, pieces) { return none }
+
+  reassign.freed_stock(sewer, design, pieces)
+}
+
+// The most overloaded comes first.
+fn Workshop.by_free_time(self) -> List<Int> {
+  @sewers.map((id, sewer) => (sewer.free_minutes(), id)).sorted().map(((_, id)) => id)
+}
+
 // `spare` is the giver's. The result is 0 or less if the receiver can take none.
-fn Workshop.most_movable(self, design: Design, spare: Stock, receiver: Sewer) -> Int {
+fn Workshop.most_movable(self, design: Design, spare: Stock, receiver_id: Int) -> Int {
+  receiver = @sewers[receiver_id]
   var pieces = receiver.free_minutes() / design.minutes
   for material, each_takes in design.takes {
     at_hand = receiver.held.of(material) + spare.of(material) + @store.of(material)
