@@ -3,7 +3,7 @@ import json
 import keys { KeyChecks }
 import server/scenarios
 import ./helpers {
-  Person, add_design, add_material, add_sewer, admin, assign, balances, issue, set_parade,
+  Person, add_design, add_material, add_sewer, admin, assign, balances, deliver, issue, set_parade,
   with_server,
 }
 
@@ -53,5 +53,64 @@ test "her hats do go once her belts have gone too" {
     (ana, bia) = ana_with_four_designs(spare_beads: 3, bias_minutes: 430)
     expect admin().post("/plan/moves", "").int_at("items.size") == 3
     expect can_finish(ana) == [0] and can_finish(bia) == [1, 3, 3]
+  })
+}
+
+// The store has ten plumes. Ana has no time and a hat. Bia has nine collars, which wait for velvet,
+// and an hour to spare. Cris has just the time for her nine hats. Returns Ana.
+fn ten_plumes(beads: Int) -> Person {
+  open_store(plumes: 10, beads)
+  hat = add_design("hat", [(plume, 1, 0)])
+  collar = add_design("collar", [(plume, 1, 0), (velvet, 1, 0)])
+  (ana, bia, cris) = (add_sewer("Ana", 0), add_sewer("Bia", 600), add_sewer("Cris", 540))
+  _ = (assign(ana, hat, 1), assign(bia, collar, 9), assign(cris, hat, 9))
+  ana
+}
+
+const nine_plumes_for_cris: Str = `{"sewer_id":4,"materials":[{"material_id":1,"quantity":9}]}`
+
+test "a hat doesn't move if it would take the plumes that finish nine" {
+  with_server(() => {
+    _ = ten_plumes(beads: 0)
+    plan = admin().get("/plan")
+    expect plan.json_at("moves") == "[]" and plan.json_at("top_ups") == "[{nine_plumes_for_cris}]"
+    expect plan.json_at("to_buy")
+      == `[{"material_id":1,"quantity":9},{"material_id":2,"quantity":9}]`
+    expect plan.json_at("still_overloaded") == `[{"sewer_id":2,"minutes_over":60}]`
+    expect admin().post("/plan/moves", "").json_at("items") == "[]"
+  })
+}
+
+test "a belt moves in place of the hat that would do harm" {
+  with_server(() => {
+    _ = assign(ten_plumes(beads: 1), add_design("belt", [(bead, 1, 0)], minutes: 50), 1)
+    plan = admin().get("/plan")
+    expect plan.json_at("moves")
+      == `[{"from_sewer_id":2,"to_sewer_id":3,"design_id":3,"pieces":1,`
+        + `"materials":[{"material_id":3,"from_sewer":0,"from_store":1}]}]`
+    expect plan.json_at("top_ups") == "[{nine_plumes_for_cris}]"
+
+    made = admin().post("/plan/moves", "")
+    expect made.int_at("items.size") == 1 and made.int_at("items.0.design_id") == 3
+  })
+}
+
+test "the hat moves once there's enough for everyone" {
+  with_server(() => {
+    _ = (ten_plumes(beads: 0), deliver(plume, 9), deliver(velvet, 9))
+    plan = admin().get("/plan")
+    expect plan.json_at("moves")
+      == `[{"from_sewer_id":2,"to_sewer_id":3,"design_id":1,"pieces":1,`
+        + `"materials":[{"material_id":1,"from_sewer":0,"from_store":10}]}]`
+    expect plan.json_at("top_ups")
+      == `[{"sewer_id":3,"materials":[{"material_id":2,"quantity":9}]},` + "{nine_plumes_for_cris}]"
+  })
+}
+
+test "the hat can still be moved by hand" {
+  with_server(() => {
+    _ = ten_plumes(beads: 0)
+    moved = admin().post("/moves", `{"from_sewer_id":2,"to_sewer_id":3,"design_id":1,"pieces":1}`)
+    expect moved.json_at("materials") == `[{"material_id":1,"from_sewer":0,"from_store":10}]`
   })
 }
