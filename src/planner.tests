@@ -340,3 +340,27 @@ test "a plan's moves together leave each giver the material for what she could f
     expect_givers_keep_enough(workshop, plan(workshop).moves)
   }
 }
+
+// The minutes of sewing that get done once these have been issued and returned. What she's issued
+// goes first to her finished pieces.
+fn minutes_done(workshop: Workshop, top_ups: Map<Int, Stock>, recalls: Map<Int, Stock>) -> Int {
+  workshop.sewers.values().sum(sewer => {
+    (sent, taken) = (top_ups.get(sewer.id) else Stock {}, recalls.get(sewer.id) else Stock {})
+    loose = sewer.held.plus(sent).beyond(taken.plus(sewer.overdrawn))
+    sew(sewer, loose).sum(design => design.minutes)
+  })
+}
+
+test "following a plan never leaves less that can be finished than top-ups alone" (seed: u64) {
+  var rng = random.new(seed)
+  for _ in 0..100 {
+    workshop = draw_scarce_workshop(edit rng)
+    var (unmoved, moved) = (copy workshop, copy workshop)
+    at_least = minutes_done(workshop, unmoved.top_up(), Map())
+
+    proposed = plan(workshop)
+    for move in proposed.moves { moved.carry_out(move) }
+    expect minutes_done(moved, proposed.top_ups, Map()) >= at_least
+    expect minutes_done(moved, proposed.top_ups, proposed.recalls) >= at_least
+  }
+}
