@@ -2,7 +2,8 @@
 
 ## Open questions
 
-None.
+- **Should the plan leave out a move that loses work, if its other moves gain more?** Rule 16 is about the
+  total, so a plan that meets it is proposed whole. Such a plan can still send ten plumes where one is used.
 
 ## Rules that must always hold
 
@@ -28,6 +29,8 @@ None.
 13. A piece that's out for repair takes the time of exactly one sewer, the one who has it.
 14. Passing a repair on changes nobody's materials or pay.
 15. Setting my time to 0 and back never gives me more time on any day than I had.
+16. Following the plan never leaves less work that can be finished than its top-ups alone would. That's
+    counted as the minutes of the unsewn pieces that the outlooks say can be finished.
 
 ## Other rules
 
@@ -86,11 +89,15 @@ None.
   toward both, so she may keep some of the moved pieces' material for her other work.
 - The plan leaves pieces with a giver if their going would free her for work whose material one of its
   earlier moves has taken. Once its moves are made, the next plan starts from what she then holds.
+- If a plan's moves would break rule 16, it's made again without each move that lowers that total, and tries
+  fewer pieces or another sewer in its place. In a large workshop, it only tries so many. After that it
+  proposes just the moves that need nothing from the top-ups. A move by hand isn't held to rule 16.
 - Until the repair days begin, a giver keeps no material for pieces that she could only sew in them. If
   they're still hers on the first repair day, the plan tops her up again.
 - A move also makes up whatever the receiver's own work lacks of the moved design's materials, and what
   her finished pieces lack. If she holds 200 and they take 220, a move of a piece that takes 110 brings her
   130. A top-up leaves the 20 out, so it then shows as a lack of her other work, and the next plan sends it.
+  A recall leaves her the material for what she can finish meanwhile.
 - A return is recorded even if it takes what's in her finished pieces. If it leaves too little, their
   hand-in is refused until she's issued more.
 - In the books, material that moves is returned by one sewer and issued to the other.

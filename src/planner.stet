@@ -23,7 +23,7 @@ pub fn plan(take workshop: Workshop) -> Plan {
 
   var recalls = Map<Int, Stock>()
   workshop.recall(edit recalls, sewer => workload.needs_of(sewer.jobs))
-  workshop.recall(edit recalls, reassign.usable_in_time)
+  workshop.recall(edit recalls, usable_once_topped_up)
 
   var minutes_over = Map<Int, Int>()
   for id, sewer in workshop.sewers {
@@ -35,12 +35,57 @@ pub fn plan(take workshop: Workshop) -> Plan {
 
 // ## Moves
 
-// Makes the moves, and returns them.
+// Makes the moves, and returns them. A move can take material that a top-up would have put to
+// better use. If that leaves less to be finished than no moves would, this starts again with care.
 pub fn Workshop.rebalance(edit self) -> List<Move> {
   var draft = Draft(self)
-  draft.go_round()
+  draft.go_round((_, _) => true)
+  if not @is_no_better_than(draft.workshop) { draft = careful_draft(self, @affordable_trials()) }
+
   self = draft.workshop
   draft.moves
+}
+
+fn Workshop.is_no_better_than(self, other: Workshop) -> Bool {
+  @finishable_minutes() <= other.finishable_minutes()
+}
+
+// The minutes of sewing that the outlooks would say can be finished, after the top-ups.
+fn Workshop.finishable_minutes(self) -> Int {
+  var after = copy self
+  _ = after.top_up()
+  after.sewers.values().sum(sewer => workload.minutes_for(outlook_once_topped_up(sewer)))
+}
+
+data OutOfTrials {}
+
+// Tries each move on a copy, and leaves out those after which less can be finished.
+fn careful_draft(workshop: Workshop, trials: Int) -> Draft {
+  var draft = Draft(workshop), trials_left = trials
+  draft.go_round((before, move) => {
+    if trials_left == 0 { fail OutOfTrials {} }
+    trials_left -= 1
+
+    var after = copy before
+    after.carry_out(move)
+    before.is_no_better_than(after)
+  }) catch OutOfTrials(_) {
+    draft.add_uncontested_moves()
+  }
+
+  draft
+}
+
+// A trial goes through each material of each sewer's designs, and of the store. This many of those
+// steps take about half a second.
+const max_trial_steps = 2_000_000
+
+fn Workshop.affordable_trials(self) -> Int {
+  steps = @sewers.values().sum(sewer => {
+    @store.amounts.size + sewer.jobs.sum(job => job.design.takes.size)
+  })
+
+  max_trial_steps / steps
 }
 
 // The moves so far, and the workshop as they leave it.
@@ -51,13 +96,33 @@ fn Draft.new(take workshop: Workshop) -> Draft {
   Draft { workshop, held_at_first }
 }
 
+fn Draft.add(edit self, take move: Move) {
+  @workshop.carry_out(move)
+  @moves.push(move)
+}
+
+// Adds the moves that would still be possible if the top-ups went out first. Those seldom do harm,
+// so one trial does for them all.
+fn Draft.add_uncontested_moves(edit self) {
+  var topped_up = Draft(@workshop), trial = copy self
+  _ = topped_up.workshop.top_up()
+  topped_up.go_round((_, _) => true)
+  for found in topped_up.moves {
+    trial.add(
+      trial.offer(found.giver_id, found.receiver_id, found.design, found.pieces) else continue
+    )
+  }
+
+  if @workshop.is_no_better_than(trial.workshop) { self = trial }
+}
+
 // Handing over a long piece can leave a sewer with time for someone else's short ones, so this goes
 // round until nothing moves. No move overloads its receiver, so no piece moves twice.
-fn Draft.go_round(edit self) {
+fn Draft.go_round<E>(edit self, allows: fn(Workshop, Move) -> Bool fails E) {
   loop {
     before = @moves.size
     for giver in @workshop.by_free_time() {
-      if @workshop.sewers[giver].free_minutes() < 0 { @relieve(giver) }
+      if @workshop.sewers[giver].free_minutes() < 0 { @relieve(giver, allows) }
     }
 
     if @moves.size == before { return }
@@ -65,34 +130,40 @@ fn Draft.go_round(edit self) {
 }
 
 // Offers each piece that she has no time for to the others, starting with whoever has most time.
-fn Draft.relieve(edit self, giver: Int) {
+fn Draft.relieve<E>(edit self, giver: Int, allows: fn(Workshop, Move) -> Bool fails E) {
   for kept in @workshop.sewers[giver].has_time_for() {
     var extra = @workshop.sewers[giver].pieces_of(kept.design) - kept.pieces
     if extra == 0 { continue }
 
-    var freed_by_one = @freed_stock(giver, kept.design, 1) else continue
+    var freed_by_one = @freed_by_one(giver, kept.design) else continue
     for receiver in @workshop.by_free_time().reversed() {
-      if @workshop.most_movable(kept.design, freed_by_one, receiver) <= 0 { continue }
+      if not @workshop.can_take_one(receiver, kept.design, freed_by_one) { continue }
 
-      move = @largest_move(giver, receiver, kept.design, extra)
-      @workshop.carry_out(move)
-      @moves.push(move)
+      move = @largest_move(giver, receiver, kept.design, extra, allows) else continue
       extra -= move.pieces
+      @add(move)
       if extra == 0 { break }
 
-      freed_by_one = @freed_stock(giver, kept.design, 1) else break
+      freed_by_one = @freed_by_one(giver, kept.design) else break
     }
   }
 }
 
-// The receiver has to be able to take one piece. What the giver can spare depends on how many leave
-// her, so this tries all that there's time for, and then halves the range.
-fn Draft.largest_move(self, giver: Int, receiver: Int, design: Design, extra: Int) -> Move {
+// What the giver can spare depends on how many leave her, so this tries all that there's time for,
+// and then halves the range.
+fn Draft.largest_move<E>(
+  self,
+  giver: Int,
+  receiver: Int,
+  design: Design,
+  extra: Int,
+  allows: fn(Workshop, Move) -> Bool fails E,
+) -> Move? {
   var low = 1, high = min(extra, @workshop.sewers[receiver].free_minutes() / design.minutes)
-  var pieces = high
+  var pieces = high, largest: Move? = none
   while low < high {
-    if @freed_stock(giver, design, pieces) is some(freed)
-        and @workshop.most_movable(design, freed, receiver) >= pieces {
+    if @offer(giver, receiver, design, pieces) is some(move) and allows(@workshop, move) {
+      largest = move
       low = pieces
     } else {
       high = pieces - 1
@@ -101,19 +172,28 @@ fn Draft.largest_move(self, giver: Int, receiver: Int, design: Design, extra: In
     pieces = (low + high).ceil_div(2)
   }
 
-  Workshop { sewers, store } = @workshop
-  reassign.decide(sewers[giver], sewers[receiver], store, design, low) catch _ {
-    panic("most_movable allows only what decide does")
-  }
+  if largest is not none { return largest }
+
+  one = try @offer(giver, receiver, design, 1)
+  if allows(@workshop, one) { one } else { none }
 }
 
-// What she can spare once these pieces have gone. It's none if they have to stay, because she would
-// then need what the earlier moves took from her.
-fn Draft.freed_stock(self, giver: Int, design: Design, pieces: Positive) -> Stock? {
-  sewer = @workshop.sewers[giver]
-  if not reassign.misses_nothing(sewer, @held_at_first[giver], design, pieces) { return none }
+// The move that would be made by hand, unless the giver would then need what earlier moves took.
+fn Draft.offer(self, giver: Int, receiver: Int, design: Design, pieces: Positive) -> Move? {
+  Workshop { sewers, store } = @workshop
+  if not reassign.misses_nothing(sewers[giver], @held_at_first[giver], design, pieces) {
+    return none
+  }
 
-  reassign.freed_stock(sewer, design, pieces)
+  reassign.decide(sewers[giver], sewers[receiver], store, design, pieces) catch _ { return none }
+}
+
+// What the giver can spare once one piece has gone, or none if it has to stay.
+fn Draft.freed_by_one(self, giver: Int, design: Design) -> Stock? {
+  sewer = @workshop.sewers[giver]
+  if not reassign.misses_nothing(sewer, @held_at_first[giver], design, 1) { return none }
+
+  reassign.freed_stock(sewer, design, 1)
 }
 
 // The most overloaded comes first.
@@ -121,17 +201,14 @@ fn Workshop.by_free_time(self) -> List<Int> {
   @sewers.map((id, sewer) => (sewer.free_minutes(), id)).sorted().map(((_, id)) => id)
 }
 
-// `spare` is the giver's. The result is 0 or less if the receiver can take none.
-fn Workshop.most_movable(self, design: Design, spare: Stock, receiver_id: Int) -> Int {
+// It's much quicker than an offer. `spare` is the giver's.
+fn Workshop.can_take_one(self, receiver_id: Int, design: Design, spare: Stock) -> Bool {
   receiver = @sewers[receiver_id]
-  var pieces = receiver.free_minutes() / design.minutes
-  for material, each_takes in design.takes {
+  receiver.free_minutes() >= design.minutes and design.takes.all((material, each_takes) => {
     at_hand = receiver.held.of(material) + spare.of(material) + @store.of(material)
     spoken_for = receiver.overdrawn.of(material) + workload.need_of(receiver.jobs, material)
-    pieces = min(pieces, (at_hand - spoken_for) / each_takes)
-  }
-
-  pieces
+    at_hand - spoken_for >= each_takes
+  })
 }
 
 fn Workshop.carry_out(edit self, move: Move) {
@@ -203,6 +280,18 @@ fn Workshop.top_up(edit self) -> Map<Int, Stock> {
   }
 
   top_ups
+}
+
+// What her outlook will say that she can finish. `top_up` counts all that she's sent as hers to sew
+// with, but her finished pieces have the first call on it.
+fn outlook_once_topped_up(sewer: Sewer) -> List<Job> {
+  workload.feasible(sewer.jobs, sewer.sewing_minutes(), sewer.held.beyond(sewer.overdrawn))
+}
+
+// What a recall has to leave with her.
+fn usable_once_topped_up(sewer: Sewer) -> Stock {
+  usable = reassign.usable_in_time(sewer)
+  usable.plus(workload.needs_of(outlook_once_topped_up(sewer)).beyond(usable))
 }
 
 // Where sewers lack more of what they want than the store has, calls it back from those who hold

@@ -55,6 +55,15 @@ test "a sewer keeps the plumes for her hats while her cape waits for satin" {
   expect amounts_in(proposed.recalls) == [(1, 0, 13)]
 }
 
+test "a sewer keeps the plumes for her bows if her finished pieces take some of her cape's top-up" {
+  bow = Design { id: 3, minutes: 60, takes: Map.of_pairs([(plumes, 1)]) }
+  var ana = Sewer { ..sewer(1, 200, capes: 1, held: stock(0, 3)), overdrawn: stock(20, 0) }
+  ana.add_pieces(bow, 3)
+  proposed = plan(workshop_of([ana, sewer(2, 60, hats: 1, held: stock(110, 10))], stock(300, 0)))
+  expect amounts_in(proposed.top_ups) == [(1, 300, 0)]
+  expect not proposed.recalls.has(1)
+}
+
 test "as many pieces move as the giver can then spare the materials for" {
   // Her cape takes all of her time, but waits for velvet. Each hat that leaves gives her time for
   // a bow, so she keeps one of its plumes, and the store has to make that up.
@@ -62,6 +71,19 @@ test "as many pieces move as the giver can then spare the materials for" {
   ana.add_pieces(Design { id: 3, minutes: 1200, takes: Map.of_pairs([(3, 1)]) }, 1)
   ana.add_pieces(Design { id: 4, minutes: 60, takes: Map.of_pairs([(plumes, 1)]) }, 20)
   expect moves_in(plan(workshop_of([ana, sewer(2, 1200)], stock(0, 7))))[0] == (1, 2, 7)
+}
+
+test "a hat whose move would do harm goes to the next sewer, or fewer go" {
+  // Sewer 2 has most time, but a hat for her would bring the satin for her cape, which has no
+  // velvet.
+  var waiting = sewer(2, 6000)
+  waiting.add_pieces(Design { id: 3, minutes: 200, takes: Map.of_pairs([(satin, 330), (3, 1)]) }, 1)
+  sewers = [sewer(1, 0, hats: 1), waiting, sewer(3, 60), sewer(4, 180, hats: 3)]
+  expect moves_in(plan(workshop_of(sewers, stock(440, 52)))) == [(1, 3, 1)]
+
+  // A third hat would take the satin for sewer 3's cape.
+  few = [sewer(1, 0, hats: 3), sewer(2, 600), sewer(3, 200, capes: 1)]
+  expect moves_in(plan(workshop_of(few, stock(520, 99)))) == [(1, 2, 2)]
 }
 
 test "an empty workshop has an empty plan" { expect plan(workshop_of([])).moves.is_empty() }
@@ -117,6 +139,39 @@ fn call_back(edit models: List<Model>, edit store: [Int; 2], wants: fn(Model) ->
       }
     }
   }
+}
+
+// The minutes that get sewn if each in turn is topped up from the store.
+fn minutes_sewn(models: [Model], take store: [Int; 2]) -> Int {
+  var minutes = 0
+  for model in models {
+    used = model.would_use([model.satin + store[0], model.plumes + store[1]])
+    for material in 0..2 {
+      store[material] -= max(used[material] - model.held()[material], 0)
+    }
+
+    hats = used[1] / 13
+    minutes += hats * 60 + (used[0] - hats * 110) / 300 * 200
+  }
+
+  minutes
+}
+
+fn moving_a_hat_loses_work(models: [Model], store: [Int; 2], from: Int, to: Int) -> Bool {
+  var (after, left) = (copy models, copy store)
+  after[from] = Model { ..after[from], free: after[from].free + 60, hats: after[from].hats - 1 }
+  after[to] = Model { ..after[to], free: after[to].free - 60, hats: after[to].hats + 1 }
+  (keeps, wants) = (after[from].usable_in_time(), needs(after[to].hats, after[to].capes))
+  for material in 0..2 {
+    lacking = max(wants[material] - after[to].held()[material], 0)
+    from_giver = min(lacking, max(after[from].held()[material] - keeps[material], 0))
+    left[material] -= lacking - from_giver
+    for (id, change) in [(from, -from_giver), (to, lacking)] {
+      if material == 0 { after[id].satin += change } else { after[id].plumes += change }
+    }
+  }
+
+  minutes_sewn(after, left) < minutes_sewn(models, store)
 }
 
 fn amounts_for(by_sewer: Map<Int, Stock>, id: Int) -> [Int; 2] {
@@ -183,13 +238,14 @@ test "a plan can be carried out, misses no easy move, and has the right top-ups 
     expect min(min(model.hats, model.capes), min(model.satin, model.plumes)) >= 0
     expect (proposed.minutes_over.get(id) else 0) == max(-model.free, 0)
 
-    // If moving one hat would put her right, nobody could have taken it.
-    if -60 <= model.free < 0 and model.hats > 0 {
-      expect not models.any(other => {
-        other.free >= 60
+    // If moving one hat would put her right, nobody could have taken it without a loss of work.
+    if not (-60 <= model.free < 0 and model.hats > 0) { continue }
+    for to, other in models {
+      if other.free >= 60
           and other.satin + store[0] >= (other.hats + 1) * 110 + other.capes * 300
-          and other.plumes + store[1] >= (other.hats + 1) * 13
-      })
+          and other.plumes + store[1] >= (other.hats + 1) * 13 {
+        expect moving_a_hat_loses_work(models, store, id, to)
+      }
     }
   }
 
@@ -351,16 +407,38 @@ fn minutes_done(workshop: Workshop, top_ups: Map<Int, Stock>, recalls: Map<Int, 
   })
 }
 
+fn minutes_after_top_ups(workshop: Workshop) -> Int {
+  var topped_up = copy workshop
+  minutes_done(workshop, topped_up.top_up(), Map())
+}
+
 test "following a plan never leaves less that can be finished than top-ups alone" (seed: u64) {
   var rng = random.new(seed)
   for _ in 0..100 {
     workshop = draw_scarce_workshop(edit rng)
-    var (unmoved, moved) = (copy workshop, copy workshop)
-    at_least = minutes_done(workshop, unmoved.top_up(), Map())
-
-    proposed = plan(workshop)
+    (at_least, proposed) = (minutes_after_top_ups(workshop), plan(workshop))
+    var moved = copy workshop
     for move in proposed.moves { moved.carry_out(move) }
     expect minutes_done(moved, proposed.top_ups, Map()) >= at_least
     expect minutes_done(moved, proposed.top_ups, proposed.recalls) >= at_least
+  }
+}
+
+// Only a large workshop runs out of trials, so this allows a small one just a few.
+test "however soon the trials run out, no work is lost and the givers keep enough" (seed: u64) {
+  var rng = random.new(seed)
+  for _ in 0..50 {
+    workshop = draw_scarce_workshop(edit rng)
+    moves = careful_draft(workshop, trials: rng.below(4)).moves
+    expect_givers_keep_enough(workshop, moves)
+
+    var moved = copy workshop
+    for move in moves {
+      (giver, receiver) = (moved.sewers[move.giver_id], moved.sewers[move.receiver_id])
+      expect reassign.decide(giver, receiver, moved.store, move.design, move.pieces) == move
+      moved.carry_out(move)
+    }
+
+    expect minutes_after_top_ups(moved) >= minutes_after_top_ups(workshop)
   }
 }
