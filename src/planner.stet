@@ -77,7 +77,7 @@ fn careful_draft(workshop: Workshop, trials: Int) -> Draft {
 }
 
 // A trial goes through each material of each sewer's designs, and of the store. This many of those
-// steps take about half a second.
+// steps take about a quarter of a second.
 const max_trial_steps = 2_000_000
 
 fn Workshop.affordable_trials(self) -> Int {

@@ -83,9 +83,7 @@ pub fn needs_of(jobs: [Job]) -> Stock {
   claim every material: Int { result.of(material) == exact_need(jobs, material) }
 
   var needs = Stock {}
-  for job in jobs {
-    for material, each_takes in job.design.takes { needs.add(material, job.pieces * each_takes) }
-  }
+  for job in jobs { needs.add_needs(job.design, job.pieces) }
 
   needs
 }
@@ -139,36 +137,50 @@ pub fn feasible(jobs: [Job], minutes: Amount, stock: Stock) -> List<Job> {
   claim every material: Int { exact_need(result, material) <= stock.of(material) }
   claim is_all_that_fits(result, jobs, minutes, stock)
 
-  var chosen = List<Job>()
+  var chosen = List<Job>(), used = Stock {}, minutes_used: Amount = 0
   for at, job in jobs {
     invariant is_all_that_fits(chosen, jobs[..at], minutes, stock)
+    invariant minutes_used == exact_minutes(chosen)
+    invariant every material: Int { used.of(material) == exact_need(chosen, material) }
 
-    chosen.push(Job { design: job.design, pieces: room_for(job, chosen, minutes, stock) })
+    pieces = room_for(job, minutes - minutes_used, stock, used)
+    chosen.push(Job { design: job.design, pieces })
+    minutes_used += pieces * job.design.minutes
+    used.add_needs(job.design, pieces)
   }
 
   chosen
 }
 
-// How many of the job's pieces fit beside those that are already chosen.
-fn room_for(job: Job, chosen: [Job], minutes: Amount, stock: Stock) -> Amount {
-  claim result <= job.pieces
-  claim result == 0 or exact_minutes(chosen) + result * job.design.minutes <= minutes
+// How many of the job's pieces fit in this time, and in what hasn't been used of the stock.
+fn room_for(job: Job, minutes: Amount, stock: Stock, used: Stock) -> Amount {
+  claim result <= job.pieces and result * job.design.minutes <= minutes
   claim every material, each_takes in job.design.takes {
-    result == 0 or exact_need(chosen, material) + result * each_takes <= stock.of(material)
+    result == 0 or used.of(material) + result * each_takes <= stock.of(material)
   }
 
   claim result == job.pieces
-    or exact_minutes(chosen) + (result + 1) * job.design.minutes > minutes
+    or (result + 1) * job.design.minutes > minutes
     or any material, each_takes in job.design.takes {
-      exact_need(chosen, material) + (result + 1) * each_takes > stock.of(material)
+      used.of(material) + (result + 1) * each_takes > stock.of(material)
     }
 
-  var pieces: Amount = min(job.pieces, max(minutes - minutes_for(chosen), 0) / job.design.minutes)
+  var pieces: Amount = min(job.pieces, minutes / job.design.minutes)
   for material, each_takes in job.design.takes {
-    pieces = min(pieces, max(stock.of(material) - need_of(chosen, material), 0) / each_takes)
+    if pieces == 0 { return 0 }
+    pieces = min(pieces, max(stock.of(material) - used.of(material), 0) / each_takes)
   }
 
   pieces
+}
+
+fn Stock.add_needs(edit self, design: Design, pieces: Amount) {
+  claim every material: Int {
+    @of(material) == (old self).of(material) + pieces * design.takes_of(material)
+  }
+
+  if pieces == 0 { return }
+  for material, each_takes in design.takes { @add(material, pieces * each_takes) }
 }
 
 pub data Sewer {
