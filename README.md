@@ -68,7 +68,7 @@ a material's own unit, so choose a small one. Money is in reais.
 | `GET /pieces`, `/pieces/:id` | all | Filters by `sewer_id`, `mender_id`, `design_id` and `state`. `sewer_id` is the maker, and `mender_id` is null unless someone else has the repair. One piece comes with its checks |
 | `GET /sewers/:id/earnings`, `/payments` | that sewer | What she's owed, and has been paid |
 | `POST /sewers/:id/payments` | | Records paying all that she's owed. Send the `amount` that was handed over, and it's refused as `wrong_amount` if that's not what is owed |
-| `GET /plan` | storekeeper | Proposes `moves`, then `top_ups`, then `recalls` of spare material that the store lacks. Lists what's left `to_buy`, and who is `still_overloaded` |
+| `GET /plan` | storekeeper | Proposes `moves`, then `top_ups`, then `recalls` of spare material that the store lacks. Lists what's left `to_buy`, and who is `still_overloaded`. It leaves moves out if they'd let less be finished than top-ups alone |
 | `POST /plan/moves` | | Plans afresh, and makes all of the moves. Top-ups and recalls are recorded as issues and returns |
 | `POST /moves` | | Makes one: `from_sewer_id`, `to_sewer_id`, `design_id`, `pieces` |
 | `GET /moves` | all | Which pieces and materials went where |
@@ -154,6 +154,9 @@ The database refuses a change that would break one of these, whichever route or 
   and that passing it on changes nobody's materials or pay.
 - The plan's choice of moves, and its recalls. Drawn workshops of four sewers check top-ups and recalls
   to the unit. The planner is greedy, so a better plan may exist.
+- That following a plan leaves no less work that can be finished than its top-ups alone. The planner counts
+  both on every call, and leaves moves out if it has to. Drawn workshops that are short of materials check
+  that, and what givers keep after the last move, by sewing one piece at a time.
 - Who may see what, and the roles of the other routes. Every route is tried in every role, and
   src/scenes/privacy.tests checks that nothing a sewer is sent depends on another's day. It leaves out the
   things that NOTES.md allows to show, and src/scenes/repairs.tests checks what a mender sees.
@@ -165,5 +168,6 @@ The database refuses a change that would break one of these, whichever route or 
 - Size: test/season.py runs 100 sewers and 21,000 pieces through the built program, test/dropouts.py
   makes a plan of 800 moves while other staff go on working, test/finished.py plans around 10,000
   finished pieces, and test/calendars.py around 100 calendars of 366 dates. test/repairs.py passes on 8,000
-  repairs. A request loads all of its sewers' own dates before the parade. By hand, 366,000 took under half
-  a second, and 2.9 million, which takes a parade that's millennia off, ran out of memory.
+  repairs, and test/scarcity.py plans for 100 sewers where 24,000 possible moves would lose work. A request
+  loads all of its sewers' own dates before the parade. By hand, 366,000 took under half a second, and
+  2.9 million, which takes a parade that's millennia off, ran out of memory.

@@ -3,6 +3,7 @@ import json
 import os
 import random
 import subprocess
+import threading
 import time
 import urllib.error
 import urllib.request
@@ -83,6 +84,34 @@ def follow_plan():
             plan["top_ups"],
         )
     return plan
+
+
+@contextmanager
+def staff_at_work(material):
+    """Makes several kinds of write over and over, for a sewer who has no part in the plan."""
+    sewer, (design, _) = add_sewer("bystander", 0), add_design("sample", [material], 1)
+    path, slip = f"/sewers/{sewer}", {"materials": [{"material_id": material, "quantity": 1000}]}
+    call("POST", f"{path}/issues", slip)
+    batch = {"piece_ids": assign(sewer, design, 1)}
+    call("POST", f"{path}/hand-ins", batch)
+    stop = threading.Event()
+
+    def keep_working():
+        while not stop.wait(0.5):
+            call("POST", "/checks", {**batch, "verdict": "repair"})
+            call("POST", f"{path}/hand-ins", batch)
+            call("POST", f"/materials/{material}/deliveries", {"quantity": 1000})
+            call("POST", f"{path}/issues", slip)
+            call("PUT", f"{path}/calendar", {"from": "2000-01-01", "to": "2000-12-31", "minutes": 0})
+            call("PUT", f"{path}/time", {"minutes_per_day": 0})
+
+    with ThreadPoolExecutor(1) as pool:
+        staff = pool.submit(keep_working)
+        try:
+            yield
+        finally:
+            stop.set()
+        staff.result()
 
 
 def wait_until_up():
