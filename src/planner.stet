@@ -40,14 +40,14 @@ pub fn plan(take workshop: Workshop) -> Plan {
 pub fn Workshop.rebalance(edit self) -> List<Move> {
   var draft = Draft(self)
   draft.go_round((_, _) => true)
-  if not @is_no_better_than(draft.workshop) { draft = careful_draft(self, @affordable_trials()) }
+  if loses_work(self, draft.workshop) { draft = careful_draft(self, @affordable_trials()) }
 
   self = draft.workshop
   draft.moves
 }
 
-fn Workshop.is_no_better_than(self, other: Workshop) -> Bool {
-  @finishable_minutes() <= other.finishable_minutes()
+fn loses_work(before: Workshop, after: Workshop) -> Bool {
+  after.finishable_minutes() < before.finishable_minutes()
 }
 
 // The minutes of sewing that the outlooks would say can be finished, after the top-ups.
@@ -59,7 +59,8 @@ fn Workshop.finishable_minutes(self) -> Int {
 
 data OutOfTrials {}
 
-// Tries each move on a copy, and leaves out those after which less can be finished.
+// Tries each move on a copy, and leaves out those after which less can be finished. A large
+// workshop has too many to try them all in one request.
 fn careful_draft(workshop: Workshop, trials: Int) -> Draft {
   var draft = Draft(workshop), trials_left = trials
   draft.go_round((before, move) => {
@@ -68,7 +69,7 @@ fn careful_draft(workshop: Workshop, trials: Int) -> Draft {
 
     var after = copy before
     after.carry_out(move)
-    before.is_no_better_than(after)
+    not loses_work(before, after)
   }) catch OutOfTrials(_) {
     draft.add_uncontested_moves()
   }
@@ -108,12 +109,11 @@ fn Draft.add_uncontested_moves(edit self) {
   _ = topped_up.workshop.top_up()
   topped_up.go_round((_, _) => true)
   for found in topped_up.moves {
-    trial.add(
-      trial.offer(found.giver_id, found.receiver_id, found.design, found.pieces) else continue
-    )
+    move = trial.offer(found.giver_id, found.receiver_id, found.design, found.pieces) else continue
+    trial.add(move)
   }
 
-  if @workshop.is_no_better_than(trial.workshop) { self = trial }
+  if not loses_work(@workshop, trial.workshop) { self = trial }
 }
 
 // Handing over a long piece can leave a sewer with time for someone else's short ones, so this goes
