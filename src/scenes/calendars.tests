@@ -1,5 +1,4 @@
 // Today is day 0, a Monday, and the parade is on day 14 unless a test moves it.
-import arrays
 import json
 import keys { KeyChecks }
 import server/scenarios { Reply, kill, start, wait }
@@ -120,10 +119,11 @@ test "falling ill doesn't wipe the days that she'll be away" {
 }
 
 type Day = Int where 0 <= it < 14
+type DrawnWeek = [Int; 7] where it.all(minutes => 0 <= minutes <= 1440)
 data Range { from: Day, to: Day, minutes: Minutes? }
 
 test "time that's set to 0 and back is never more on any day than it was" (
-  week: [Minutes; 7],
+  week: DrawnWeek,
   ranges: [Range; 3],
   day_off: Day,
   parade_while_ill: Day,
@@ -132,7 +132,7 @@ test "time that's set to 0 and back is never more on any day than it was" (
   with_server(() => {
     bia = add_sewer("Bia")
     set_season(parade: 14, days_off: [day_off])
-    set_week(bia, arrays.map(week, minutes => Int(minutes)))
+    set_week(bia, week)
     for range in ranges {
       _ = set_dates(bia, min(range.from, range.to), max(range.from, range.to), range.minutes)
     }
@@ -143,7 +143,7 @@ test "time that's set to 0 and back is never more on any day than it was" (
     set_parade(date_of(14))
     expect daily_minutes(bia) == [0; 14]
 
-    set_week(bia, arrays.map(week, minutes => Int(minutes)))
+    set_week(bia, week)
     for day, minutes in daily_minutes(bia) { expect minutes <= before[day] }
   })
 }
