@@ -4,8 +4,8 @@ import server/access_test { Customer }
 import server/request_search
 import server/scenarios
 import ./helpers {
-  add_design, add_material, add_sewer, add_staff, admin, assign, batch, hand_in, issue, judge, mark,
-  marks, pass_on, set_dates, set_parade, set_season, set_time, set_week, slip, with_server,
+  add_design, add_material, add_sewer, add_staff, admin, assign, cancel, hand_in, issue, judge,
+  mark, marks, pass_on, set_dates, set_season, set_time, set_week, slip, with_server,
 }
 
 with scenarios
@@ -44,7 +44,7 @@ fn set_up_sewer(name: Str) -> Customer {
   done = hats[6..7] + assign(sewer, design, 1)
   expect mark(sewer, done, finished: true).status() == 204
   expect admin().post("{path}/progress", marks(hats[6..7], finished: false)).status() == 204
-  _ = admin().post("{path}/cancellations", batch(hats[4..5]))
+  _ = cancel(sewer, hats[4..5])
   sewers = json.object().put("from_sewer_id", sewer.id).put("to_sewer_id", helper.id)
   expect admin().post("/moves", sewers.put("design_id", design).put("pieces", 1).finish()).status()
     == 201

@@ -1,12 +1,12 @@
 // Today is day 0, a Monday, and the parade is on day 14 unless a test moves it.
 import json
 import keys { KeyChecks }
-import server/scenarios { Reply, kill, start, wait }
+import server/scenarios { wait }
 import /src/schedule { Minutes }
 import ./helpers {
-  Person, add_design, add_material, add_sewer, add_staff, admin, assign, batch, calendar_of,
-  daily_minutes, date_of, dates, deliver, hand_in, in_store, issue, judge, move_work, set_dates,
-  set_parade, set_season, set_time, set_week, states, with_server,
+  Person, add_design, add_material, add_sewer, add_staff, admin, assign, calendar_of, cancel,
+  daily_minutes, date_of, dates, deliver, hand_in, in_store, issue, judge, let_time_pass, move_work,
+  outlook_of, set_dates, set_parade, set_season, set_time, set_week, states, with_server,
 }
 
 with scenarios
@@ -21,8 +21,6 @@ fn ana_and_bia() -> (Person, Person) {
   _ = add_design("hat", [(add_material("satin", 10_000), 100, 10)])
   (add_sewer("Ana", minutes_per_day: 120), add_sewer("Bia", minutes_per_day: 120))
 }
-
-fn outlook_of(sewer: Person) -> Reply { sewer.client.get("/sewers/{sewer.id}/outlook") }
 
 fn minutes_left(sewer: Person) -> Int { outlook_of(sewer).int_at("minutes_left") }
 
@@ -320,9 +318,7 @@ test "the repair days begin at midnight in Rio" {
     (ana, bia) = ana_and_bia()
     set_season(parade: 3, repair_days: 2)
     _ = give_hats(ana, 3)
-    kill()
-    wait(17h)  // It's 23:00 on day 0 in Rio, and the next day in UTC.
-    start([])
+    let_time_pass(17h)  // It's 23:00 on day 0 in Rio, and the next day in UTC.
     expect minutes_left(bia) == 120 and daily_minutes(bia).size == 3
     expect move_work(ana, bia, hat, 3).text_at("code") == "no_time"
 
@@ -340,10 +336,7 @@ test "top-ups and recalls leave out what she has no time for before the repair d
     expect admin().get("/plan").json_at("top_ups")
       == `[{"sewer_id":3,"materials":[{"material_id":1,"quantity":220}]}]`
 
-    _ = (
-      deliver(satin, -in_store(satin)),
-      admin().post("/sewers/{bia.id}/cancellations", batch([7, 8])),
-    )
+    _ = (deliver(satin, -in_store(satin)), cancel(bia, [7, 8]))
     expect admin().get("/plan").json_at("recalls")
       == `[{"sewer_id":2,"materials":[{"material_id":1,"quantity":220}]}]`
   })

@@ -2,9 +2,9 @@
 import keys { KeyChecks }
 import server/scenarios { Reply }
 import ./helpers {
-  Person, add_design, add_material, add_sewer, add_staff, admin, assign, balances, batch, count,
-  hand_in, ints_at, issue, judge, mark, marks, move_work, set_parade, set_time, slip, states,
-  with_server,
+  Person, add_design, add_material, add_sewer, add_staff, admin, assign, balances, batch, cancel,
+  count, hand_in, ints_at, issue, judge, mark, marks, move_work, outlook_of, set_parade, set_time,
+  states, take_back, with_server,
 }
 
 with scenarios
@@ -36,7 +36,7 @@ test "a sewer who falls ill keeps her finished hats, and can hand them in" {
   with_server(() => {
     (ana, _) = ana_and_bia()
     marked = mark(ana, [3, 4, 5], finished: true)
-    (books, earnings, outlook) = (get(ana, "materials"), get(ana, "earnings"), get(ana, "outlook"))
+    (books, earnings, outlook) = (get(ana, "materials"), get(ana, "earnings"), outlook_of(ana))
 
     set_time(ana, 0)
     plan = admin().get("/plan")
@@ -61,8 +61,7 @@ test "a finished hat can't be moved or cancelled, until she takes the mark back"
   with_server(() => {
     (ana, bia) = with_three_finished()
     expect move_work(ana, bia, hat, 3).text_at("code") == "too_few_pieces"
-    expect admin().post("/sewers/{ana.id}/cancellations", batch([5])).text_at("code")
-      == "wrong_state"
+    expect cancel(ana, [5]).text_at("code") == "wrong_state"
 
     expect mark(ana, [5], finished: false).status() == 204
     moved = move_work(ana, bia, hat, 3)
@@ -86,7 +85,7 @@ test "the satin in a finished hat isn't counted toward another" {
   with_server(() => {
     (ana, _) = with_three_finished()
     _ = assign(ana, hat, 2)
-    outlook = get(ana, "outlook")
+    outlook = outlook_of(ana)
     expect outlook.int_at("work.0.to_sew") == 4 and outlook.int_at("work.0.has_materials_for") == 2
     expect outlook.json_at("materials") == `[{"material_id":1,"needed":440,"held":220,"short":220}]`
     expect admin().get("/plan").json_at("top_ups")
@@ -97,7 +96,7 @@ test "the satin in a finished hat isn't counted toward another" {
 test "the satin in a finished hat isn't recalled, or carried with other work" {
   with_server(() => {
     (ana, bia) = with_three_finished()
-    _ = admin().post("/sewers/{ana.id}/cancellations", batch([2]))
+    _ = cancel(ana, [2])
     _ = assign(bia, hat, 8)
     plan = admin().get("/plan")
     expect plan.json_at("recalls")
@@ -126,7 +125,7 @@ test "marks are refused whole for the wrong caller, a repair, or more than she w
 
     expect states(ana) == "in_repair to_sew to_sew to_sew to_sew"
 
-    expect admin().post("{path}/returns", slip([(satin, 250)])).status() == 201
+    expect take_back(ana, [(satin, 250)]).status() == 201
     expect mark(ana, [2, 3], finished: true).status() == 204
     expect mark(ana, [4], finished: true).text_at("code") == "more_than_issued"
     expect states(ana) == "in_repair finished finished to_sew to_sew"
@@ -162,7 +161,7 @@ test "a receiver gets enough for the moved work, even if her finished hats take 
     set_time(ana, 120)
     expect admin().post("/plan/moves", "").json_at("items.0.materials")
       == `[{"material_id":1,"from_sewer":110,"from_store":20}]`
-    expect get(bia, "outlook").int_at("work.0.can_finish") == 1
+    expect outlook_of(bia).int_at("work.0.can_finish") == 1
     expect hand_in(bia, hers).status() == 204 and balances(bia, "held") == [110]
   })
 }
@@ -200,7 +199,7 @@ test "an unmarked hat is taken if, with no waste, there's satin for the finished
     bia = add_sewer("Bia", minutes_per_day: 120)
     _ = (assign(bia, hat, 2), issue(bia, [(satin, 220)]))
     expect mark(bia, [3, 4], finished: true).status() == 204
-    expect admin().post("/sewers/{bia.id}/returns", slip([(satin, 110)])).status() == 201
+    expect take_back(bia, [(satin, 110)]).status() == 201
     expect hand_in(bia, [3]).status() == 204
   })
 }
@@ -210,7 +209,7 @@ test "a finished hat is taken though it leaves too little for another, unless an
     (ana, _) = with_three_finished()
     beads = add_material("beads", 1)
     belt = assign(ana, add_design("belt", [(beads, 1, 0)]), 1)
-    _ = (issue(ana, [(beads, 1)]), admin().post("/sewers/{ana.id}/returns", slip([(satin, 330)])))
+    _ = (issue(ana, [(beads, 1)]), take_back(ana, [(satin, 330)]))
     expect hand_in(ana, [1, 3]).status() == 409
     expect hand_in(ana, [3]).status() == 204 and judge([3], "repair").status() == 201
 

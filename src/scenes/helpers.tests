@@ -4,8 +4,8 @@ import json
 import keys { FakeKeys }
 import sql
 import time { Date }
-import server/db { Schema }
-import server/scenarios { Reply, TestClient, as_user }
+import server/db
+import server/scenarios { Reply, TestClient, as_user, kill, start, wait }
 import server/test_db
 import /src/database
 import /src/main
@@ -22,6 +22,13 @@ pub fn with_server(scene: fn()) { test_db.run(main.main, database.Migrations.ste
 // The database starts with only its first migrations and these rows, and the server runs the rest.
 pub fn with_upgraded_server(migrations: Int, inserts: [Sql], scene: fn()) {
   test_db.run(main.main, database.Migrations.steps[..migrations], inserts: inserts, scene)
+}
+
+// The server is stopped meanwhile, so that a long wait doesn't have to run all of its timers.
+pub fn let_time_pass(duration: Duration) {
+  kill()
+  wait(duration)
+  start([])
 }
 
 fn with_token(name: Str, token: Str) -> TestClient {
@@ -75,6 +82,10 @@ pub fn issue(sewer: Person, lines: [(Int, Int)]) -> Reply {
   admin().post("/sewers/{sewer.id}/issues", slip(lines))
 }
 
+pub fn take_back(sewer: Person, lines: [(Int, Int)]) -> Reply {
+  admin().post("/sewers/{sewer.id}/returns", slip(lines))
+}
+
 pub fn count(sewer: Person, lines: [(Int, Int)], begun: [Int]) -> Reply {
   body = "{slip(lines).trim_suffix("}")},\"begun_piece_ids\":{json.encode(copy begun)}}"
   admin().post("/sewers/{sewer.id}/counts", body)
@@ -117,6 +128,10 @@ pub fn assign(sewer: Person, design: Int, pieces: Int) -> List<Int> {
 }
 
 pub fn batch(pieces: [Int]) -> Text { json.object().put("piece_ids", copy pieces).finish() }
+
+pub fn cancel(sewer: Person, pieces: [Int]) -> Reply {
+  admin().post("/sewers/{sewer.id}/cancellations", batch(pieces))
+}
 
 pub fn marks(pieces: [Int], finished: Bool) -> Text {
   json.object().put("piece_ids", copy pieces).put("finished", finished).finish()
@@ -178,6 +193,8 @@ pub fn set_dates(sewer: Person, from: Int, to: Int, minutes: Int?) -> Reply {
   expect reply.status() == 204
   reply
 }
+
+pub fn outlook_of(sewer: Person) -> Reply { sewer.client.get("/sewers/{sewer.id}/outlook") }
 
 pub fn calendar_of(sewer: Person) -> Reply { sewer.client.get("/sewers/{sewer.id}/calendar") }
 

@@ -3,7 +3,7 @@ import tasks
 import server/scenarios
 import ./helpers {
   add_design, add_material, add_sewer, add_staff, admin, assign, balances, count, database_takes,
-  deliver, hand_in, in_store, issue, slip, with_server,
+  hand_in, in_store, issue, slip, take_back, with_server,
 }
 
 with scenarios
@@ -94,7 +94,7 @@ test "what's held stops at 0 and starts again, when a sewer returns what seemed 
     (ana, satin) = (add_sewer("Ana"), add_material("satin", 100))
     _ = issue(ana, [(satin, 30)])
     _ = admin().post("/sewers/{ana.id}/counts", slip([(satin, 10)]))
-    _ = admin().post("/sewers/{ana.id}/returns", slip([(satin, 25)]))
+    _ = take_back(ana, [(satin, 25)])
     _ = issue(ana, [(satin, 7)])
     expect balances(ana, "held") == [7] and balances(ana, "missing") == [5]
   })

@@ -1,10 +1,10 @@
 import keys { KeyChecks }
 import tasks
-import server/scenarios { Reply, kill, start, wait }
+import server/scenarios { Reply, wait }
 import ./helpers {
-  Person, add_design, add_material, add_sewer, admin, assign, balances, batch, database_takes,
-  database_takes_all, deliver, hand_in, in_store, issue, judge, mark, move_work, pass_on,
-  set_parade, set_time, slip, states, with_server,
+  Person, add_design, add_material, add_sewer, admin, assign, balances, cancel, database_takes,
+  database_takes_all, deliver, hand_in, in_store, issue, judge, let_time_pass, mark, move_work,
+  outlook_of, pass_on, set_parade, set_time, states, take_back, with_server,
 }
 
 with scenarios
@@ -165,7 +165,7 @@ test "the database refuses to move a finished piece, or the material in one" {
 
     of_satin = `[{"material_id":1,"from_sewer":110},{"material_id":2,"from_sewer":0}]`
     of_plumes = `[{"material_id":1,"from_sewer":0},{"material_id":2,"from_sewer":13}]`
-    _ = admin().post("/sewers/{ana.id}/returns", slip([(satin, 550 - 220), (plumes, 39 - 25)]))
+    _ = take_back(ana, [(satin, 550 - 220), (plumes, 39 - 25)])
     expect not database_takes_move(ana, bia, 5, of_plumes)
     expect database_takes_move(ana, bia, 5, of_satin)
   })
@@ -175,9 +175,7 @@ test "the database counts a receiver's days in Rio's time, as the routes do" {
   with_server(() => {
     (ana, bia) = (overloaded_ana(), add_sewer("Bia"))
     issue_for_hats(bia, 3)
-    kill()
-    wait(17h)  // It's 23:00 on the parade's eve in Rio, and the next day in UTC.
-    start([])
+    let_time_pass(17h)  // It's 23:00 on the parade's eve in Rio, and the next day in UTC.
     expect database_takes_move(ana, bia, 5) and move_hats(ana, bia, 1).status() == 201
 
     wait(1h)
@@ -200,9 +198,7 @@ test "the database and the outlook both count a receiver's calendar to the minut
     (7, 3, 1 + 7 + 4),
   )
   with_server(() => {
-    kill()
-    wait(24h * days_passed)
-    start([])
+    let_time_pass(24h * days_passed)
     (ana, bia) = (overloaded_ana(), add_sewer("Bia"))
     expect database_takes_all([
       "update sewer set minutes_per_day = null, week = array[1, 2, 4, 8, 16, 32, 64] where id = {bia.id}",
@@ -215,7 +211,7 @@ test "the database and the outlook both count a receiver's calendar to the minut
           ({bia.id}, '2027-03-09', 7), ({bia.id}, '2027-03-11', 500), ({ana.id}, '2027-03-01', 500)
         """,
     ])
-    expect bia.client.get("/sewers/{bia.id}/outlook").int_at("minutes_left") == minutes
+    expect outlook_of(bia).int_at("minutes_left") == minutes
 
     issue_for_hats(bia, 1)
     for over in [1, 0] {
@@ -234,7 +230,7 @@ test "the database lets a piece change hands only if it's unsewn, and a new move
 
     wait(1s)
     expect not database_takes("update piece set sewer_id = {bia.id} where id = 4")
-    _ = admin().post("/sewers/{ana.id}/cancellations", batch([4]))
+    _ = cancel(ana, [4])
     expect not database_takes_move(ana, bia, 4)
   })
 }

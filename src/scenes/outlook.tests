@@ -1,9 +1,9 @@
 import keys { KeyChecks }
 import sql
-import server/scenarios { kill, start, wait }
+import server/scenarios { wait }
 import ./helpers {
-  add_design, add_material, add_sewer, admin, assign, hand_in, issue, judge, set_parade,
-  with_server,
+  add_design, add_material, add_sewer, admin, assign, hand_in, issue, judge, let_time_pass,
+  outlook_of, set_parade, with_server,
 }
 
 with scenarios
@@ -17,9 +17,7 @@ test "sewing days are counted in Rio's time, and end on the eve of the parade" {
     set_parade("2027-03-03")
     expect days_left() == 2
 
-    kill()
-    wait(17h)  // It's 23:00 in Rio, and the next day in UTC.
-    start([])
+    let_time_pass(17h)  // It's 23:00 in Rio, and the next day in UTC.
     expect days_left() == 2
     wait(1h)
     expect days_left() == 1
@@ -38,7 +36,7 @@ test "a sewer's outlook counts her repairs, and not the pieces that she has hand
     _ = hand_in(ana, hats[..2])
     _ = judge(hats[..1], "repair")
 
-    expect ana.client.get("/sewers/{ana.id}/outlook").body
+    expect outlook_of(ana).body
       == `{"minutes_left":240,"minutes_needed":320,"is_overloaded":true,"finishes_on":null,"work":[`
         + `{"design_id":1,"to_sew":5,"has_materials_for":4,"has_time_for":3,"can_finish":3}],`
         + `"materials":[{"material_id":1,"needed":550,"held":480,"short":70}]}`

@@ -1,7 +1,7 @@
 import keys { KeyChecks }
 import server/scenarios
 import ./helpers {
-  add_design, add_material, add_sewer, admin, assign, balances, batch, database_takes, hand_in,
+  add_design, add_material, add_sewer, admin, assign, balances, cancel, database_takes, hand_in,
   issue, states, with_server,
 }
 
@@ -47,8 +47,8 @@ test "only a piece that isn't sewn yet can be cancelled" {
     _ = issue(ana, [(satin, 220)])
     _ = hand_in(ana, [hats[0]])
 
-    expect admin().post("/sewers/{ana.id}/cancellations", batch(hats)).status() == 409
-    expect admin().post("/sewers/{ana.id}/cancellations", batch([hats[1]])).status() == 204
+    expect cancel(ana, hats).status() == 409
+    expect cancel(ana, [hats[1]]).status() == 204
     expect hand_in(ana, [hats[1]]).status() == 409
     expect states(ana) == "handed_in cancelled"
   })

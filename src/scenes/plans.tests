@@ -1,9 +1,9 @@
 import keys { KeyChecks }
 import tasks
-import server/scenarios { day, kill, start, wait }
+import server/scenarios
 import ./helpers {
-  Person, add_design, add_material, add_sewer, admin, assign, balances, in_store, issue, move_work,
-  set_parade, with_server,
+  Person, add_design, add_material, add_sewer, admin, assign, balances, in_store, issue,
+  let_time_pass, move_work, outlook_of, set_parade, take_back, with_server,
 }
 
 with scenarios
@@ -20,12 +20,6 @@ fn ana_and_bia() -> (Person, Person) {
   (ana, bia)
 }
 
-fn let_days_pass(days: Int) {
-  kill()
-  wait(day * days)
-  start([])
-}
-
 test "as the parade nears, the plan turns from top-ups to moves" {
   with_server(() => {
     (ana, bia) = ana_and_bia()
@@ -35,7 +29,7 @@ test "as the parade nears, the plan turns from top-ups to moves" {
       == `[{"sewer_id":2,"materials":[{"material_id":1,"quantity":660}]}]`
     expect early.json_at("to_buy") == `[{"material_id":1,"quantity":100}]`
 
-    let_days_pass(3)
+    let_time_pass(24h * 3)
     late = admin().get("/plan")
     expect late.json_at("moves")
       == `[{"from_sewer_id":2,"to_sewer_id":3,"design_id":1,"pieces":4,`
@@ -50,7 +44,7 @@ test "as the parade nears, the plan turns from top-ups to moves" {
     done = admin().get("/plan")
     expect done.json_at("moves") == "[]" and done.json_at("top_ups") == "[]"
 
-    let_days_pass(2)
+    let_time_pass(24h * 2)
     over = admin().get("/plan")
     expect over.json_at("moves") == "[]" and over.int_at("still_overloaded.size") == 2
   })
@@ -65,7 +59,7 @@ test "the plan recalls what the store lacks, and sends it on once it's back" {
     expect short.json_at("recalls")
       == `[{"sewer_id":3,"materials":[{"material_id":1,"quantity":600}]}]`
 
-    _ = admin().post("/sewers/{bia.id}/returns", helpers.slip([(satin, 600)]))
+    _ = take_back(bia, [(satin, 600)])
     back = admin().get("/plan")
     expect back.json_at("recalls") == "[]" and back.int_at("top_ups.0.sewer_id") == ana.id
     expect back.int_at("top_ups.0.materials.0.quantity") == 660
@@ -103,7 +97,7 @@ test "a move doesn't take the plumes for hats that the giver could finish today"
     _ = assign(bia, collar, 2)
     expect admin().get("/plan").json_at("moves") == "[]"
     expect move_work(ana, bia, hat, 1).text_at("code") == "not_enough_material"
-    expect ana.client.get("/sewers/{ana.id}/outlook").int_at("work.1.can_finish") == 3
+    expect outlook_of(ana).int_at("work.1.can_finish") == 3
   })
 }
 

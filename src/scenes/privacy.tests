@@ -5,7 +5,7 @@ import server/scenarios { Reply, anonymous }
 import server/two_worlds
 import ./helpers {
   Person, add_design, add_material, add_sewer, admin, assign, hand_in, issue, judge, mark, marks,
-  move_work, pass_on, pay, set_dates, set_parade, set_time, set_week, slip, with_server,
+  move_work, pass_on, pay, set_dates, set_parade, set_time, set_week, slip, take_back, with_server,
 }
 
 with scenarios
@@ -26,15 +26,14 @@ fn sewer_with_hats(name: Str) -> Person {
 
 // Makes one of each kind of record, since each run of the two worlds takes many seconds.
 fn busy_day(ana: Person, cida: Person) -> Reply {
-  path = "/sewers/{ana.id}"
   set_time(ana, 90)
   set_week(ana, [90, 90, 90, 90, 90, 30, 0])
   more = assign(ana, hat, 2)
   replies = [
     set_dates(ana, 1, 2, 45),
     issue(ana, [(satin, 80)]),
-    admin().post("{path}/returns", slip([(satin, 5)])),
-    admin().post("{path}/counts", slip([(satin, 150)])),
+    take_back(ana, [(satin, 5)]),
+    admin().post("/sewers/{ana.id}/counts", slip([(satin, 150)])),
     hand_in(ana, [3]),
     admin().post("/checks", `{"piece_ids":[2],"verdict":"repair","note":"loose hem"}`),
     pass_on(cida, [2]),

@@ -2,11 +2,11 @@
 import json
 import keys { KeyChecks }
 import sql
-import server/scenarios { Reply, TestClient }
+import server/scenarios { TestClient }
 import ./helpers {
-  Person, add_design, add_material, add_sewer, add_staff, admin, assign, balances, batch, count,
-  database_takes, date_of, hand_in, issue, judge, mark, pass_on, set_dates, set_season, set_time,
-  states, with_server,
+  Person, add_design, add_material, add_sewer, add_staff, admin, assign, balances, batch, cancel,
+  count, database_takes, date_of, hand_in, issue, judge, mark, outlook_of, pass_on, set_dates,
+  set_season, set_time, states, with_server,
 }
 
 with scenarios
@@ -39,8 +39,6 @@ fn mender_of(piece: Int) -> Text { admin().get("/pieces/{piece}").json_at("mende
 fn owed(sewer: Person) -> Text {
   sewer.client.get("/sewers/{sewer.id}/earnings").json_at("owed")
 }
-
-fn outlook_of(sewer: Person) -> Reply { sewer.client.get("/sewers/{sewer.id}/outlook") }
 
 fn minutes_needed(sewers: [Person]) -> List<Int> {
   sewers.map(sewer => outlook_of(sewer).int_at("minutes_needed"))
@@ -243,7 +241,7 @@ test "a repair can't be marked, counted or cancelled under either sewer's name" 
     (ana, bia, _) = with_hat_at_bias()
     for (sewer, code) in [(ana, "wrong_state"), (bia, "other_sewer")] {
       expect count(sewer, [(satin, 0)], [1]).text_at("code") == code
-      expect admin().post("/sewers/{sewer.id}/cancellations", batch([1])).text_at("code") == code
+      expect cancel(sewer, [1]).text_at("code") == code
       for finished in [true, false] { expect mark(sewer, [1], finished).text_at("code") == code }
     }
 

@@ -3,8 +3,8 @@ import json
 import keys { KeyChecks }
 import server/scenarios
 import ./helpers {
-  Person, add_design, add_material, add_sewer, admin, assign, balances, deliver, issue, set_parade,
-  with_server,
+  Person, add_design, add_material, add_sewer, admin, assign, balances, deliver, issue, outlook_of,
+  set_parade, with_server,
 }
 
 with scenarios
@@ -21,8 +21,7 @@ fn open_store(plumes: Int, beads: Int) {
 
 // For each of her designs, longest first.
 fn can_finish(sewer: Person) -> List<Int> {
-  outlook = sewer.client.get("/sewers/{sewer.id}/outlook")
-  json.parse(outlook.body).at("work").items().map(work => work.at("can_finish").int())
+  json.parse(outlook_of(sewer).body).at("work").items().map(work => work.at("can_finish").int())
 }
 
 // Ana's cape would take all of her time, but has no velvet. She holds three plumes and three beads.

@@ -3,11 +3,11 @@
 import json
 import keys { KeyChecks }
 import random { Rng }
-import server/scenarios { Reply, kill, start, wait }
+import server/scenarios { Reply }
 import ./helpers {
-  Person, add_material, add_sewer, admin, assign, batch, calendar_of, count, date_of, deliver,
-  hand_in, in_store, ints_at, issue, judge, marks, move_work, pass_on, pay, pay_exactly, set_dates,
-  set_parade, set_season, set_time, set_week, slip, with_server,
+  Person, add_material, add_sewer, admin, assign, calendar_of, cancel, count, date_of, deliver,
+  hand_in, in_store, ints_at, issue, judge, let_time_pass, marks, move_work, outlook_of, pass_on,
+  pay, pay_exactly, set_dates, set_parade, set_season, set_time, set_week, take_back, with_server,
 }
 import ./model { Workshop, designs }
 
@@ -76,22 +76,22 @@ fn Both.assign(edit self, sewer: Int, design: Int, pieces: Int) {
 
 fn Both.take_step(edit self, edit rng: Rng, sewer: Int) {
   (person, material, design, units) = (@people[sewer], rng.below(2), rng.below(2), rng.below(25))
-  (path, lines) = ("/sewers/{person.id}", slip([(material + 1, units)]))
+  lines = [(material + 1, units)]
   step = rng.below(32)
   covered = [0, 1, 2].filter(each_sewer => @model.can_hand_in_finished(each_sewer))
   match step {
     0 => agree(deliver(material + 1, units * 3 - 15), @model.deliver(material, units * 3 - 15))
-    1..=2 => agree(admin().post("{path}/issues", lines), @model.issue(sewer, material, units))
-    3 => agree(admin().post("{path}/returns", lines), @model.take_back(sewer, material, units))
+    1..=2 => agree(issue(person, lines), @model.issue(sewer, material, units))
+    3 => agree(take_back(person, lines), @model.take_back(sewer, material, units))
     4 => {
       begun: List<Int> = if rng.below(2) == 0 { [] } else { @draw_at_home(edit rng, sewer) }
-      reply = count(person, [(material + 1, units)], ids_of(begun))
+      reply = count(person, lines, ids_of(begun))
       agree(reply, @model.count(sewer, material, units, begun))
     }
     5..=6 => @assign(sewer, design, 1 + rng.below(3))
     7 => {
       drawn = @draw_at_home(edit rng, sewer)
-      agree(admin().post("{path}/cancellations", batch(ids_of(drawn))), @model.cancel(sewer, drawn))
+      agree(cancel(person, ids_of(drawn)), @model.cancel(sewer, drawn))
     }
     8..=10 => {
       is_repair = rng.below(2) == 0 and not @model.repairs_at(sewer).is_empty()
@@ -131,7 +131,7 @@ fn Both.take_step(edit self, edit rng: Rng, sewer: Int) {
     }
     19..=22 => {
       (drawn, finished) = (@draw_at_home(edit rng, sewer), rng.below(4) > 0)
-      reply = admin().post("{path}/progress", marks(ids_of(drawn), finished))
+      reply = admin().post("/sewers/{person.id}/progress", marks(ids_of(drawn), finished))
       agree(reply, @model.mark(sewer, drawn, finished))
     }
     23..=26 => @change_calendar(edit rng, sewer)
@@ -186,9 +186,7 @@ fn Both.change_calendar(edit self, edit rng: Rng, sewer: Int) {
       set_season(@model.parade, @model.days_off, @model.repair_days)
     }
     else => {
-      kill()
-      wait(24h)
-      start([])
+      let_time_pass(24h)
       @model.today += 1
 
       // The rest of the run needs days to plan in.
@@ -230,7 +228,7 @@ fn Both.follow_plan(edit self) {
 
   for (sewer, material, units) in lines_in(plan, "recalls") {
     expect units <= @model.loose(sewer, material)
-    reply = admin().post("/sewers/{sewer + 2}/returns", slip([(material + 1, units)]))
+    reply = take_back(@people[sewer], [(material + 1, units)])
     expect reply.status() == 201 and @model.take_back(sewer, material, units)
   }
 }
@@ -278,7 +276,7 @@ fn Both.compare_pieces_and_pay(self, sewer: Int) {
 }
 
 fn Both.compare_outlook(self, sewer: Int) {
-  outlook = @people[sewer].client.get("/sewers/{sewer + 2}/outlook")
+  outlook = outlook_of(@people[sewer])
   expect outlook.int_at("minutes_left") == @model.minutes_left(sewer)
   expect outlook.int_at("minutes_needed") == @model.minutes_needed(sewer)
   expect outlook.json_at("finishes_on") == json.encode(@model.finishes_on(sewer).map(date_of))
