@@ -5,8 +5,9 @@ import server/scenarios { wait }
 import /src/schedule { Minutes }
 import ./helpers {
   Person, add_design, add_material, add_sewer, add_staff, admin, assign, calendar_of, cancel,
-  daily_minutes, date_of, dates, deliver, hand_in, in_store, issue, judge, let_time_pass, move_work,
-  outlook_of, set_dates, set_parade, set_season, set_time, set_week, states, with_server,
+  daily_minutes, date_of, dates, deliver, hand_in, in_store, issue, judge, latest_day,
+  let_time_pass, move_work, outlook_of, set_dates, set_parade, set_season, set_time, set_week,
+  states, with_server,
 }
 
 with scenarios
@@ -17,7 +18,7 @@ const hat = 1
 
 // Each has 120 minutes a day, so 1,680 in all. A hat takes 60 minutes and 110 of satin.
 fn ana_and_bia() -> (Person, Person) {
-  set_parade("2027-03-15")
+  set_parade(day: 14)
   _ = add_design("hat", [(add_material("satin", 10_000), 100, 10)])
   (add_sewer("Ana", minutes_per_day: 120), add_sewer("Bia", minutes_per_day: 120))
 }
@@ -56,7 +57,7 @@ test "her time goes by her week, however far off the parade is" {
       == `[{"id":2,"name":"Ana","minutes_per_day":null,"week":[120,120,120,120,120,300,0]},`
         + `{"id":3,"name":"Bia","minutes_per_day":120,"week":[120,120,120,120,120,120,120]}]`
 
-    set_parade("9999-12-31")  // That's 416,002 weeks and four days off.
+    set_parade(day: latest_day)  // That's 416,002 weeks and four days off.
     expect minutes_left(ana) == 416_002 * 900 + 4 * 120 and daily_minutes(ana).size == 366
     expect admin().get("/plan").json_at("moves") == "[]"
   })
@@ -92,7 +93,7 @@ test "a new week keeps her dates, and sets them to 0 if it's 0 on every day" {
     expect minutes_left(bia) == 0 and move_work(ana, bia, hat, 1).text_at("code") == "no_time"
     set_time(bia, 120)
     expect minutes_left(bia) == 1560 and minutes_left(ana) == 1560
-    set_parade(date_of(15))
+    set_parade(day: 15)
     expect minutes_left(bia) == 1560
     _ = set_dates(bia, 14, 14, 30)
     expect minutes_left(bia) == 1590
@@ -136,9 +137,9 @@ test "time that's set to 0 and back is never more on any day than it was" (
     }
 
     before = daily_minutes(bia)
-    set_parade(date_of(parade_while_ill))
+    set_parade(day: parade_while_ill)
     set_time(bia, 0)
-    set_parade(date_of(14))
+    set_parade(day: 14)
     expect daily_minutes(bia) == [0; 14]
 
     set_week(bia, week)
@@ -157,7 +158,7 @@ test "the latest call wins, and past dates count for nothing" {
     expect daily_minutes(ana)[..7] == [0, 1440, 120, 120, 120, 7, 1440]
       and daily_minutes(bia)[4] == 9
 
-    set_parade(date_of(400))
+    set_parade(day: 400)
     expect daily_minutes(ana).size == 366 and minutes_left(ana) == 362 * 1440 + 36 * 120 + 7
   })
 }
@@ -205,9 +206,9 @@ test "dates can be set before there's a parade, and are listed only until it com
     ana = add_sewer("Ana")
     _ = set_dates(ana, 0, 1, 30)
     expect calendar_of(ana).text_at("code") == "no_parade"
-    set_parade(date_of(1))
+    set_parade(day: 1)
     expect daily_minutes(ana) == [30]
-    set_parade(date_of(each(0, -1)))
+    set_parade(day: each(0, -1))
     expect daily_minutes(ana) == [] and minutes_left(ana) == 0
   })
 }
@@ -222,19 +223,19 @@ test "a day off counts unless she sets that date, and stays when the parade is p
     _ = set_dates(bia, 14, 14, 500)
     expect minutes_left(bia) == 1640
 
-    set_parade(date_of(15))
+    set_parade(day: 15)
     expect minutes_left(ana) == 1560 and minutes_left(bia) == 2140
   })
 }
 
 test "the workshop's dates start empty, and each keeps its value until it's sent again" {
   with_server(() => {
-    set_parade("2027-03-15")
+    set_parade(day: 14)
     expect admin().get("/parade").body
       == `{"date":"2027-03-15","days_left":14,"days_off":[],"repair_days":0}`
 
     set_season(parade: 14, days_off: [4, 20, -1, 4], repair_days: 60)
-    set_parade("2027-03-16")
+    set_parade(day: 15)
     expect admin().put("/parade", `{"date":"2027-03-16","repair_days":2}`).status() == 204
     expect admin().get("/parade").body
       == `{"date":"2027-03-16","days_left":15,`

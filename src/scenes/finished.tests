@@ -16,7 +16,7 @@ const hat = 1
 // There are two days left, with time for eight hats each. Ana has hats 1 to 5, and just the satin
 // for them. The store has 450 more.
 fn ana_and_bia() -> (Person, Person) {
-  set_parade("2027-03-03")
+  set_parade(day: 2)
   (ana, bia) = (add_sewer("Ana", minutes_per_day: 240), add_sewer("Bia", minutes_per_day: 240))
   _ = assign(ana, add_design("hat", [(add_material("satin", 1000), 100, 10)]), 5)
   _ = issue(ana, [(satin, 550)])
@@ -168,7 +168,7 @@ test "a receiver gets enough for the moved work, even if her finished hats take 
 
 // Ana has hats 1 and 2, is issued this much satin, and marks hat 1 finished.
 fn with_one_of_two_finished(issued: Int) -> Person {
-  set_parade("2027-03-15")
+  set_parade(day: 14)
   ana = add_sewer("Ana", minutes_per_day: 120)
   _ = assign(ana, add_design("hat", [(add_material("satin", 10_000), 100, 10)]), 2)
   _ = issue(ana, [(satin, issued)])

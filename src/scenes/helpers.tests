@@ -177,10 +177,16 @@ pub fn set_week(sewer: Person, week: [Int; 7]) {
   expect sewer.client.put("/sewers/{sewer.id}/time", body).status() == 204
 }
 
-// Day 0 is the one that a scene starts on.
+// The helpers take a day by its number, and day 0 is the one that a scene starts on.
 pub fn date_of(day: Int) -> Text {
   "{Date.of(2027, 3, 1)?.plus_days(day) else panic("it's a date")}"
 }
+
+// The ends of the range of dates that the service takes.
+pub const earliest_day = -740_040
+pub const latest_day = 2_912_018
+
+expect date_of(earliest_day) == "0001-01-01" and date_of(latest_day) == "9999-12-31"
 
 // `minutes` is JSON, such as 120 or null.
 pub fn dates(from: Int, to: Int, minutes: Str) -> Text {
@@ -203,11 +209,11 @@ pub fn daily_minutes(sewer: Person) -> List<Int> {
   json.parse(calendar_of(sewer).body).at("items").items().map(day => day.at("minutes").int())
 }
 
-pub fn set_parade(date: Str) {
-  expect admin().put("/parade", json.object().put("date", date).finish()).status() == 204
+// Sets just its date, and leaves the days off and the repair days as they are.
+pub fn set_parade(day: Int) {
+  expect admin().put("/parade", json.object().put("date", date_of(day)).finish()).status() == 204
 }
 
-// Days are numbered as for `date_of`.
 pub fn set_season(parade: Int, days_off: [Int] = [], repair_days: Int = 0) {
   body = json.object().put("date", date_of(parade)).put("days_off", days_off.map(date_of))
   expect admin().put("/parade", body.put("repair_days", repair_days).finish()).status() == 204

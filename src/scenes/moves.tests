@@ -3,8 +3,9 @@ import tasks
 import server/scenarios { Reply, wait }
 import ./helpers {
   Person, add_design, add_material, add_sewer, admin, assign, balances, cancel, database_takes,
-  database_takes_all, deliver, hand_in, in_store, issue, judge, let_time_pass, mark, move_work,
-  outlook_of, pass_on, set_parade, set_time, states, take_back, with_server,
+  database_takes_all, deliver, earliest_day, hand_in, in_store, issue, judge, latest_day,
+  let_time_pass, mark, move_work, outlook_of, pass_on, set_parade, set_time, states, take_back,
+  with_server,
 }
 
 with scenarios
@@ -16,7 +17,7 @@ const plumes = 2
 // There's one day left. Ana has time for two of her five hats, satin for all and plumes for three.
 // The store is empty.
 fn overloaded_ana() -> Person {
-  set_parade("2027-03-02")
+  set_parade(day: 1)
   ana = add_sewer("Ana", minutes_per_day: 120)
   expect [add_material("satin", 550), add_material("plumes", 39)] == [satin, plumes]
   _ = assign(ana, add_design("hat", [(satin, 100, 10), (plumes, 12, 1)]), 5)
@@ -239,9 +240,9 @@ test "a parade that's far off leaves time for any move, and one that's long past
   with_server(() => {
     (ana, bia) = (overloaded_ana(), add_sewer("Bia", minutes_per_day: 1440))
     issue_for_hats(bia, 2)
-    set_parade("9999-12-31")
+    set_parade(day: latest_day)
     expect move_hats(ana, bia, 1).status() == 201
-    set_parade("0001-01-01")
+    set_parade(day: earliest_day)
     expect move_hats(ana, bia, 1).contains("before the parade")
     expect not database_takes_move(ana, bia, 4)
     expect admin().put("/parade", `{"date":"0000-01-01"}`).status() == 400

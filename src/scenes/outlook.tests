@@ -14,7 +14,7 @@ fn days_left() -> Int { admin().get("/parade").int_at("days_left") }
 test "sewing days are counted in Rio's time, and end on the eve of the parade" {
   with_server(() => {
     expect admin().get("/parade").status() == 409
-    set_parade("2027-03-03")
+    set_parade(day: 2)
     expect days_left() == 2
 
     let_time_pass(17h)  // It's 23:00 in Rio, and the next day in UTC.
@@ -22,14 +22,14 @@ test "sewing days are counted in Rio's time, and end on the eve of the parade" {
     wait(1h)
     expect days_left() == 1
 
-    set_parade("2027-02-07")
+    set_parade(day: -22)
     expect days_left() == 0
   })
 }
 
 test "a sewer's outlook counts her repairs, and not the pieces that she has handed in" {
   with_server(() => {
-    set_parade("2027-03-03")
+    set_parade(day: 2)
     (ana, satin) = (add_sewer("Ana", minutes_per_day: 120), add_material("satin", 1000))
     hats = assign(ana, add_design("hat", [(satin, 100, 10)]), 7)
     _ = issue(ana, [(satin, 700)])

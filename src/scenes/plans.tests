@@ -13,7 +13,7 @@ const satin = 1
 
 // There are five days left. Ana needs them all for her ten hats, and has satin for three.
 fn ana_and_bia() -> (Person, Person) {
-  set_parade("2027-03-06")
+  set_parade(day: 5)
   (ana, bia) = (add_sewer("Ana", minutes_per_day: 120), add_sewer("Bia", minutes_per_day: 120))
   _ = assign(ana, add_design("hat", [(add_material("satin", 1000), 100, 10)]), 10)
   _ = issue(ana, [(satin, 330)])
@@ -69,7 +69,7 @@ test "the plan recalls what the store lacks, and sends it on once it's back" {
 test "two coordinators who rebalance at once move the work once" {
   with_server(() => {
     (_, bia) = ana_and_bia()
-    set_parade("2027-03-03")
+    set_parade(day: 2)
     made = tasks.map_index(2, _ => admin().post("/plan/moves", "").int_at("items.size"))
     expect made.sorted() == [0, 1] and balances(bia, "held") == [440]
   })
@@ -81,7 +81,7 @@ const collar = 3
 // There's one day left, of three hours each, and the store is empty. Ana has time for her cape or
 // her three hats, and materials only for the hats.
 fn ana_without_velvet() -> (Person, Person) {
-  set_parade("2027-03-02")
+  set_parade(day: 1)
   (ana, bia) = (add_sewer("Ana", minutes_per_day: 180), add_sewer("Bia", minutes_per_day: 180))
   (velvet, plume) = (add_material("velvet", 0), add_material("plume", 3))
   _ = assign(ana, add_design("cape", [(velvet, 1, 0)], minutes: 180), 1)

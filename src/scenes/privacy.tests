@@ -48,7 +48,7 @@ fn busy_day(ana: Person, cida: Person) -> Reply {
 test "a sewer can't tell what has happened to another's materials, work, calendar or pay" {
   set_time_limit(10m)
   two_worlds.run(with_server, worlds => {
-    set_parade("2027-03-05")
+    set_parade(day: 4)
     _ = add_design("hat", [(add_material("satin", 1000), 100, 10)])
     (ana, bia, cida) = (sewer_with_hats("Ana"), sewer_with_hats("Bia"), add_sewer("Cida"))
     _ = worlds.secretly(

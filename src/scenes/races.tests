@@ -18,7 +18,7 @@ const hat = 1
 // There's one day left. Ana has piece 1 to sew and just the satin for it, and Bia has time for one
 // hat. The store has 110 of satin.
 fn ana_and_bia() -> (Person, Person) {
-  set_parade("2027-03-02")
+  set_parade(day: 1)
   (ana, bia) = (add_sewer("Ana"), add_sewer("Bia", minutes_per_day: 60))
   _ = assign(ana, add_design("hat", [(add_material("satin", 220), 100, 10)]), 1)
   _ = issue(ana, [(satin, 110)])
@@ -170,7 +170,7 @@ test "two calls that set the same dates at once leave all of the later one's" {
   set_time_limit(5m)
   with_server(() => {
     (_, bia) = ana_and_bia()
-    set_parade(date_of(4))
+    set_parade(day: 4)
     expect at_once(i => set_dates(bia, i, i + 2, i + 1)) == [204, 204]
     expect daily_minutes(bia) == [1, 2, 2, 2] or daily_minutes(bia) == [1, 1, 1, 2]
   })
@@ -180,7 +180,7 @@ test "dates that are set as she leaves are either all 0 or all kept" {
   set_time_limit(5m)
   with_server(() => {
     (_, bia) = ana_and_bia()
-    set_parade(date_of(3))
+    set_parade(day: 3)
     _ = set_dates(bia, 0, 1, 5)
     statuses = at_once(i => {
       if i == 0 { return set_dates(bia, 1, 2, 9) }

@@ -11,7 +11,7 @@ with Keys, KeyChecks = helpers.test_keys()
 
 // Ana is sewer 2. She has no time and 40 hats, and is owed for another. Bia and Cris have no work.
 fn ana_has_left() -> Person {
-  set_parade("2027-03-15")
+  set_parade(day: 14)
   [ana, _, _] =
     ["Ana", "Bia", "Cris"].map(name => add_sewer(name, 120)) else panic("there are three")
   _ = assign(ana, add_design("hat", [(add_material("satin", 10_000), 100, 10)]), 41)

@@ -15,7 +15,7 @@ const velvet = 2
 const bead = 3
 
 fn open_store(plumes: Int, beads: Int) {
-  set_parade("2027-03-02")
+  set_parade(day: 1)
   _ = (add_material("plume", plumes), add_material("velvet", 0), add_material("bead", beads))
 }
 

@@ -22,7 +22,7 @@ fn ids_of(positions: [Int]) -> List<Int> { positions.map(at => at + 1) }
 fn reais(cents: Int) -> Text { "{cents / 100}.{(cents % 100).zero_pad(2)}" }
 
 fn open_workshop() -> Both {
-  set_parade("2027-03-04")
+  set_parade(day: 3)
   var both = Both { model: Workshop { parade: 3, store: [90, 30] }, people: [] }
   _ = (add_material("satin", 90), add_material("plumes", 30))
   for design, terms in designs {
@@ -191,7 +191,7 @@ fn Both.change_calendar(edit self, edit rng: Rng, sewer: Int) {
 
       // The rest of the run needs days to plan in.
       @model.parade = max(@model.parade, @model.today + 1)
-      set_parade(date_of(@model.parade))
+      set_parade(day: @model.parade)
     }
   }
 }
