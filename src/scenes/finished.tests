@@ -218,3 +218,25 @@ test "a finished hat is taken though it leaves too little for another, unless an
     expect hand_in(ana, [5]).text_at("code") == "more_than_issued"
   })
 }
+
+test "what her finished hats take of one top-up is sent with the next" {
+  with_server(() => {
+    ana = with_one_of_two_finished(issued: 200)
+    expect assign(ana, hat, 1) == [3] and mark(ana, [2], finished: true).status() == 204
+    expect admin().get("/plan").json_at("top_ups")
+      == `[{"sewer_id":2,"materials":[{"material_id":1,"quantity":110}]}]`
+
+    _ = issue(ana, [(satin, 110)])
+    expect outlook_of(ana).json_at("materials")
+      == `[{"material_id":1,"needed":110,"held":90,"short":20}]`
+    expect admin().get("/plan").json_at("top_ups")
+      == `[{"sewer_id":2,"materials":[{"material_id":1,"quantity":20}]}]`
+
+    _ = issue(ana, [(satin, 20)])
+    expect outlook_of(ana).int_at("work.0.can_finish") == 1
+    plan = admin().get("/plan")
+    for part in ["moves", "top_ups", "recalls", "to_buy", "still_overloaded"] {
+      expect plan.json_at(part) == "[]"
+    }
+  })
+}

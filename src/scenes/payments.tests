@@ -3,17 +3,20 @@ import tasks
 import server/scenarios
 import server/test_db
 import ./helpers {
-  Person, add_design, add_material, add_sewer, add_staff, admin, assign, database_takes, hand_in,
-  issue, judge, pay, pay_exactly, states, with_server,
+  Person, add_design, add_material, add_sewer, add_staff, admin, assign, balances, count,
+  database_takes, hand_in, issue, judge, pay, pay_exactly, set_parade, set_time, states,
+  with_server,
 }
 
 with scenarios
 with Keys, KeyChecks = helpers.test_keys()
 
+const satin = 1
+
 // Ana has handed in pieces 1 to 4, and the first two are accepted.
 fn ana_with_hats() -> Person {
-  (ana, satin) = (add_sewer("Ana"), add_material("satin", 1000))
-  hats = assign(ana, add_design("hat", [(satin, 100, 10)]), 4)
+  ana = add_sewer("Ana")
+  hats = assign(ana, add_design("hat", [(add_material("satin", 1000), 100, 10)]), 4)
   _ = issue(ana, [(satin, 440)])
   _ = hand_in(ana, hats)
   _ = judge([1, 2], "accept")
@@ -41,6 +44,42 @@ test "each accepted piece is paid for once, even after two repairs" {
     expect states(ana) == "paid paid paid scrapped to_sew"
     expect earnings(ana) == `{"owed":0.00,"pieces_owed":0,"paid":37.50,"pieces_paid":3}`
     expect ana.client.get("/sewers/{ana.id}/payments").int_at("items.size") == 2
+  })
+}
+
+// Ana was issued this much satin, and has handed in her only hat.
+fn ana_and_bia(issued: Int) -> (Person, Person) {
+  set_parade(day: 14)
+  (ana, bia) = (add_sewer("Ana", minutes_per_day: 120), add_sewer("Bia", minutes_per_day: 120))
+  _ = assign(ana, add_design("hat", [(add_material("satin", 10_000), 100, 10)]), 1)
+  _ = (issue(ana, [(satin, issued)]), hand_in(ana, [1]))
+  (ana, bia)
+}
+
+test "a scrapped hat's replacement can move, and whoever sews it is paid" {
+  with_server(() => {
+    (ana, bia) = ana_and_bia(issued: 110)
+    set_time(ana, 0)
+    expect judge([1], "scrap").json_at("replacement_ids") == "[2]"
+    expect states(ana) == "scrapped to_sew"
+    expect admin().get("/plan").json_at("moves")
+      == `[{"from_sewer_id":2,"to_sewer_id":3,"design_id":1,"pieces":1,`
+        + `"materials":[{"material_id":1,"from_sewer":0,"from_store":110}]}]`
+
+    _ = admin().post("/plan/moves", "")
+    expect hand_in(bia, [2]).status() == 204 and judge([2], "accept").status() == 201
+    expect earnings(bia) == `{"owed":12.50,"pieces_owed":1,"paid":0.00,"pieces_paid":0}`
+    expect earnings(ana) == `{"owed":0.00,"pieces_owed":0,"paid":0.00,"pieces_paid":0}`
+  })
+}
+
+test "missing material isn't docked from pay" {
+  with_server(() => {
+    (ana, _) = ana_and_bia(issued: 200)
+    _ = (judge([1], "accept"), count(ana, [(satin, 0)], begun: []))
+    expect ["used", "waste", "held", "missing"].map(column => balances(ana, column)[0])
+      == [100, 10, 0, 90]
+    expect pay_exactly(ana, "12.50").json_at("amount") == "12.50"
   })
 }
 

@@ -3,7 +3,7 @@ import tasks
 import server/scenarios
 import ./helpers {
   Person, add_design, add_material, add_sewer, admin, assign, balances, in_store, issue,
-  let_time_pass, move_work, outlook_of, set_parade, take_back, with_server,
+  let_time_pass, move_work, outlook_of, set_parade, set_season, take_back, with_server,
 }
 
 with scenarios
@@ -63,6 +63,15 @@ test "the plan recalls what the store lacks, and sends it on once it's back" {
     back = admin().get("/plan")
     expect back.json_at("recalls") == "[]" and back.int_at("top_ups.0.sewer_id") == ana.id
     expect back.int_at("top_ups.0.materials.0.quantity") == 660
+  })
+}
+
+test "the plan shows the parade, with its days off in order and its repair days" {
+  with_server(() => {
+    set_season(parade: 14, days_off: [5, 3, 5], repair_days: 2)
+    expect admin().get("/plan").json_at("parade")
+      == `{"date":"2027-03-15","days_left":14,`
+        + `"days_off":["2027-03-04","2027-03-06"],"repair_days":2}`
   })
 }
 

@@ -38,6 +38,15 @@ test "an amount in the query doesn't pay all that's owed" {
   })
 }
 
+test "a query is refused before the caller's role is checked" {
+  with_server(() => {
+    ana = ana_has_left()
+    refused = ana.client.post("/plan/moves?x=1", "")
+    expect refused.status() == 400 and refused.text_at("code") == "unexpected_query"
+    expect ana.client.post("/plan/moves", "").status() == 403
+  })
+}
+
 test "a token isn't replaced or revoked by a call that has a body" {
   with_server(() => {
     ana = ana_has_left()

@@ -1,7 +1,7 @@
 // Plans for workshops that are short of materials. The parade is tomorrow, and nothing is wasted.
 import json
 import keys { KeyChecks }
-import server/scenarios
+import server/scenarios { Reply }
 import ./helpers {
   Person, add_design, add_material, add_sewer, admin, assign, balances, deliver, issue, outlook_of,
   set_parade, with_server,
@@ -91,6 +91,34 @@ test "a belt moves in place of the hat that would do harm" {
 
     made = admin().post("/plan/moves", "")
     expect made.int_at("items.size") == 1 and made.int_at("items.0.design_id") == 3
+  })
+}
+
+// Ana also has a gown, which takes the store's one bead. Only Dora has the time for it.
+fn plan_with_gown(minutes: Int) -> Reply {
+  _ = assign(ten_plumes(beads: 1), add_design("gown", [(bead, 1, 0)], minutes), 1)
+  _ = add_sewer("Dora", 480)
+  admin().get("/plan")
+}
+
+const gown_to_dora: Text = `{"from_sewer_id":2,"to_sewer_id":5,"design_id":3,"pieces":1,`
+  + `"materials":[{"material_id":3,"from_sewer":0,"from_store":1}]}`
+
+test "a plan is proposed whole if its gown makes up for what its hat loses" {
+  with_server(() => {
+    plan = plan_with_gown(minutes: 480)
+    hat_to_bia = `{"from_sewer_id":2,"to_sewer_id":3,"design_id":1,"pieces":1,`
+      + `"materials":[{"material_id":1,"from_sewer":0,"from_store":10}]}`
+    expect plan.json_at("moves") == "[{gown_to_dora},{hat_to_bia}]"
+    expect plan.json_at("top_ups") == "[]"
+  })
+}
+
+test "only the gown moves if it's a minute too short to make up for the hat" {
+  with_server(() => {
+    plan = plan_with_gown(minutes: 479)
+    expect plan.json_at("moves") == "[{gown_to_dora}]"
+    expect plan.json_at("top_ups") == "[{nine_plumes_for_cris}]"
   })
 }
 
