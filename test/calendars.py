@@ -7,7 +7,8 @@ from datetime import date, timedelta
 from itertools import accumulate
 
 from client import (
-    add_design, assign, at_once, call, follow_plan, open_workshop, rng, timed, with_server,
+    add_design, assign, at_once, call, find_today, follow_plan, open_workshop, rng, timed,
+    with_server,
 )
 
 DAYS, REPAIR_DAYS = 800, 60
@@ -15,8 +16,7 @@ DAYS, REPAIR_DAYS = 800, 60
 
 def full_calendars():
     materials = open_workshop()
-    parade = call("GET", "/parade")
-    today = date.fromisoformat(parade["date"]) - timedelta(days=parade["days_left"])
+    today = find_today()
     days = [today + timedelta(days=n) for n in range(DAYS + 1)]
     days_off = set(rng.sample(days[2:], 366))
     season = {"date": str(days.pop()), "days_off": [str(day) for day in days_off]}

@@ -52,6 +52,12 @@ def open_workshop():
     return materials
 
 
+def find_today():
+    """Returns the service's date, which is Rio's. The parade has to be set, and not be past."""
+    parade = call("GET", "/parade")
+    return date.fromisoformat(parade["date"]) - timedelta(days=parade["days_left"])
+
+
 def add_design(name, materials, minutes):
     lines = [
         {"material_id": m, "quantity": rng.randint(1, 500), "waste": rng.randint(0, 20)}
@@ -68,6 +74,10 @@ def add_sewer(name, minutes_per_day):
 def assign(sewer, design, pieces):
     order = {"design_id": design, "pieces": pieces}
     return call("POST", f"/sewers/{sewer}/assignments", order)["piece_ids"]
+
+
+def balances(sewer):
+    return call("GET", f"/sewers/{sewer}/materials")["items"]
 
 
 def follow_plan():

@@ -3,10 +3,11 @@
 
 They're on schedule, so nothing moves until 40 drop out. Those can then hand in all that they finished.
 """
-from datetime import date, timedelta
+from datetime import timedelta
 
 from client import (
-    add_design, add_sewer, assign, at_once, call, follow_plan, open_workshop, rng, timed, with_server,
+    add_design, add_sewer, assign, at_once, balances, call, find_today, follow_plan, open_workshop,
+    rng, timed, with_server,
 )
 
 
@@ -16,10 +17,6 @@ def mark(sewer, piece_ids, finished=True):
 
 def hand_in(sewer, piece_ids):
     call("POST", f"/sewers/{sewer}/hand-ins", {"piece_ids": piece_ids})
-
-
-def balances(sewer):
-    return call("GET", f"/sewers/{sewer}/materials")["items"]
 
 
 def half_finished():
@@ -33,9 +30,7 @@ def half_finished():
     assert not follow_plan()["moves"]
 
     # With the parade 12 days off, each has time for the 100 pieces that are left, but not for 200.
-    parade = call("GET", "/parade")
-    today = date.fromisoformat(parade["date"]) - timedelta(days=parade["days_left"])
-    call("PUT", "/parade", {"date": str(today + timedelta(days=12))})
+    call("PUT", "/parade", {"date": str(find_today() + timedelta(days=12))})
     with timed("10,000 marks"):
         at_once(lambda sewer: mark(sewer, finished[sewer]), sewers)
     plan = follow_plan()

@@ -3,7 +3,8 @@
 from decimal import Decimal
 
 from client import (
-    add_design, add_sewer, assign, at_once, call, follow_plan, open_workshop, rng, timed, with_server,
+    add_design, add_sewer, assign, at_once, balances, call, follow_plan, open_workshop, rng, timed,
+    with_server,
 )
 
 
@@ -22,10 +23,6 @@ def send_back(sewer, piece_ids):
 
 def minutes_needed(sewer):
     return call("GET", f"/sewers/{sewer}/outlook")["minutes_needed"]
-
-
-def balances(sewer):
-    return call("GET", f"/sewers/{sewer}/materials")["items"]
 
 
 def repairs():
