@@ -1,5 +1,9 @@
-import random { Rng }
+import random
+import ./planner/drawn
+import ./planner/model { Model }
 import ./samples { plumes, satin, sewer, stock }
+
+// ## Examples
 
 fn workshop_of(sewers: [Sewer], take store: Stock = Stock {}) -> Workshop {
   Workshop { sewers: Map.of(sewers, each_sewer => (each_sewer.id, each_sewer)), store }
@@ -86,359 +90,243 @@ test "a hat whose move would do harm goes to the next sewer, or fewer go" {
   expect moves_in(plan(workshop_of(few, stock(520, 99)))) == [(1, 2, 2)]
 }
 
+test "a move that needs nothing from the top-ups is still left out if it loses work" {
+  // The bow would bring the plumes for sewer 1's hat, which would then take the satin for the cape.
+  var leaver = sewer(2, 0, held: stock(0, 14))
+  leaver.add_pieces(Design { id: 3, minutes: 60, takes: Map.of_pairs([(plumes, 1)]) }, 1)
+  sewers = [sewer(1, 120, hats: 1), leaver, sewer(3, 200, capes: 1)]
+  expect careful_draft(workshop_of(sewers, stock(409, 0)), trials: 0).moves.is_empty()
+  expect careful_draft(workshop_of(sewers, stock(410, 0)), trials: 0).moves.size == 1
+}
+
 test "an empty workshop has an empty plan" { expect plan(workshop_of([])).moves.is_empty() }
 
-type Few = Int where 0 <= it <= 6
-type Some = Int where 0 <= it <= 1200
+// ## Drawn workshops, checked against the model
 
-// A sewer in plain numbers. A hat takes 60 minutes, 110 satin and 13 plumes, and a cape takes 200
-// minutes and 300 satin.
-data Home { minutes: Some, repairs: Few, hats: Few, capes: Few, satin: Some, plumes: Few }
-data Model { free: Int, hats: Int, capes: Int, satin: Int, plumes: Int }
-
-// The satin and the plumes that some pieces take.
-fn needs(hats: Int, capes: Int) -> [Int; 2] { [hats * 110 + capes * 300, hats * 13] }
-
-fn Model.held(self) -> [Int; 2] { [@satin, @plumes] }
-
-// Sews one piece at a time, capes first, until her time or this stock runs out. Returns what that
-// uses.
-fn Model.would_use(self, stock: [Int; 2]) -> [Int; 2] {
-  var minutes = @free + @hats * 60 + @capes * 200, used = [0, 0]
-  for (pieces, each_minutes, takes) in [(@capes, 200, needs(0, 1)), (@hats, 60, needs(1, 0))] {
-    for _ in 0..pieces {
-      more = [used[0] + takes[0], used[1] + takes[1]]
-      if minutes < each_minutes or more[0] > stock[0] or more[1] > stock[1] { break }
-      minutes -= each_minutes
-      used = more
-    }
+fn stock_of(amounts: [Int]) -> Stock {
+  var made = Stock {}
+  for material, units in amounts {
+    if units > 0 { made.add(material, units) }
   }
 
-  used
+  made
 }
 
-fn Model.usable_in_time(self) -> [Int; 2] {
-  (in_time, now) = (@would_use(needs(@hats, @capes)), @would_use(@held()))
-  [max(in_time[0], now[0]), max(in_time[1], now[1])]
-}
-
-// Takes back one unit at a time, from the first sewer who has more than she wants, until the store
-// could cover what the others lack.
-fn call_back(edit models: List<Model>, edit store: [Int; 2], wants: fn(Model) -> [Int; 2]) {
-  wanted = models.map(model => wants(model))
-  for material in 0..2 {
-    var lacking = 0
-    for id, model in models {
-      lacking += max(wanted[id][material] - model.held()[material], 0)
-    }
-
-    for id in 0..models.size {
-      while store[material] < lacking and models[id].held()[material] > wanted[id][material] {
-        if material == 0 { models[id].satin -= 1 } else { models[id].plumes -= 1 }
-        store[material] += 1
-      }
-    }
-  }
-}
-
-// The minutes that get sewn if each in turn is topped up from the store.
-fn minutes_sewn(models: [Model], take store: [Int; 2]) -> Int {
-  var minutes = 0
-  for model in models {
-    used = model.would_use([model.satin + store[0], model.plumes + store[1]])
-    for material in 0..2 {
-      store[material] -= max(used[material] - model.held()[material], 0)
-    }
-
-    hats = used[1] / 13
-    minutes += hats * 60 + (used[0] - hats * 110) / 300 * 200
-  }
-
-  minutes
-}
-
-fn moving_a_hat_loses_work(models: [Model], store: [Int; 2], from: Int, to: Int) -> Bool {
-  var (after, left) = (copy models, copy store)
-  after[from] = Model { ..after[from], free: after[from].free + 60, hats: after[from].hats - 1 }
-  after[to] = Model { ..after[to], free: after[to].free - 60, hats: after[to].hats + 1 }
-  (keeps, wants) = (after[from].usable_in_time(), needs(after[to].hats, after[to].capes))
-  for material in 0..2 {
-    lacking = max(wants[material] - after[to].held()[material], 0)
-    from_giver = min(lacking, max(after[from].held()[material] - keeps[material], 0))
-    left[material] -= lacking - from_giver
-    for (id, change) in [(from, -from_giver), (to, lacking)] {
-      if material == 0 { after[id].satin += change } else { after[id].plumes += change }
-    }
-  }
-
-  minutes_sewn(after, left) < minutes_sewn(models, store)
-}
-
-fn amounts_for(by_sewer: Map<Int, Stock>, id: Int) -> [Int; 2] {
-  amounts = by_sewer.get(id) else return [0, 0]
-  [amounts.of(satin), amounts.of(plumes)]
-}
-
-test "a plan can be carried out, misses no easy move, and has the right top-ups and recalls" (
-  homes: [Home; 4],
-  store_satin: Some,
-  store_plumes: Few,
-) {
-  sewers = List.filled_by(4, id => {
-    home = homes[id]
-    held = stock(home.satin, home.plumes * 10)
-    Sewer {
-      ..sewer(id, home.minutes, home.hats, home.capes, held),
-      repair_minutes: home.repairs * 20,
-    }
-  })
-
-  proposed = plan(workshop_of(sewers, stock(store_satin, store_plumes * 10)))
-
-  var store = [Int(store_satin), store_plumes * 10]
-  var models = homes.map(home => Model {
-    free: home.minutes - home.repairs * 20 - home.hats * 60 - home.capes * 200,
-    hats: home.hats,
-    capes: home.capes,
-    satin: home.satin,
-    plumes: home.plumes * 10,
-  })
-
-  for move in proposed.moves {
-    (hats, capes) = if move.design.id == 1 { (Int(move.pieces), 0) } else { (0, Int(move.pieces)) }
-    nothing = reassign.Carried { from_giver: 0, from_store: 0 }
-    (of_satin, of_plumes) = (move.carried[satin], move.carried.get(plumes) else nothing)
-    store = [store[0] - of_satin.from_store, store[1] - of_plumes.from_store]
-
-    from = models[move.giver_id]
-    expect from.free < 0
-    left = Model {
-      free: from.free + hats * 60 + capes * 200,
-      hats: from.hats - hats,
-      capes: from.capes - capes,
-      satin: from.satin - of_satin.from_giver,
-      plumes: from.plumes - of_plumes.from_giver,
-    }
-
-    // What's carried off costs her none of the pieces that stay with her.
-    expect left.would_use(left.held()) == left.would_use(from.held())
-    models[move.giver_id] = left
-
-    edit to = models[move.receiver_id]
-    to.free -= hats * 60 + capes * 200
-    to.hats += hats
-    to.capes += capes
-    to.satin += of_satin.from_giver + of_satin.from_store
-    to.plumes += of_plumes.from_giver + of_plumes.from_store
-    expect to.free >= 0 and to.satin >= to.hats * 110 + to.capes * 300
-    expect hats == 0 or to.plumes >= to.hats * 13
-  }
-
-  for id, model in models {
-    expect min(min(model.hats, model.capes), min(model.satin, model.plumes)) >= 0
-    expect (proposed.minutes_over.get(id) else 0) == max(-model.free, 0)
-
-    // If moving one hat would put her right, nobody could have taken it without a loss of work.
-    if not (-60 <= model.free < 0 and model.hats > 0) { continue }
-    for to, other in models {
-      if other.free >= 60
-          and other.satin + store[0] >= (other.hats + 1) * 110 + other.capes * 300
-          and other.plumes + store[1] >= (other.hats + 1) * 13 {
-        expect moving_a_hat_loses_work(models, store, id, to)
-      }
-    }
-  }
-
-  for id in 0..4 {
-    edit model = models[id]
-    [more_satin, more_plumes] = amounts_for(proposed.top_ups, id)
-    target = model.would_use([model.satin + store[0], model.plumes + store[1]])
-    expect more_satin == max(target[0] - model.satin, 0)
-    expect more_plumes == max(target[1] - model.plumes, 0)
-
-    store = [store[0] - more_satin, store[1] - more_plumes]
-    model.satin += more_satin
-    model.plumes += more_plumes
-    expect more_satin == 0 or model.satin <= model.hats * 110 + model.capes * 300
-    expect more_plumes == 0 or model.plumes <= model.hats * 13
-  }
-
-  expect store[0] >= 0 and store[1] >= 0
-  for (id, less_satin, less_plumes) in amounts_in(proposed.recalls) {
-    sent = proposed.top_ups.get(id) else Stock {}
-    expect less_satin <= models[id].satin and less_plumes <= models[id].plumes
-    expect min(less_satin, sent.of(satin)) == 0 and min(less_plumes, sent.of(plumes)) == 0
-  }
-
-  var (recalled, refilled) = (copy models, copy store)
-  call_back(edit recalled, edit refilled, model => needs(model.hats, model.capes))
-  call_back(edit recalled, edit refilled, model => model.usable_in_time())
-  for id, model in models {
-    [less_satin, less_plumes] = amounts_for(proposed.recalls, id)
-    left = [model.satin - less_satin, model.plumes - less_plumes]
-    expect left == recalled[id].held()
-
-    // What stays in the store would help nobody, and a recall costs nobody a piece.
-    can_use = model.would_use(model.held())
-    expect model.would_use([model.satin + store[0], model.plumes + store[1]]) == can_use
-    expect model.would_use(left) == can_use
-  }
-
-  lacking = homes.sum(home => home.hats * 110 + home.capes * 300 - home.satin) - store_satin
-  expect proposed.to_buy.of(satin) == max(lacking, 0)
-  lacking_plumes = homes.sum(home => home.hats * 13 - home.plumes * 10) - store_plumes * 10
-  expect proposed.to_buy.of(plumes) == max(lacking_plumes, 0)
-}
-
-// Three sewers share three designs, and are often short of time and of one material or another.
-fn draw_workshop(edit rng: Rng) -> Workshop {
-  var designs = List<Design>(), sewers = List<Sewer>()
-  for id in 0..3 {
+// The same workshop, as the planner takes it.
+fn to_workshop(plain: Model) -> Workshop {
+  designs = List.filled_by(plain.designs.size, id => {
     var takes = Map<Int, workload.Positive>()
-    for _ in 0..2 { takes[1 + rng.below(2)] = 1 + rng.below(2) }
-    designs.push(Design { id, minutes: 1 + rng.below(4), takes })
-  }
-
-  for id in 0..3 {
-    held = stock(rng.below(2) * rng.below(16), rng.below(2) * rng.below(16))
-    var drawn = Sewer { id, minutes_left: rng.below(24), held }
-    for design in designs { drawn.add_pieces(design, rng.below(2) * rng.below(8)) }
-    sewers.push(drawn)
-  }
-
-  workshop_of(sewers, stock(rng.below(3), rng.below(3)))
-}
-
-test "whatever the designs, no move costs its giver a piece that she could finish" (seed: u64) {
-  var rng = random.new(seed)
-  for _ in 0..20 {
-    var workshop = draw_workshop(edit rng)
-    for move in plan(workshop).moves {
-      held_before = workshop.sewers[move.giver_id].held
-      workshop.carry_out(move)
-      giver = workshop.sewers[move.giver_id]
-      expect giver.can_finish() == Sewer { ..giver, held: held_before }.can_finish()
-    }
-  }
-}
-
-// Two busy sewers and two with time share five designs. Each holds a few or none of a material, so
-// what one of her pieces waits for is often what another could use.
-fn draw_scarce_workshop(edit rng: Rng) -> Workshop {
-  var designs = List<Design>(), sewers = List<Sewer>(), store = Stock {}
-  for id in 0..5 {
-    var takes = Map<Int, workload.Positive>()
-    for _ in 0..=rng.below(2) { takes[rng.below(5)] = 1 + rng.below(2) }
-    designs.push(Design { id, minutes: 1 + rng.below(6), takes })
-  }
-
-  for id in 0..4 {
-    is_busy = id % 2 == 0
-    minutes_left = rng.below(if is_busy { 14 } else { 50 })
-    var drawn = Sewer { id, minutes_left, repair_minutes: rng.below(2) }
-    for design in designs {
-      if is_busy or rng.below(4) == 0 { drawn.add_pieces(design, 1 + rng.below(3)) }
+    for material, units in plain.designs[id].takes {
+      if units > 0 { takes[material] = units }
     }
 
-    for material in 0..5 {
-      if rng.below(4) < (if is_busy { 3 } else { 1 }) {
-        drawn.held.add(material, 1 + rng.below(4))
-      } else if rng.below(4) == 0 {
-        drawn.overdrawn.add(material, 1)
-      }
+    Design { id, minutes: plain.designs[id].minutes, takes }
+  })
+
+  sewers = List.filled_by(plain.homes.size, id => {
+    home = plain.homes[id]
+    var made = Sewer {
+      id,
+      minutes_left: home.minutes_left,
+      repair_minutes: home.repair_minutes,
+      held: stock_of(home.balance),
+      overdrawn: stock_of(home.balance.map(units => -units)),
     }
 
-    sewers.push(drawn)
-  }
+    for design in designs { made.add_pieces(design, home.to_sew[design.id]) }
 
-  for material in 0..5 { store.add(material, rng.below(2) * rng.below(8)) }
-  workshop_of(sewers, store)
+    made
+  })
+
+  workshop_of(sewers, stock_of(plain.store))
 }
 
-// Sews one piece at a time, longest first, from this stock. Returns the pieces that get done.
-fn sew(sewer: Sewer, take stock: Stock) -> List<Design> {
-  var minutes = sewer.minutes_left - sewer.repair_minutes, done = List<Design>()
-  for Job { design, pieces } in sewer.jobs.sorted_by(job => (-job.design.minutes, job.design.id)) {
-    for _ in 0..pieces {
-      if minutes < design.minutes or design.takes.any((m, takes) => stock.of(m) < takes) { break }
-      minutes -= design.minutes
-      for material, takes in design.takes { stock.add(material, -takes) }
-      done.push(design)
-    }
-  }
-
-  done
-}
-
-// What she holds in the end has to cover the pieces that stay with her, as far as what she held at
-// first would have.
-fn expect_givers_keep_enough(workshop: Workshop, moves: [Move]) {
-  var after = copy workshop
-  for move in moves { after.carry_out(move) }
-  for id, at_first in workshop.sewers {
-    var staying = copy at_first
-    for move in moves {
-      if move.giver_id == id { staying.add_pieces(move.design, -move.pieces) }
-    }
-
-    could_finish = sew(staying, at_first.held)
-    for material, _ in at_first.held.amounts {
-      expect after.sewers[id].held.of(material)
-        >= could_finish.sum(design => design.takes_of(material))
-    }
-  }
-}
-
-test "a plan's moves together leave each giver the material for what she could finish" (seed: u64) {
-  var rng = random.new(seed)
-  for _ in 0..100 {
-    workshop = draw_scarce_workshop(edit rng)
-    expect_givers_keep_enough(workshop, plan(workshop).moves)
-  }
-}
-
-// The minutes of sewing that get done once these have been issued and returned. What she's issued
-// goes first to her finished pieces.
-fn minutes_done(workshop: Workshop, top_ups: Map<Int, Stock>, recalls: Map<Int, Stock>) -> Int {
-  workshop.sewers.values().sum(sewer => {
-    (sent, taken) = (top_ups.get(sewer.id) else Stock {}, recalls.get(sewer.id) else Stock {})
-    loose = sewer.held.plus(sent).beyond(taken.plus(sewer.overdrawn))
-    sew(sewer, loose).sum(design => design.minutes)
+// A plan's top-ups or recalls, as the model gives them.
+fn to_lists(plain: Model, by_sewer: Map<Int, Stock>) -> List<List<Int>> {
+  List.filled_by(plain.homes.size, id => {
+    hers = by_sewer.get(id) else Stock {}
+    List.filled_by(plain.store.size, material => Int(hers.of(material)))
   })
 }
 
-fn minutes_after_top_ups(workshop: Workshop) -> Int {
-  var topped_up = copy workshop
-  minutes_done(workshop, topped_up.top_up(), Map())
+fn after_moves(take plain: Model, moves: [Move]) -> Model {
+  for move in moves { plain.carry_out(move) }
+
+  plain
 }
 
-test "following a plan never leaves less that can be finished than top-ups alone" (seed: u64) {
-  var rng = random.new(seed)
-  for _ in 0..100 {
-    workshop = draw_scarce_workshop(edit rng)
-    (at_least, proposed) = (minutes_after_top_ups(workshop), plan(workshop))
-    var moved = copy workshop
-    for move in proposed.moves { moved.carry_out(move) }
-    expect minutes_done(moved, proposed.top_ups, Map()) >= at_least
-    expect minutes_done(moved, proposed.top_ups, proposed.recalls) >= at_least
+// ### Moves
+
+test "each move relieves an overloaded sewer, and its receiver can finish it" (seed: u64) {
+  for at_first in drawn.of_every_shape(seed) {
+    var plain = copy at_first
+    for move in plan(to_workshop(at_first)).moves {
+      held = plain.homes[move.giver_id].loose()
+      expect plain.free_minutes(move.giver_id) < 0
+      expect move.carried.all((material, carried) => carried.from_giver <= held[material])
+
+      plain.carry_out(move)
+      expect plain.homes[move.giver_id].to_sew[move.design.id] >= 0
+      expect plain.store.all(units => units >= 0)
+      expect plain.free_minutes(move.receiver_id) >= 0
+
+      receiver = plain.homes[move.receiver_id]
+      needs = plain.materials_for(receiver.to_sew)
+      for material, takes in plain.designs[move.design.id].takes {
+        expect takes == 0 or receiver.balance[material] >= needs[material]
+      }
+    }
+  }
+}
+
+test "a plan says by how much its moves leave each sewer overloaded" (seed: u64) {
+  for at_first in drawn.of_every_shape(seed) {
+    proposed = plan(to_workshop(at_first))
+    moved = after_moves(at_first, proposed.moves)
+    for id in 0..moved.homes.size {
+      expect (proposed.minutes_over.get(id) else 0) == max(-moved.free_minutes(id), 0)
+    }
+  }
+}
+
+// It's easy if one hat's going would put her right. The planner is greedy, so it may miss others.
+test "a plan misses no easy move of one hat, unless that would lose work" (seed: u64) {
+  for at_first in drawn.hats_and_capes().draw(seed) {
+    moved = after_moves(at_first, plan(to_workshop(at_first)).moves)
+    for giver, home in moved.homes {
+      if not (-60 <= moved.free_minutes(giver) < 0 and home.to_sew[drawn.hat] > 0) { continue }
+
+      for receiver in 0..moved.homes.size {
+        if not moved.could_take_one(receiver, drawn.hat) { continue }
+
+        var after = copy moved
+        after.move_one(giver, receiver, drawn.hat)
+        expect after.topped_up().minutes_sewn() < moved.topped_up().minutes_sewn()
+      }
+    }
+  }
+}
+
+// This looks at each move by itself, against what the giver held just before it.
+fn expect_each_move_leaves_enough(at_first: Model, moves: [Move]) {
+  var plain = copy at_first
+  for move in moves {
+    held_before = plain.homes[move.giver_id].loose()
+    plain.carry_out(move)
+    expect plain.can_finish(move.giver_id) == plain.sew(move.giver_id, held_before)
+  }
+}
+
+// Moves that each pass that check can still fail this one, which goes by what she held at first.
+// One takes material that she has no time to use, and a later one frees the time.
+fn expect_all_moves_leave_enough(at_first: Model, moves: [Move]) {
+  var staying = copy at_first
+  for move in moves {
+    staying.homes[move.giver_id].to_sew[move.design.id] -= move.pieces
+  }
+
+  for id, home in after_moves(at_first, moves).homes {
+    needs = staying.materials_for(staying.can_finish(id))
+    for material, units in home.loose() { expect units >= needs[material] }
+  }
+}
+
+test "neither one move nor all of them cost a giver a piece that she could finish" (seed: u64) {
+  for at_first in drawn.of_every_shape(seed) {
+    moves = plan(to_workshop(at_first)).moves
+    expect_each_move_leaves_enough(at_first, moves)
+    expect_all_moves_leave_enough(at_first, moves)
   }
 }
 
 // Only a large workshop runs out of trials, so this allows a small one just a few.
 test "however soon the trials run out, no work is lost and the givers keep enough" (seed: u64) {
   var rng = random.new(seed)
-  for _ in 0..50 {
-    workshop = draw_scarce_workshop(edit rng)
-    moves = careful_draft(workshop, trials: rng.below(4)).moves
-    expect_givers_keep_enough(workshop, moves)
+  for at_first in drawn.of_every_shape(seed) {
+    moves = careful_draft(to_workshop(at_first), trials: rng.below(4)).moves
+    expect_all_moves_leave_enough(at_first, moves)
 
-    var moved = copy workshop
+    var moved = copy at_first
     for move in moves {
-      (giver, receiver) = (moved.sewers[move.giver_id], moved.sewers[move.receiver_id])
-      expect reassign.decide(giver, receiver, moved.store, move.design, move.pieces) == move
+      Workshop { sewers, store } = to_workshop(moved)
+      (giver, receiver) = (sewers[move.giver_id], sewers[move.receiver_id])
+      expect reassign.decide(giver, receiver, store, move.design, move.pieces) == move
       moved.carry_out(move)
     }
 
-    expect minutes_after_top_ups(moved) >= minutes_after_top_ups(workshop)
+    expect moved.topped_up().minutes_sewn() >= at_first.topped_up().minutes_sewn()
+  }
+}
+
+// ### Top-ups, recalls and purchases
+
+test "top-ups are the model's, and what stays in the store would help nobody" (seed: u64) {
+  for at_first in drawn.of_every_shape(seed) {
+    proposed = plan(to_workshop(at_first))
+    (moved, sent) = (after_moves(at_first, proposed.moves), to_lists(at_first, proposed.top_ups))
+    var topped_up = copy moved
+    expect sent == topped_up.top_up()
+    expect topped_up.store.all(units => units >= 0)
+
+    for id, home in moved.homes {
+      (allotted, needs) = (model.added(home.loose(), sent[id]), moved.materials_for(home.to_sew))
+      for material, units in sent[id] { expect units == 0 or allotted[material] <= needs[material] }
+
+      expect moved.sew(id, model.added(allotted, topped_up.store)) == moved.sew(id, allotted)
+    }
+  }
+}
+
+test "recalls are the model's, undo no top-up, and cost nobody a piece" (seed: u64) {
+  for at_first in drawn.of_every_shape(seed) {
+    proposed = plan(to_workshop(at_first))
+    (sent, taken) = (to_lists(at_first, proposed.top_ups), to_lists(at_first, proposed.recalls))
+    moved = after_moves(at_first, proposed.moves)
+    var recalled = copy moved
+    expect taken == recalled.top_up_and_recall()
+
+    topped_up = moved.topped_up()
+    for id, home in moved.homes {
+      allotted = model.added(home.loose(), sent[id])
+      for material, units in taken[id] {
+        expect units <= allotted[material] and min(units, sent[id][material]) == 0
+      }
+
+      // She loses none now, nor once she has been sent what her finished pieces took of her top-up.
+      expect recalled.can_finish(id) == topped_up.can_finish(id)
+      expect moved.sew(id, model.less(allotted, taken[id])) == moved.sew(id, allotted)
+    }
+  }
+}
+
+test "what's to buy is what all the work needs, beyond all that there is" (seed: u64) {
+  for at_first in drawn.of_every_shape(seed) {
+    proposed = plan(to_workshop(at_first))
+    moved = after_moves(at_first, proposed.moves)
+    for material, in_store in moved.store {
+      needed = moved.homes.sum(home => moved.materials_for(home.to_sew)[material])
+      held = moved.homes.sum(home => home.loose()[material])
+      expect proposed.to_buy.of(material) == max(needed - held - in_store, 0)
+    }
+  }
+}
+
+// ### The whole plan
+
+test "following a plan never leaves less that can be finished than top-ups alone" (seed: u64) {
+  for at_first in drawn.of_every_shape(seed) {
+    (at_least, proposed) = (at_first.topped_up().minutes_sewn(), plan(to_workshop(at_first)))
+    var plain = after_moves(at_first, proposed.moves)
+    for id, sent in to_lists(at_first, proposed.top_ups) {
+      for material, units in sent { plain.issue(id, material, units) }
+    }
+
+    expect plain.minutes_sewn() >= at_least
+
+    for id, taken in to_lists(at_first, proposed.recalls) {
+      for material, units in taken { plain.issue(id, material, -units) }
+    }
+
+    expect plain.minutes_sewn() >= at_least
   }
 }
