@@ -290,8 +290,10 @@ fn outlook_once_topped_up(sewer: Sewer) -> List<Job> {
 
 // What a recall has to leave with her.
 fn usable_once_topped_up(sewer: Sewer) -> Stock {
-  usable = reassign.usable_in_time(sewer)
-  usable.plus(workload.needs_of(outlook_once_topped_up(sewer)).beyond(usable))
+  workload.larger_of(
+    reassign.usable_in_time(sewer),
+    workload.needs_of(outlook_once_topped_up(sewer)),
+  )
 }
 
 // Where sewers lack more of what they want than the store has, calls it back from those who hold

@@ -26,9 +26,7 @@ pub fn usable_in_time(sewer: Sewer) -> Stock {
       == max(exact_need(sewer.has_time_for(), material), exact_need(sewer.can_finish(), material))
   }
 
-  var usable = workload.needs_of(sewer.has_time_for())
-  usable.add_all(workload.needs_of(sewer.can_finish()).beyond(usable))
-  usable
+  workload.larger_of(workload.needs_of(sewer.has_time_for()), workload.needs_of(sewer.can_finish()))
 }
 
 // What the giver can spare once these pieces are off her list.

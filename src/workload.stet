@@ -42,6 +42,19 @@ pub fn Stock.beyond(self, other: Stock) -> Stock {
   extra
 }
 
+// Has the larger amount of each material.
+pub fn larger_of(take first: Stock, second: Stock) -> Stock {
+  claim every material: Int {
+    result.of(material) == max((old first).of(material), second.of(material))
+  }
+
+  for material, amount in second.amounts {
+    if amount > first.of(material) { first.amounts[material] = amount }
+  }
+
+  first
+}
+
 pub type Positive = Int where it > 0
 
 // `takes` is what one piece needs of each material, with its normal waste.
