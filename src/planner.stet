@@ -6,7 +6,8 @@ import ./workload { Design, Job, Positive, Sewer, Stock, exact_minutes, exact_ne
 // The sewers are listed by id.
 pub data Workshop { sewers: Map<Int, Sewer>, store: Stock }
 
-// Each part counts on those above it having been carried out. The Maps are by sewer.
+// The other parts count on the moves having been made, and the recalls on the top-ups too. The Maps
+// are by sewer.
 pub data Plan {
   moves: List<Move>,
   top_ups: Map<Int, Stock>,
@@ -19,18 +20,14 @@ pub data Plan {
 
 pub fn plan(take workshop: Workshop) -> Plan {
   moves = workshop.rebalance()
-  top_ups = workshop.top_up()
-
-  var recalls = Map<Int, Stock>()
-  workshop.recall(edit recalls, sewer => workload.needs_of(sewer.jobs))
-  workshop.recall(edit recalls, usable_once_topped_up)
-
-  var minutes_over = Map<Int, Int>()
-  for id, sewer in workshop.sewers {
-    if sewer.free_minutes() < 0 { minutes_over[id] = -sewer.free_minutes() }
+  top_ups = find_top_ups(workshop)
+  Plan {
+    moves,
+    top_ups,
+    recalls: find_recalls(workshop, top_ups),
+    to_buy: workshop.to_buy(),
+    minutes_over: workshop.minutes_over(),
   }
-
-  Plan { moves, top_ups, recalls, to_buy: workshop.to_buy(), minutes_over }
 }
 
 // ## Moves
@@ -52,9 +49,8 @@ fn loses_work(before: Workshop, after: Workshop) -> Bool {
 
 // The minutes of sewing that the outlooks would say can be finished, after the top-ups.
 fn Workshop.finishable_minutes(self) -> Int {
-  var after = copy self
-  _ = after.top_up()
-  after.sewers.values().sum(sewer => workload.minutes_for(outlook_once_topped_up(sewer)))
+  topped_up = @after_issuing(find_top_ups(self))
+  topped_up.sewers.map((_, sewer) => workload.minutes_for(sewer.can_finish())).sum()
 }
 
 data OutOfTrials {}
@@ -105,8 +101,7 @@ fn Draft.add(edit self, take move: Move) {
 // Adds the moves that would still be possible if the top-ups went out first. Those seldom do harm,
 // so one trial does for them all.
 fn Draft.add_uncontested_moves(edit self) {
-  var topped_up = Draft(@workshop), trial = copy self
-  _ = topped_up.workshop.top_up()
+  var topped_up = Draft(@workshop.after_issuing(find_top_ups(@workshop))), trial = copy self
   topped_up.go_round((_, _) => true)
   for found in topped_up.moves {
     move = trial.offer(found.giver_id, found.receiver_id, found.design, found.pieces) else continue
@@ -217,26 +212,46 @@ fn Workshop.carry_out(edit self, move: Move) {
   for material, carried in move.carried {
     @sewers[move.giver_id].held.add(material, -carried.from_giver)
     @store.add(material, -carried.from_store)
-
-    edit receiver = @sewers[move.receiver_id]
-    set_aside = receiver.overdrawn.of(material)
-    receiver.overdrawn.add(material, -set_aside)
-    receiver.held.add(material, carried.from_giver + carried.from_store - set_aside)
+    @sewers[move.receiver_id].receive(material, carried.from_giver + carried.from_store)
   }
+}
+
+// The workshop once the store has sent these, by sewer.
+fn Workshop.after_issuing(self, issues: Map<Int, Stock>) -> Workshop {
+  var after = copy self
+  for id, sent in issues {
+    edit sewer = after.sewers[id]
+    for material, amount in sent.amounts {
+      after.store.add(material, -amount)
+      sewer.receive(material, amount)
+    }
+  }
+
+  after
+}
+
+// By how much each sewer is overloaded. It leaves out those who aren't.
+fn Workshop.minutes_over(self) -> Map<Int, Int> {
+  var over = Map<Int, Int>()
+  for id, sewer in @sewers {
+    if sewer.free_minutes() < 0 { over[id] = -sewer.free_minutes() }
+  }
+
+  over
 }
 
 // ## Materials
 
-// What she could finish if she had all of the store as well.
-fn could_finish(sewer: Sewer, store: Stock) -> List<Job> {
+// What she could finish if she had all of this as well.
+fn could_finish(sewer: Sewer, more: Stock) -> List<Job> {
   claim workload.is_all_that_fits(
     result,
     sewer.jobs,
     max(sewer.minutes_left - sewer.repair_minutes, 0),
-    store.plus(sewer.held),
+    more.plus(sewer.held),
   )
 
-  workload.feasible(sewer.jobs, sewer.sewing_minutes(), store.plus(sewer.held))
+  workload.feasible(sewer.jobs, sewer.sewing_minutes(), more.plus(sewer.held))
 }
 
 // Sends only what completes whole pieces that there's time for, so that scarce material doesn't sit
@@ -268,51 +283,64 @@ fn top_up_for(sewer: Sewer, store: Stock) -> Stock {
   workload.needs_of(target).beyond(sewer.held)
 }
 
-fn Workshop.top_up(edit self) -> Map<Int, Stock> {
-  var top_ups = Map<Int, Stock>()
-  for id in @sewers.keys() {
-    edit sewer = @sewers[id]
-    for material, amount in top_up_for(sewer, @store).amounts {
-      @store.add(material, -amount)
-      sewer.held.add(material, amount)
-      top_ups.get_or_insert(id, Stock {}).add(material, amount)
-    }
+// Shares the store out among the sewers, in order of their ids.
+fn find_top_ups(workshop: Workshop) -> Map<Int, Stock> {
+  var top_ups = Map<Int, Stock>(), store = copy workshop.store
+  for id, sewer in workshop.sewers {
+    top_up = top_up_for(sewer, store)
+    for material, amount in top_up.amounts { store.add(material, -amount) }
+
+    if not top_up.amounts.is_empty() { top_ups[id] = top_up }
   }
 
   top_ups
 }
 
-// What her outlook will say that she can finish. `top_up` counts all that she's sent as hers to sew
-// with, but her finished pieces have the first call on it.
-fn outlook_once_topped_up(sewer: Sewer) -> List<Job> {
-  workload.feasible(sewer.jobs, sewer.sewing_minutes(), sewer.held.beyond(sewer.overdrawn))
+// A sewer who has had her top-up. `set_aside` is the part of it that her finished pieces took,
+// which is left for the next plan to make up.
+data ToppedUp { sewer: Sewer, set_aside: Stock }
+
+// What a recall has to leave with her, for now and for when that has been made up.
+fn ToppedUp.keeps(self) -> Stock {
+  once_made_up = workload.needs_of(could_finish(@sewer, @set_aside))
+  workload.larger_of(reassign.usable_in_time(@sewer), once_made_up)
 }
 
-// What a recall has to leave with her.
-fn usable_once_topped_up(sewer: Sewer) -> Stock {
-  workload.larger_of(
-    reassign.usable_in_time(sewer),
-    workload.needs_of(outlook_once_topped_up(sewer)),
-  )
+// What to call back once these top-ups have been issued. Material that none of a sewer's pieces
+// needs goes first, and then what she can't use in time.
+fn find_recalls(workshop: Workshop, top_ups: Map<Int, Stock>) -> Map<Int, Stock> {
+  Workshop { sewers, store } = workshop.after_issuing(top_ups)
+  homes = sewers.map((id, sewer) => {
+    ToppedUp { sewer, set_aside: workshop.sewers[id].overdrawn.beyond(sewer.overdrawn) }
+  })
+
+  var recalls = Recalls { homes, store }
+  recalls.call_back(home => workload.needs_of(home.sewer.jobs))
+  recalls.call_back(home => home.keeps())
+  recalls.by_sewer
 }
+
+// The recalls so far, and the homes and the store as they leave them.
+data Recalls { homes: List<ToppedUp>, store: Stock, by_sewer: Map<Int, Stock> = Map() }
 
 // Where sewers lack more of what they want than the store has, calls it back from those who hold
 // more than they want.
-fn Workshop.recall(edit self, edit recalls: Map<Int, Stock>, wants: fn(Sewer) -> Stock) {
+fn Recalls.call_back(edit self, wants: fn(ToppedUp) -> Stock) {
   var lacking = Stock {}
-  for _, sewer in @sewers { lacking.add_all(wants(sewer).beyond(sewer.held)) }
+  for home in @homes {
+    lacking.add_all(wants(home).beyond(home.sewer.held).beyond(home.set_aside))
+  }
 
   var short = lacking.beyond(@store)
-  for id in @sewers.keys() {
-    edit sewer = @sewers[id]
-    for material, spare in sewer.held.beyond(wants(sewer)).amounts {
+  for edit home in @homes {
+    for material, spare in home.sewer.held.beyond(wants(home)).amounts {
       amount = min(spare, short.of(material))
       if amount == 0 { continue }
 
       short.add(material, -amount)
-      sewer.held.add(material, -amount)
+      home.sewer.held.add(material, -amount)
       @store.add(material, amount)
-      recalls.get_or_insert(id, Stock {}).add(material, amount)
+      @by_sewer.get_or_insert(home.sewer.id, Stock {}).add(material, amount)
     }
   }
 }

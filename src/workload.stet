@@ -205,7 +205,8 @@ pub data Sewer {
   // There's one for each design. The longest pieces come first, so that the ones left over for
   // others are the easiest to fit in.
   jobs: List<Job> = [],
-  // It leaves out what's set aside for her finished pieces, so nothing can count on that.
+  // What she has for her unsewn pieces. It never includes what's set aside for her finished ones,
+  // so add to it only by `receive`.
   held: Stock = Stock {},
   // What her finished pieces take beyond all that she holds, as when she wasted less than is
   // normal. It's set aside from the next material that she gets.
@@ -221,6 +222,13 @@ pub fn Sewer.set_holdings(edit self, in_books: Stock, finished: Stock) {
 
   @held = in_books.beyond(finished)
   @overdrawn = finished.beyond(in_books)
+}
+
+// Her finished pieces have the first call on whatever she's sent.
+pub fn Sewer.receive(edit self, material: Int, amount: Amount) {
+  set_aside = min(amount, @overdrawn.of(material))
+  if set_aside > 0 { @overdrawn.add(material, -set_aside) }
+  @held.add(material, amount - set_aside)
 }
 
 pub fn Sewer.sewing_minutes(self) -> Amount { max(@minutes_left - @repair_minutes, 0) }

@@ -34,6 +34,17 @@ test "exactly enough is enough, and a sewer with no work can finish none" {
   expect sewer(1, 320, held: stock(520, 26)).can_finish().is_empty()
 }
 
+test "what she's sent goes first to her finished pieces" {
+  var ana = sewer(1, 60, hats: 1)
+  ana.set_holdings(in_books: stock(200, 13), finished: stock(220, 0))
+  ana.receive(samples.satin, 5)
+  expect ana.held.of(samples.satin) == 0 and ana.overdrawn.of(samples.satin) == 15
+  ana.receive(samples.satin, 124)
+  expect counts(ana.can_finish()) == [0] and ana.overdrawn.of(samples.satin) == 0
+  ana.receive(samples.satin, 1)
+  expect counts(ana.can_finish()) == [1]
+}
+
 test "of two designs that take as long, the older comes first, whichever was assigned first" {
   var ana = sewer(1, 60)
   for id in each([4, 5], [5, 4]) { ana.add_pieces(Design { ..samples.hat(), id }, 1) }
