@@ -111,7 +111,7 @@ SQL statement does, so each stops at the figures that a route loads and the answ
   together, leave her the material for those pieces is only tested.
 - One sewer's top-up is just what she lacks for the pieces that she could finish with all that's in the
   store, and never more than it has. What's to buy is just what all the unsewn pieces need, beyond what the
-  store and the sewers have for them (src/planner.stet). Neither covers what her finished pieces take beyond
+  store and the sewers have for them (src/planner/supplies.stet). Neither covers what her finished pieces take beyond
   all that she holds, so she can still be short by that much after a top-up. Sharing the store among sewers,
   and carrying the figures from one move or part of the plan to the next, are only tested.
 

@@ -1,13 +1,9 @@
-import random
-import ./planner/drawn
-import ./planner/model { Model }
-import ./samples { plumes, satin, sewer, stock }
+import ./planner/drawn { to_workshop }
+import ./planner/model { Model, after_moves }
+import ./samples { plumes, satin, sewer, stock, workshop_of }
+import ./workload { Design, Sewer }
 
 // ## Examples
-
-fn workshop_of(sewers: [Sewer], take store: Stock = Stock {}) -> Workshop {
-  Workshop { sewers: Map.of(sewers, each_sewer => (each_sewer.id, each_sewer)), store }
-}
 
 // Each is the giver, the receiver and the number of pieces.
 fn moves_in(plan: Plan) -> List<(Int, Int, Int)> {
@@ -90,56 +86,9 @@ test "a hat whose move would do harm goes to the next sewer, or fewer go" {
   expect moves_in(plan(workshop_of(few, stock(520, 99)))) == [(1, 2, 2)]
 }
 
-test "a move that needs nothing from the top-ups is still left out if it loses work" {
-  // The bow would bring the plumes for sewer 1's hat, which would then take the satin for the cape.
-  var leaver = sewer(2, 0, held: stock(0, 14))
-  leaver.add_pieces(Design { id: 3, minutes: 60, takes: Map.of_pairs([(plumes, 1)]) }, 1)
-  sewers = [sewer(1, 120, hats: 1), leaver, sewer(3, 200, capes: 1)]
-  expect careful_draft(workshop_of(sewers, stock(409, 0)), trials: 0).moves.is_empty()
-  expect careful_draft(workshop_of(sewers, stock(410, 0)), trials: 0).moves.size == 1
-}
-
 test "an empty workshop has an empty plan" { expect plan(workshop_of([])).moves.is_empty() }
 
 // ## Drawn workshops, checked against the model
-
-fn stock_of(amounts: [Int]) -> Stock {
-  var made = Stock {}
-  for material, units in amounts {
-    if units > 0 { made.add(material, units) }
-  }
-
-  made
-}
-
-// The same workshop, as the planner takes it.
-fn to_workshop(plain: Model) -> Workshop {
-  designs = List.filled_by(plain.designs.size, id => {
-    var takes = Map<Int, workload.Positive>()
-    for material, units in plain.designs[id].takes {
-      if units > 0 { takes[material] = units }
-    }
-
-    Design { id, minutes: plain.designs[id].minutes, takes }
-  })
-
-  sewers = List.filled_by(plain.homes.size, id => {
-    home = plain.homes[id]
-    var made = Sewer {
-      id,
-      minutes_left: home.minutes_left,
-      repair_minutes: home.repair_minutes,
-      held: stock_of(home.balance),
-      overdrawn: stock_of(home.balance.map(units => -units)),
-    }
-
-    for design in designs { made.add_pieces(design, home.to_sew[design.id]) }
-
-    made
-  })
-
-  workshop_of(sewers, stock_of(plain.store))
-}
 
 // A plan's top-ups or recalls, as the model gives them.
 fn to_lists(plain: Model, by_sewer: Map<Int, Stock>) -> List<List<Int>> {
@@ -147,36 +96,6 @@ fn to_lists(plain: Model, by_sewer: Map<Int, Stock>) -> List<List<Int>> {
     hers = by_sewer.get(id) else Stock {}
     List.filled_by(plain.store.size, material => Int(hers.of(material)))
   })
-}
-
-fn after_moves(take plain: Model, moves: [Move]) -> Model {
-  for move in moves { plain.carry_out(move) }
-
-  plain
-}
-
-// ### Moves
-
-test "each move relieves an overloaded sewer, and its receiver can finish it" (seed: u64) {
-  for at_first in drawn.of_every_shape(seed) {
-    var plain = copy at_first
-    for move in plan(to_workshop(at_first)).moves {
-      held = plain.homes[move.giver_id].loose()
-      expect plain.free_minutes(move.giver_id) < 0
-      expect move.carried.all((material, carried) => carried.from_giver <= held[material])
-
-      plain.carry_out(move)
-      expect plain.homes[move.giver_id].to_sew[move.design.id] >= 0
-      expect plain.store.all(units => units >= 0)
-      expect plain.free_minutes(move.receiver_id) >= 0
-
-      receiver = plain.homes[move.receiver_id]
-      needs = plain.materials_for(receiver.to_sew)
-      for material, takes in plain.designs[move.design.id].takes {
-        expect takes == 0 or receiver.balance[material] >= needs[material]
-      }
-    }
-  }
 }
 
 test "a plan says by how much its moves leave each sewer overloaded" (seed: u64) {
@@ -188,77 +107,6 @@ test "a plan says by how much its moves leave each sewer overloaded" (seed: u64)
     }
   }
 }
-
-// It's easy if one hat's going would put her right. The planner is greedy, so it may miss others.
-test "a plan misses no easy move of one hat, unless that would lose work" (seed: u64) {
-  for at_first in drawn.hats_and_capes().draw(seed) {
-    moved = after_moves(at_first, plan(to_workshop(at_first)).moves)
-    for giver, home in moved.homes {
-      if not (-60 <= moved.free_minutes(giver) < 0 and home.to_sew[drawn.hat] > 0) { continue }
-
-      for receiver in 0..moved.homes.size {
-        if not moved.could_take_one(receiver, drawn.hat) { continue }
-
-        var after = copy moved
-        after.move_one(giver, receiver, drawn.hat)
-        expect after.topped_up().minutes_sewn() < moved.topped_up().minutes_sewn()
-      }
-    }
-  }
-}
-
-// This looks at each move by itself, against what the giver held just before it.
-fn expect_each_move_leaves_enough(at_first: Model, moves: [Move]) {
-  var plain = copy at_first
-  for move in moves {
-    held_before = plain.homes[move.giver_id].loose()
-    plain.carry_out(move)
-    expect plain.can_finish(move.giver_id) == plain.sew(move.giver_id, held_before)
-  }
-}
-
-// Moves that each pass that check can still fail this one, which goes by what she held at first.
-// One takes material that she has no time to use, and a later one frees the time.
-fn expect_all_moves_leave_enough(at_first: Model, moves: [Move]) {
-  var staying = copy at_first
-  for move in moves {
-    staying.homes[move.giver_id].to_sew[move.design.id] -= move.pieces
-  }
-
-  for id, home in after_moves(at_first, moves).homes {
-    needs = staying.materials_for(staying.can_finish(id))
-    for material, units in home.loose() { expect units >= needs[material] }
-  }
-}
-
-test "neither one move nor all of them cost a giver a piece that she could finish" (seed: u64) {
-  for at_first in drawn.of_every_shape(seed) {
-    moves = plan(to_workshop(at_first)).moves
-    expect_each_move_leaves_enough(at_first, moves)
-    expect_all_moves_leave_enough(at_first, moves)
-  }
-}
-
-// Only a large workshop runs out of trials, so this allows a small one just a few.
-test "however soon the trials run out, no work is lost and the givers keep enough" (seed: u64) {
-  var rng = random.new(seed)
-  for at_first in drawn.of_every_shape(seed) {
-    moves = careful_draft(to_workshop(at_first), trials: rng.below(4)).moves
-    expect_all_moves_leave_enough(at_first, moves)
-
-    var moved = copy at_first
-    for move in moves {
-      Workshop { sewers, store } = to_workshop(moved)
-      (giver, receiver) = (sewers[move.giver_id], sewers[move.receiver_id])
-      expect reassign.decide(giver, receiver, store, move.design, move.pieces) == move
-      moved.carry_out(move)
-    }
-
-    expect moved.topped_up().minutes_sewn() >= at_first.topped_up().minutes_sewn()
-  }
-}
-
-// ### Top-ups, recalls and purchases
 
 test "top-ups are the model's, and what stays in the store would help nobody" (seed: u64) {
   for at_first in drawn.of_every_shape(seed) {
@@ -310,8 +158,6 @@ test "what's to buy is what all the work needs, beyond all that there is" (seed:
     }
   }
 }
-
-// ### The whole plan
 
 test "following a plan never leaves less that can be finished than top-ups alone" (seed: u64) {
   for at_first in drawn.of_every_shape(seed) {

@@ -10,7 +10,9 @@ import ./materials
 import ./moves { Made }
 import ./outlook
 import ./parade { Parade }
-import ./planner { Workshop }
+import ./planner
+import ./planner/search
+import ./planner/workshop { Workshop }
 import ./workload { Stock }
 
 pub fn add_routes(edit router: http.Router<Text>) {
@@ -72,5 +74,5 @@ fn show_plan(by: Storekeeper, edit tx: Tx) -> PlanView {
 fn make_moves(by: Coordinator, edit tx: Tx, body: http.Body) -> Items<Made> {
   api.check_no_body(body)
   var workshop = load_workshop(edit tx, by.user)
-  Items { items: moves.make(edit tx, by, workshop.rebalance()) }
+  Items { items: moves.make(edit tx, by, search.rebalance(edit workshop)) }
 }

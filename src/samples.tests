@@ -1,5 +1,6 @@
-// Designs and sewers for the tests of the pure modules.
+// Designs, sewers and workshops for the tests of the pure modules.
 import ./ledger { Amount }
+import ./planner/workshop { Workshop }
 import ./workload { Design, Sewer, Stock }
 
 pub const satin = 1
@@ -28,4 +29,8 @@ pub fn sewer(
   made.add_pieces(hat(), hats)
   made.add_pieces(cape(), capes)
   made
+}
+
+pub fn workshop_of(sewers: [Sewer], take store: Stock = Stock {}) -> Workshop {
+  Workshop { sewers: Map.of(sewers, each_sewer => (each_sewer.id, each_sewer)), store }
 }

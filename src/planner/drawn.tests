@@ -1,7 +1,10 @@
 // Draws small workshops for the planner's tests. To try a new kind of workshop in all of them, add
 // a shape to `of_every_shape`.
 import random { Rng }
+import /src/samples { workshop_of }
+import /src/workload { Design, Sewer, Stock }
 import ./model { Home, Model, Terms }
+import ./workshop { Workshop }
 
 // A number from `low` to `high`, this percentage of the time, and otherwise 0.
 data Range { low: Int, high: Int, percent: Int }
@@ -123,4 +126,42 @@ fn HomeShape.draw(self, edit rng: Rng, designs: Int) -> Home {
 
 fn Range.draw(self, edit rng: Rng) -> Int {
   if rng.below(100) < @percent { @low + rng.below(@high - @low + 1) } else { 0 }
+}
+
+// The same workshop, as the planner takes it.
+pub fn to_workshop(plain: Model) -> Workshop {
+  designs = List.filled_by(plain.designs.size, id => {
+    var takes = Map<Int, workload.Positive>()
+    for material, units in plain.designs[id].takes {
+      if units > 0 { takes[material] = units }
+    }
+
+    Design { id, minutes: plain.designs[id].minutes, takes }
+  })
+
+  sewers = List.filled_by(plain.homes.size, id => {
+    home = plain.homes[id]
+    var made = Sewer {
+      id,
+      minutes_left: home.minutes_left,
+      repair_minutes: home.repair_minutes,
+      held: stock_of(home.balance),
+      overdrawn: stock_of(home.balance.map(units => -units)),
+    }
+
+    for design in designs { made.add_pieces(design, home.to_sew[design.id]) }
+
+    made
+  })
+
+  workshop_of(sewers, stock_of(plain.store))
+}
+
+fn stock_of(amounts: [Int]) -> Stock {
+  var made = Stock {}
+  for material, units in amounts {
+    if units > 0 { made.add(material, units) }
+  }
+
+  made
 }

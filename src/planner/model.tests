@@ -97,6 +97,12 @@ pub fn Model.carry_out(edit self, move: Move) {
   }
 }
 
+pub fn after_moves(take plain: Model, moves: [Move]) -> Model {
+  for move in moves { plain.carry_out(move) }
+
+  plain
+}
+
 // She has the time for one more, and she and the store have the materials for all of her work.
 pub fn Model.could_take_one(self, sewer: Int, design: Int) -> Bool {
   (home, terms) = (@homes[sewer], @designs[design])
