@@ -42,22 +42,8 @@ pub fn freed_stock(giver: Sewer, design: Design, pieces: Positive) -> Stock {
   giver.held.beyond(usable_in_time(relieved(giver, design, pieces)))
 }
 
-// Whether, once these pieces have gone, she can finish just what she could with `held_at_first`.
-// They may free her for work whose material an earlier move took, when she had no use for it.
-pub fn misses_nothing(
-  giver: Sewer,
-  held_at_first: Stock,
-  design: Design,
-  pieces: Positive,
-) -> Bool {
-  if giver.held == held_at_first { return true }
-
-  after = relieved(giver, design, pieces)
-  after.can_finish() == Sewer { ..after, held: held_at_first }.can_finish()
-}
-
 // The giver, without these pieces.
-fn relieved(giver: Sewer, design: Design, pieces: Positive) -> Sewer {
+pub fn relieved(giver: Sewer, design: Design, pieces: Positive) -> Sewer {
   claim identical(result, Sewer { ..giver, jobs: result.jobs })
   claim every id: Int {
     exact_pieces(result.jobs, id)
