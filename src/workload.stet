@@ -206,7 +206,7 @@ pub data Sewer {
   // others are the easiest to fit in.
   jobs: List<Job> = [],
   // What she has for her unsewn pieces. It never includes what's set aside for her finished ones,
-  // so add to it only by `receive`.
+  // so whatever she's sent goes through `receive`.
   held: Stock = Stock {},
   // What her finished pieces take beyond all that she holds, as when she wasted less than is
   // normal. It's set aside from the next material that she gets.

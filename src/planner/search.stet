@@ -35,16 +35,33 @@ fn careful_draft(workshop: Workshop, trials: Int) -> Draft {
   draft
 }
 
-// Adds the moves that would still be possible if the top-ups went out first. Those seldom do harm,
-// so they're kept or left out all together.
+// Adds the moves that need nothing from the top-ups. Those seldom do harm, so they're kept or left
+// out all together.
 fn Draft.add_uncontested_moves(edit self) {
+  // Its `held_at_first` is from before the top-ups, so a giver is passed over if her own top-up
+  // changes what she can finish.
+  var imagined = Draft(@workshop, trials: :skipped)
+  reserve_top_ups(edit imagined.workshop)
+  imagined.relieve_everyone()
+
   var longer = copy self
-  for found in quick_draft(topped_up(@workshop)).moves {
+  for found in imagined.moves {
     move = longer.offer(found.giver_id, found.receiver_id, found.design, found.pieces) else continue
     longer.add(move)
   }
 
   if not loses_work(@workshop, longer.workshop) { self = longer }
+}
+
+// Imagines that the whole of each top-up reaches the unsewn pieces that it's meant for. In fact
+// finished pieces may take some, and the rest could then look spare. A move that's found in this
+// workshop has to be offered again in the real one.
+fn reserve_top_ups(edit imagined: Workshop) {
+  for id, top_up in supplies.find_top_ups(imagined) {
+    for material, amount in top_up.amounts { imagined.store.add(material, -amount) }
+
+    imagined.sewers[id].held.add_all(top_up)
+  }
 }
 
 // ## Trials
@@ -75,11 +92,8 @@ fn loses_work(before: Workshop, after: Workshop) -> Bool {
 
 // The minutes of sewing that the outlooks would say can be finished, after the top-ups.
 fn finishable_minutes(workshop: Workshop) -> Int {
-  topped_up(workshop).sewers.map((_, sewer) => workload.minutes_for(sewer.can_finish())).sum()
-}
-
-fn topped_up(workshop: Workshop) -> Workshop {
-  workshop.after_issuing(supplies.find_top_ups(workshop))
+  topped_up = workshop.after_issuing(supplies.find_top_ups(workshop))
+  topped_up.sewers.map((_, sewer) => workload.minutes_for(sewer.can_finish())).sum()
 }
 
 // A trial goes through each material of each sewer's designs, and of the store. This many of those
@@ -167,8 +181,7 @@ fn Draft.largest_move(edit self, giver: Int, receiver: Int, design: Design, extr
     pieces = (low + high).ceil_div(2)
   }
 
-  // The halving only tries numbers above `low`. If all were refused, one piece is still to be
-  // tried.
+  // The halving only tries two pieces or more, so if it found nothing, one is still to be tried.
   largest else @approved_offer(giver, receiver, design, 1)
 }
 

@@ -108,3 +108,22 @@ test "a move that needs nothing from the top-ups is still left out if it loses w
   expect careful_draft(workshop_of(sewers, stock(409, 0)), trials: 0).moves.is_empty()
   expect careful_draft(workshop_of(sewers, stock(410, 0)), trials: 0).moves.size == 1
 }
+
+test "once trials run out, no move takes a top-up, even one that her finished pieces would cut short" {
+  // Her gown has no velvet, so the satin is for her cape. The hat could go with some of it.
+  var ana = Sewer {
+    ..sewer(1, 200, hats: 1, capes: 1, held: stock(0, 13)),
+    overdrawn: stock(20, 0),
+  }
+
+  ana.add_pieces(Design { id: 0, minutes: 200, takes: Map.of_pairs([(3, 1)]) }, 1)
+  workshop = workshop_of([ana, sewer(2, 60)], stock(300, 0))
+  expect careful_draft(workshop, trials: 1).moves.size == 1
+  expect careful_draft(workshop, trials: 0).moves.is_empty()
+}
+
+test "once trials run out, a giver is passed over if her remaining work waits for a top-up" {
+  (held, moves) = each((stock(110, 13), 1), (stock(109, 13), 0))
+  workshop = workshop_of([sewer(1, 60, hats: 2, held: held), sewer(2, 60)], stock(999, 99))
+  expect careful_draft(workshop, trials: 0).moves.size == moves
+}
