@@ -129,7 +129,7 @@ token's role, and keeping a sewer to her own pieces.
 ### Checked at every commit
 
 The database refuses a change that would break one of these, whichever route or program makes it
-(src/database.stet). They're checked, and not proved, so a route that broke one would get a 500.
+(src/database/rules.stet). They're checked, and not proved, so a route that broke one would get a 500.
 
 - Each balance adds up. What's issued, used, returned, allowed and held follows from the journal, which
   can only be added to, and that fixes what's waste and what's missing.
