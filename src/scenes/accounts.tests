@@ -2,9 +2,10 @@ import keys { KeyChecks }
 import sql
 import server/scenarios { anonymous }
 import server/test_db
-import /src/database
-import /src/main
-import ./helpers { Person, add_sewer, add_staff, admin, database_takes, with_server }
+import /src/database/tables
+import ./helpers {
+  Person, add_sewer, add_staff, admin, database_takes, with_server, with_upgraded_server,
+}
 
 with scenarios
 with Keys, KeyChecks = helpers.test_keys()
@@ -60,7 +61,7 @@ test "whoever's token it is, it stops working just if a call to end it succeeds"
 
 test "a token that an older build stored for the first account is ended, and none can be added" {
   stored: Sql = "update account set token_hash = 'old' where id = 1"
-  test_db.run(main.main, database.Migrations.steps[..34], inserts: [stored], () => {
+  with_upgraded_server(from_before: tables.admin_has_no_stored_token, [stored], () => {
     expect admin().get("/accounts").status() == 200
     expect test_db.rows("select id from account where token_hash is not null").is_empty()
     expect not database_takes("update account set token_hash = 'new' where id = 1")

@@ -19,9 +19,13 @@ pub fn test_keys() -> FakeKeys {
 
 pub fn with_server(scene: fn()) { test_db.run(main.main, database.Migrations.steps, scene) }
 
-// The database starts with only its first migrations and these rows, and the server runs the rest.
-pub fn with_upgraded_server(migrations: Int, inserts: [Sql], scene: fn()) {
-  test_db.run(main.main, database.Migrations.steps[..migrations], inserts: inserts, scene)
+// The database starts as it was just before this migration, with these rows. The server runs the
+// rest.
+pub fn with_upgraded_server(from_before: db.Step, inserts: [Sql], scene: fn()) {
+  steps = database.Migrations.steps
+  at = steps.find_where(step => step.statement() == from_before.statement())
+    else panic("it's one of the migrations")
+  test_db.run(main.main, steps[..at], inserts: inserts, scene)
 }
 
 // The server is stopped meanwhile, so that a long wait doesn't have to run all of its timers.

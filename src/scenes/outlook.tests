@@ -1,9 +1,10 @@
 import keys { KeyChecks }
 import sql
 import server/scenarios { wait }
+import /src/database/tables
 import ./helpers {
   add_design, add_material, add_sewer, admin, assign, hand_in, issue, judge, let_time_pass,
-  outlook_of, set_parade, with_server,
+  outlook_of, set_parade, with_server, with_upgraded_server,
 }
 
 with scenarios
@@ -50,7 +51,7 @@ test "a workshop from before there were calendars keeps its figures" {
     "insert into sewer (id, minutes_per_day) values (2, 120)",
     "insert into parade (date) values ('2027-03-15')",
   ]
-  helpers.with_upgraded_server(migrations: 44, old_rows, () => {
+  with_upgraded_server(from_before: tables.sewer_has_a_week, old_rows, () => {
     expect admin().get("/sewers/2/outlook").int_at("minutes_left") == 1680 and days_left() == 14
     expect admin().get("/sewers").json_at("items")
       == `[{"id":2,"name":"Ana","minutes_per_day":120,"week":[120,120,120,120,120,120,120]}]`

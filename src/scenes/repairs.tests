@@ -3,10 +3,11 @@ import json
 import keys { KeyChecks }
 import sql
 import server/scenarios { TestClient }
+import /src/database/tables
 import ./helpers {
   Person, add_design, add_material, add_sewer, add_staff, admin, assign, balances, batch, cancel,
   count, database_takes, date_of, hand_in, issue, judge, mark, outlook_of, pass_on, set_dates,
-  set_season, set_time, states, with_server,
+  set_season, set_time, states, with_server, with_upgraded_server,
 }
 
 with scenarios
@@ -149,7 +150,7 @@ test "a repair from before there were menders stays with its maker, until it's p
     "insert into design (name, pay, minutes, repair_minutes) values ('air', 5, 60, 20)",
     "insert into piece (design_id, sewer_id, state) values (1, 2, 'in_repair')",
   ]
-  helpers.with_upgraded_server(migrations: 49, old_rows, () => {
+  with_upgraded_server(from_before: tables.piece_can_have_a_mender, old_rows, () => {
     expect mender_of(1) == "null"
       and admin().get("/sewers/2/outlook").int_at("minutes_needed") == 20
     expect pass_on(add_sewer("Bia"), [1]).status() == 204
