@@ -109,13 +109,13 @@ pub Checker is verbs.Caller<Text> {
   }
 }
 
-// Takes finished pieces in at the workshop's door.
-pub check Receiver { pub readonly user: User } where user.role is not :sewer
+// A checker, a storekeeper or a coordinator.
+pub check Staff { pub readonly user: User } where user.role is not :sewer
 
-pub Receiver is verbs.Caller<Text> {
+pub Staff is verbs.Caller<Text> {
   checks = refused_roles([:checker, :storekeeper, :coordinator])
-  fn admit(take by: SignedIn<Text>, _given: (), edit _tx: NoDatabase) -> Receiver {
-    Receiver { user: user_among([:checker, :storekeeper, :coordinator], by) }
+  fn admit(take by: SignedIn<Text>, _given: (), edit _tx: NoDatabase) -> Staff {
+    Staff { user: user_among([:checker, :storekeeper, :coordinator], by) }
   }
 }
 

@@ -17,7 +17,7 @@ pub fn add_routes(edit router: http.Router<Text>) {
 data Count is Json { materials: Lines, begun_piece_ids: AnyPieceIds = [] }
 
 fn count(by: Storekeeper, edit tx: Tx, id: Int, new: Count) -> Created<Items<Balance>> {
-  named = pieces.find_hers(edit tx, by.user, id, new.begun_piece_ids)
+  named = pieces.find_by_maker(edit tx, by.user, id, new.begun_piece_ids)
   if named.first_where(piece => piece.state is not :to_sew | :finished) is some(piece) {
     fail pieces.wrong_state(piece)
   }

@@ -41,7 +41,7 @@ claim never uses Db.write except [
   materials.change_stock,
   materials.deliver,
   moves.make,
-  parade.set_date,
+  parade.set_season,
   payments.pay,
   pieces.add,
   pieces.advance,

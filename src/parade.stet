@@ -13,7 +13,7 @@ import ./schedule { Season }
 
 pub fn add_routes(edit router: http.Router<Text>) {
   router.query("GET /parade", current)
-  router.change("PUT /parade", set_date)
+  router.change("PUT /parade", set_season)
 }
 
 data Stored is Row { date: Date, today: Date, days_off: List<Date>, repair_days: Amount }
@@ -49,10 +49,10 @@ type DaysOff = List<Date> where it.size <= max_days, "must have at most 366 date
 type RepairDays = Int where 0 <= it <= 60
 
 // What's left out keeps its value. A null is refused, since it could as well mean to clear it.
-data NewDate { date: Date, days_off: DaysOff? = none, repair_days: RepairDays? = none }
-NewDate is Json { null_is_none = false }
+data NewSeason { date: Date, days_off: DaysOff? = none, repair_days: RepairDays? = none }
+NewSeason is Json { null_is_none = false }
 
-fn set_date(by: Coordinator, edit tx: Tx, new: NewDate) {
+fn set_season(by: Coordinator, edit tx: Tx, new: NewSeason) {
   tx.execute("""
     insert into {access.parade(by.user)} (date) values ({new.date})
     on conflict (id) do update set date = excluded.date

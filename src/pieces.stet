@@ -5,7 +5,7 @@ import sql { Row }
 import server/db { Page, Tx }
 import server/http { Created }
 import server/verbs { Verbs }
-import ./access { Coordinator, Receiver, SewerOrStorekeeper, User }
+import ./access { Coordinator, SewerOrStorekeeper, Staff, User }
 import ./api { Paging }
 import ./designs
 import ./holdings
@@ -82,13 +82,13 @@ pub fn add(edit tx: Tx, user: User, new: [NewPiece]) -> List<Int> {
 }
 
 fn cancel(by: Coordinator, edit tx: Tx, id: Int, batch: Batch) {
-  advance(edit tx, by.user, find_hers(edit tx, by.user, id, batch.piece_ids), :cancel)
+  advance(edit tx, by.user, find_by_maker(edit tx, by.user, id, batch.piece_ids), :cancel)
 }
 
 data Marks is Json { piece_ids: PieceIds, finished: Bool }
 
 fn mark(by: SewerOrStorekeeper, edit tx: Tx, id: Int, marks: Marks) {
-  named = find_hers(edit tx, by.user, id, marks.piece_ids)
+  named = find_by_maker(edit tx, by.user, id, marks.piece_ids)
   if marks.finished {
     advance(edit tx, by.user, named.filter(piece => piece.state is not :finished), :finish)
     finished = find_finished(edit tx, by.user, id)
@@ -100,7 +100,7 @@ fn mark(by: SewerOrStorekeeper, edit tx: Tx, id: Int, marks: Marks) {
 
 // This names the sewer, so that she can't be credited with a piece that was moved to someone else,
 // nor they with hers.
-fn hand_in(by: Receiver, edit tx: Tx, id: Int, batch: Batch) {
+fn hand_in(by: Staff, edit tx: Tx, id: Int, batch: Batch) {
   pieces = find_under(edit tx, by.user, id, batch.piece_ids, piece => piece.holder_id())
   advance(edit tx, by.user, pieces, :hand_in)
 
@@ -111,6 +111,9 @@ fn hand_in(by: Receiver, edit tx: Tx, id: Int, batch: Batch) {
 
 // Fails with 409 if, of an unmarked piece's materials, she can't have had enough for all that's
 // being handed in and for the finished pieces that are still at her home.
+//
+// Call it after `advance`, with `sewn` as it was before. Until then, the finished pieces that are
+// being handed in would also be found at her home, and be counted twice.
 fn check_finished_keep_enough(edit tx: Tx, user: User, sewer_id: Int, sewn: [Piece]) {
   unmarked = sewn.filter(piece => piece.state is :to_sew)
   if unmarked.is_empty() { return }
@@ -156,7 +159,8 @@ pub fn find_all(edit tx: Tx, user: User, ids: [Int]) -> List<Piece> {
   pieces
 }
 
-pub fn find_hers(edit tx: Tx, user: User, sewer_id: Int, ids: [Int]) -> List<Piece> {
+// Fails with 409 unless she's the maker of each piece, even if it's a repair that she has.
+pub fn find_by_maker(edit tx: Tx, user: User, sewer_id: Int, ids: [Int]) -> List<Piece> {
   find_under(edit tx, user, sewer_id, ids, piece => piece.sewer_id)
 }
 

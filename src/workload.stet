@@ -200,7 +200,7 @@ pub data Sewer {
   id: Int,
   // The time that she's counted on for before the parade, by `Calendar.minutes_left`.
   minutes_left: Amount,
-  // Repairs come first, and stay with whoever made the piece.
+  // The time for the repairs that she has now, whoever made them. They come before her sewing.
   repair_minutes: Amount = 0,
   // There's one for each design. The longest pieces come first, so that the ones left over for
   // others are the easiest to fit in.
