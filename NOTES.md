@@ -68,9 +68,9 @@ They're in a sewer's words. README.md explains the terms.
 - Marking is optional, changes no balance and earns no pay, and repeating a mark changes nothing. It's
   refused whole if a piece isn't hers, or is neither unsewn nor finished. Marking pieces finished is also
   refused if handing in all of her finished pieces would be.
-- A finished piece can't be cancelled, and takes no more time. Its materials and normal waste are set
-  aside first from what she holds, and never count toward another piece. Her balance's `held` includes
-  what's set aside, and her outlook's leaves it out.
+- A finished piece can't be cancelled. Its materials and normal waste are set aside first from what she
+  holds, and never count toward another piece. Her balance's `held` includes what's set aside, and her
+  outlook's leaves it out.
 - Nothing is topped up or bought for finished pieces, but a move makes up what they lack of the moved
   design's materials. If she holds 200 and they take 220, a move of a piece that takes 110 brings her 130.
   A top-up leaves the 20 out, so it then shows as a lack of her other work, and the next plan sends it. A
@@ -96,7 +96,7 @@ They're in a sewer's words. README.md explains the terms.
 ### Calendars
 
 - A day's minutes are her own for that date, if set. Otherwise they're 0 on a day off, and otherwise her
-  week's. Days are Rio's, and today counts whole, at any hour.
+  week's.
 - Of two calls that set a date, the later wins. Past dates count for nothing, and dates from the parade
   on count only if it's postponed. Changing her week keeps her dates. One that a week of 0 has set to 0
   stays so until it's set again or cleared.
@@ -104,8 +104,7 @@ They're in a sewer's words. README.md explains the terms.
 - Repair days are calendar days, just before the parade. Until they begin, her `minutes_left` is her earlier
   days' minutes, plus as much as her repair days hold of the repairs that don't fit in those. Once today is
   a repair day, all the remaining days count for all work.
-- `finishes_on` counts her repair days too, and ignores materials. So she can be overloaded and still have
-  one. It's null if she needs no time, or wouldn't finish by the parade's eve.
+- `finishes_on` counts her repair days too, and ignores materials. So she can be overloaded and still have one.
 - Days off are shown in order, each once, and past ones stay listed. The plan's `parade` shows them and
   the repair days too.
 
